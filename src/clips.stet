@@ -1,13 +1,34 @@
 // The clip list, which is a CSV file with a row for each clip.
 import csv
 import unicode
-import ./rate { Rate }
+import ./rate { Rate, second }
+import ./times { Reading }
 
-pub data Clip { device: Text, name: Text, frames: Size, rate: Rate }
+// `start` is what the device's clock showed at frame 0.
+pub data Clip { device: Text, name: Text, start: Reading, frames: Size, rate: Rate }
+  where frames > 0 and ends_in_range(start, frames, rate)
+
+fn ends_in_range(start: Reading, frames: Size, rate: Rate) -> Bool {
+  start + rate.time_of(frames) <= times.max_reading
+}
+
+// What the device's clock showed at a frame. Frame number `frames` is where the clip ends.
+pub fn Clip.reading_at(self, frame: Size) -> Reading {
+  require frame <= @frames
+
+  // The last frame is as exact as the first: each is less than a microsecond early.
+  claim (result - @start) * @rate.frames
+    <= frame * @rate.seconds * second
+    < (result - @start + 1) * @rate.frames
+
+  Int(@start + @rate.time_of(frame))
+}
+
+pub fn Clip.end(self) -> Reading { @reading_at(@frames) }
 
 pub data BadList { line: Int, problem: Text }
 
-const columns: List<Text> = ["device", "clip", "frames", "rate"]
+const columns: List<Text> = ["device", "clip", "start", "frames", "rate"]
 
 // Reads the whole list, or fails at the first line that's wrong. Other columns are ignored.
 pub fn parse(text: Str) -> List<Clip> {
@@ -23,12 +44,17 @@ fn read_rows(text: Str) -> List<Clip> {
     fail BadList { line: 1, problem: "there's no column named {missing}" }
   }
 
-  var clips = List<Clip>(), seen = Set<(Text, Text)>()
+  var clips = List<Clip>(), seen = Set<(Text, Text)>(), uses_dates = Map<Text, Bool>()
   while reader.next() {
     if reader.row.all(value => value.is_blank()) { continue }
     clip = read_clip(reader)
     if seen.has((clip.device, clip.name)) {
       fail bad_row(reader, "{clip.device} already has a clip named {clip.name}")
+    }
+
+    has_date = times.has_date(cell(reader, "start"))
+    if uses_dates.get_or_insert(clip.device, has_date) != has_date {
+      fail bad_row(reader, "give a date for all of {clip.device}'s clips, or for none")
     }
 
     seen.add((clip.device, clip.name))
@@ -52,7 +78,13 @@ fn read_clip(reader: csv.Reader) -> Clip {
     else fail bad_row(reader, "frames must be a whole number above 0")
   rate = Rate.parse(cell(reader, "rate"))
     else fail bad_row(reader, "rate must be like 25, 29.97 or 30000/1001")
-  Clip { device, name, frames, rate }
+  start = times.parse(cell(reader, "start"), rate)
+    else fail bad_row(reader, "start must be like 14:03:22.5, 2026-06-20 14:03:22 or 14:03:22:12")
+  if not ends_in_range(start, frames, rate) {
+    fail bad_row(reader, "the clip ends centuries from now")
+  }
+
+  Clip { device, name, start, frames, rate }
 }
 
 fn parse_count(text: Str) -> Size? {

@@ -4,7 +4,8 @@ import server/scenarios {
   CommandResult, HostProcess, becomes_true, run_command, start_command, write_file,
 }
 
-const clip_list = "device,clip,frames,rate\nMain,A1,90000,25\nSide,B1,90000,25\n"
+const clip_list =
+  "device,clip,start,frames,rate\nMain,A1,10:00:00,90000,25\nSide,B1,13:00:00,90000,25\n"
 
 fn with_wedding(scene: fn()) {
   scenarios.run(main, autostart: false, files: [("day/clips.csv", clip_list)], scene)

@@ -1,10 +1,12 @@
 // What the screen shows, and what each key does.
 import extra/term_ui as ui
 import ./app { App }
+import ./times
 
 const clip_columns = [
   ui.TableColumn { title: "Device" },
   ui.TableColumn { title: "Clip" },
+  ui.TableColumn { title: "Start" },
   ui.TableColumn { title: "Frames" },
   ui.TableColumn { title: "Rate" },
 ]
@@ -17,7 +19,15 @@ pub fn show(edit app: App) {
     app.clip_row,
     (row, column) => {
       clip = app.clips[row]
-      ui.label([clip.device, clip.name, "{clip.frames}", clip.rate.text()][column])
+      ui.label(
+        [
+          clip.device,
+          clip.name,
+          times.clock_text(clip.start),
+          "{clip.frames}",
+          clip.rate.text(),
+        ][column]
+      )
     },
   )
 

@@ -25,7 +25,7 @@ fn main() {
   }
 
   io.make_folders("day")
-  io.save("day/clips.csv", "device,clip,frames,rate\nMain,A1,90000,29.97\n")
+  io.save("day/clips.csv", "device,clip,start,frames,rate\nMain,A1,10:00:00,90000,29.97\n")
   :started(child) = exec.start("{program} day", options) else panic("it didn't start")
   terminal = Exec.stream(child, :input) else panic("it has no terminal")
   var screen = tui.Pane.new(80, 24, 0)

@@ -1,0 +1,91 @@
+// Reading and writing the times that clocks show.
+import time
+import ./rate { Rate, second }
+
+pub const millisecond = 1000
+pub const minute = 60 * second
+pub const hour = 60 * minute
+pub const day = 24 * hour
+
+// What a clock shows, in microseconds from the start of 1970. A time with no date counts from that
+// same midnight. The range is 300 years each way, which has room for any clock that was never set.
+pub type Reading = Int where -max_reading <= it <= max_reading
+pub const max_reading = 110_000 * day
+
+// A time with no date carries on past midnight, as in 25:30:00.
+const undated_hours = 100
+
+// Reads "14:03:22.480", with or without a date before it, or a timecode that counts at `rate`.
+pub fn parse(text: Str, rate: Rate) -> Reading? {
+  if not has_date(text) {
+    return Reading.of(try (parse_time(text, undated_hours) else parse_timecode(text, rate)))
+  }
+
+  [date, time_of_day] =
+    text.trim_suffix("Z").replace("T", " ").words().map(word => "{word}") else return none
+  days = (try time.Date.parse(date)).day_number()
+  Reading.of(days * day + try parse_time(time_of_day, 24))
+}
+
+pub fn has_date(text: Str) -> Bool { text.contains("-") }
+
+fn parse_time(text: Str, hour_limit: Int) -> Int? {
+  (whole, fraction) = text.cut('.')
+  digits = fraction else "0"
+  _ = try digits.to_u64()
+  microseconds = try digits.pad_end(6, '0').first_bytes(6).to_int()
+  (try parse_seconds(whole, hour_limit)) * second + microseconds
+}
+
+fn parse_seconds(text: Str, hour_limit: Int) -> Int? {
+  [hours, minutes, seconds] = text.split(':').list() else return none
+  (try below(hours, hour_limit)) * 3600 + (try below(minutes, 60)) * 60 + try below(seconds, 60)
+}
+
+// A timecode names a frame and not a time, so at 29.97 it falls behind the clock on the wall.
+// Drop-frame timecode, which has a semicolon, catches up by skipping the first numbers of each
+// minute but every tenth.
+fn parse_timecode(text: Str, rate: Rate) -> Int? {
+  is_drop_frame = text.contains(";")
+  (whole, last) = text.cut_last(if is_drop_frame { ';' } else { ':' })
+  base = timecode_base(rate)
+  if is_drop_frame and (rate.seconds != 1001 or base % 30 != 0) { return none }
+
+  seconds = try parse_seconds(whole, undated_hours)
+  frame = try below(try last, base)
+  minutes = seconds / 60
+  skipped = if is_drop_frame { base / 15 } else { 0 }
+  if seconds % 60 == 0 and minutes % 10 != 0 and frame < skipped { return none }
+  Int.of(rate.time_of(seconds * base + frame - skipped * (minutes - minutes / 10)))
+}
+
+// How many frames a timecode counts as one second.
+fn timecode_base(rate: Rate) -> Int { rate.frames.ceil_div(rate.seconds) }
+
+fn below(digits: Str, limit: Int) -> Int? {
+  number = try Int.of(try digits.to_u64())
+  if number < limit { number } else { none }
+}
+
+// Writes a time on a clock, such as "2026-06-20 14:03:22.480".
+pub fn full_text(reading: Int) -> Text {
+  if is_undated(reading) { return clock_text(reading) }
+  "{time.Date.from_day_number(reading.floor_div(day))} {clock_text(reading)}"
+}
+
+// The same, without the date.
+pub fn clock_text(reading: Int) -> Text {
+  length_text(if is_undated(reading) { reading } else { reading.floor_mod(day) })
+}
+
+fn is_undated(reading: Int) -> Bool { reading.abs() < undated_hours * hour }
+
+// Writes a length of time, such as "00:12:30.040".
+pub fn length_text(length: Int) -> Text {
+  sign = if length < 0 { "-" } else { "" }
+  "{sign}{seconds_text(length.abs() / second)}.{(length.abs() % second / millisecond).zero_pad(3)}"
+}
+
+fn seconds_text(seconds: Int) -> Text {
+  [seconds / 3600, seconds / 60 % 60, seconds % 60].map(field => field.zero_pad(2)).join(":")
+}
