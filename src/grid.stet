@@ -1,0 +1,142 @@
+// The table as the arithmetic sees it: what each device's clock showed at each shared moment. This
+// module decides which devices can be synchronized, and which may be given a drift.
+import ./times { Reading, minute }
+
+// One moment, with a reading for each device that caught it.
+pub type Row = List<Reading?>
+
+pub data Grid { devices: Size, rows: List<Row> } where rows.all(row => row.size == devices)
+
+pub data Cell { moment: Size, device: Size }
+
+// Over a shorter time than this, being one frame out looks like more drift than a real clock has.
+pub const min_separation = 10 * minute
+
+pub spec fn Grid.shares(self, first: Int, other: Int) -> Bool {
+  0 <= first < @devices
+    and 0 <= other < @devices
+    and any row in @rows { row[first] is not none and row[other] is not none }
+}
+
+// Whether a chain of exactly this many shared moments leads from the reference to the device.
+pub spec fn Grid.has_chain(self, reference: Int, device: Int, links: Int) -> Bool {
+  if links <= 0 { return device == reference }
+  any via in 0..@devices {
+    @has_chain(reference, via, links - 1) and @shares(via, device)
+  }
+}
+
+pub spec fn Grid.is_linked(self, reference: Int, device: Int) -> Bool {
+  any links: Int { @has_chain(reference, device, links) }
+}
+
+// For each device, the length of its shortest chain to the reference, or none if it has no chain.
+pub fn Grid.chain_lengths(self, reference: Size) -> List<Size?> {
+  require reference < @devices
+
+  claim result.size == @devices
+  claim every device in 0..@devices {
+    (result[device] is not none) == @is_linked(reference, device)
+  }
+
+  var lengths: List<Size?> = List.filled(@devices, none)
+  lengths[reference] = 0
+  loop {
+    invariant lengths.size == @devices and lengths[reference] is not none
+    invariant every device in 0..@devices {
+      if lengths[device] is some(links) { @has_chain(reference, device, links) }
+    }
+
+    (via, device) = @shortcut(lengths) else break
+    lengths[device] = (lengths[via] else panic("a shortcut starts at a linked device")) + 1
+  }
+
+  prove every device in 0..@devices {
+    every links: Int {
+      if @has_chain(reference, device, links) { lengths[device] is not none }
+    }
+  } by {
+    no_chain_is_missed(self, lengths, reference, device, links)
+  }
+
+  lengths
+}
+
+// Finds two devices that share a moment, where the first gives the second a chain or a shorter one.
+fn Grid.shortcut(self, lengths: [Size?]) -> (Size, Size)? {
+  require lengths.size == @devices
+
+  claim if result is some((via, device)) { @shares(via, device) and lengths[via] is not none }
+  claim if result is none { @is_closed(lengths) }
+
+  for via in 0..@devices {
+    links = lengths[via] else continue
+    for device in 0..@devices {
+      if lengths[device] is some(known) and known <= links + 1 { continue }
+      if @rows.any(row => row[via] is not none and row[device] is not none) { return (via, device) }
+    }
+  }
+
+  none
+}
+
+spec fn Grid.is_closed(self, lengths: [Size?]) -> Bool {
+  lengths.size == @devices and every via in 0..@devices {
+    every device in 0..@devices {
+      if lengths[via] is not none and @shares(via, device) { lengths[device] is not none }
+    }
+  }
+}
+
+proof fn no_chain_is_missed(
+  grid: Grid,
+  lengths: [Size?],
+  reference: Size,
+  device: Int,
+  links: Int,
+) {
+  require grid.is_closed(lengths), reference < grid.devices, lengths[reference] is not none
+  require 0 <= device < grid.devices
+  decreases links
+
+  claim if grid.has_chain(reference, device, links) { lengths[device] is not none }
+
+  if links > 0 {
+    prove every via in 0..grid.devices {
+      if grid.has_chain(reference, via, links - 1) { lengths[via] is not none }
+    } by {
+      no_chain_is_missed(grid, lengths, reference, via, links - 1)
+    }
+  }
+}
+
+// A moment that only one device caught says nothing about any clock.
+pub fn is_shared(row: Row) -> Bool { row.count(reading => reading is not none) >= 2 }
+
+pub spec fn Grid.has_separate_moments(self, device: Int) -> Bool {
+  0 <= device < @devices and any early in @rows {
+    any late in @rows {
+      is_shared(early)
+        and is_shared(late)
+        and early[device] is some(first)
+        and late[device] is some(last)
+        and last - first >= 600_000_000
+    }
+  }
+}
+
+pub fn Grid.may_estimate_drift(self, device: Size) -> Bool {
+  require device < @devices
+
+  claim result == @has_separate_moments(device)
+
+  readings = @shared_readings(device)
+  readings.min() is some(first) and readings.max() is some(last) and last - first >= min_separation
+}
+
+// The device's readings at the moments that another device caught too.
+pub fn Grid.shared_readings(self, device: Size) -> List<Reading> {
+  require device < @devices
+
+  @rows.filter_map(row => if is_shared(row) { row[device] } else { none })
+}
