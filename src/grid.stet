@@ -34,7 +34,7 @@ pub spec fn Grid.is_linked(self, reference: Int, device: Int) -> Bool {
 pub fn Grid.chain_lengths(self, reference: Size) -> List<Size?> {
   require reference < @devices
 
-  claim result.size == @devices
+  claim result.size == @devices and result[reference] is not none
   claim every device in 0..@devices {
     (result[device] is not none) == @is_linked(reference, device)
   }
