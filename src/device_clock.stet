@@ -20,10 +20,16 @@ pub data DeviceClock { anchor: Reading = 0, offset: Int = 0, drift: Drift? = non
 
 // What the reference clock showed when this one showed `reading`.
 pub fn DeviceClock.common_time(self, reading: Reading) -> Int {
+  claim result == @corrected(reading)
+
   // The correction is rounded once, so it's as exact hours from the anchor as it is beside it.
   claim ((reading - @offset - result) * billion - (reading - @anchor) * @gain()).abs() < billion
 
   reading - @offset - Int(i128(reading - @anchor) * @gain() / billion)
+}
+
+pub spec fn DeviceClock.corrected(self, reading: Int) -> Int {
+  reading - @offset - (reading - @anchor) * @gain() / billion
 }
 
 // A clock whose drift is unknown is taken to keep pace with the reference.

@@ -111,17 +111,21 @@ proof fn no_chain_is_missed(
 }
 
 // A moment that only one device caught says nothing about any clock.
-pub fn is_shared(row: Row) -> Bool { row.count(reading => reading is not none) >= 2 }
+spec fn is_shared(row: [Reading?], device: Int) -> Bool {
+  any other in 0..row.size { other != device and row[other] is not none }
+}
+
+spec fn are_separate(early: [Reading?], late: [Reading?], device: Int) -> Bool {
+  is_shared(early, device)
+    and is_shared(late, device)
+    and early.get(device) is some(some(first))
+    and late.get(device) is some(some(last))
+    and last - first >= 600 * 1_000_000
+}
 
 pub spec fn Grid.has_separate_moments(self, device: Int) -> Bool {
-  0 <= device < @devices and any early in @rows {
-    any late in @rows {
-      is_shared(early)
-        and is_shared(late)
-        and early[device] is some(first)
-        and late[device] is some(last)
-        and last - first >= 600_000_000
-    }
+  any early in 0..@rows.size {
+    any late in 0..@rows.size { are_separate(@rows[early], @rows[late], device) }
   }
 }
 
@@ -138,5 +142,56 @@ pub fn Grid.may_estimate_drift(self, device: Size) -> Bool {
 pub fn Grid.shared_readings(self, device: Size) -> List<Reading> {
   require device < @devices
 
-  @rows.filter_map(row => if is_shared(row) { row[device] } else { none })
+  @rows.filter_map(row => shared_reading(row, device))
+}
+
+fn shared_reading(row: Row, device: Size) -> Reading? {
+  require device < row.size
+
+  claim result == if is_shared(row, device) { row[device] } else { none }
+
+  for other, reading in row {
+    if other != device and reading is not none { return row[device] }
+  }
+
+  none
+}
+
+pub fn Grid.without(self, cells: Set<Cell>) -> Grid {
+  claim result.is_part_of(self)
+
+  rows: List<Row> = List.filled_by(@rows.size, moment => List.filled_by(@devices, device => {
+    if cells.has(Cell { moment, device }) { none } else { @rows[moment][device] }
+  }))
+
+  Grid { devices: @devices, rows }
+}
+
+pub spec fn Grid.is_part_of(self, whole: Grid) -> Bool {
+  @devices == whole.devices and @rows.size == whole.rows.size and every moment in 0..@rows.size {
+    every device in 0..@devices {
+      @rows[moment][device] is none or @rows[moment][device] == whole.rows[moment][device]
+    }
+  }
+}
+
+pub proof fn leaving_out_adds_no_chain(
+  some_of: Grid,
+  whole: Grid,
+  reference: Int,
+  device: Int,
+  links: Int,
+) {
+  require some_of.is_part_of(whole)
+  decreases links
+
+  claim if some_of.has_chain(reference, device, links) { whole.has_chain(reference, device, links) }
+
+  if links > 0 {
+    prove every via in 0..whole.devices {
+      if some_of.has_chain(reference, via, links - 1) { whole.has_chain(reference, via, links - 1) }
+    } by {
+      leaving_out_adds_no_chain(some_of, whole, reference, via, links - 1)
+    }
+  }
 }

@@ -1,0 +1,226 @@
+// Finds the entries that disagree, and synchronizes the clocks without them, so that one mistyped
+// frame doesn't drag every clip out of place.
+import ./device_clock { DeviceClock }
+import ./fit { Fit }
+import ./grid { Cell, Grid, Row }
+import ./times { Reading }
+
+pub table Verdict | is_highlighted: Bool {
+  // Other entries check it, and it passes.
+  agrees          | false
+  // Nothing else checks it, so a mistake in it wouldn't show.
+  unchecked       | false
+  // It disagrees with the others, and is left out.
+  outvoted        | true
+  // It's one of several that can't all be right, and nothing says which is wrong.
+  disputed        | true
+}
+
+pub data Sync {
+  // For each device. It's none if the device is unsynchronized.
+  clocks: List<DeviceClock?>,
+  // The entries that the clocks were estimated from.
+  trusted: Grid,
+  checked: Set<Cell>,
+  disputed: Set<Cell>,
+}
+
+pub fn Sync.of(entered: Grid, reference: Size, tolerance: Size) -> Sync {
+  require reference < entered.devices
+
+  claim result.trusted.is_part_of(entered)
+  claim fit.follows_the_rules(result.clocks, result.trusted, reference)
+
+  // **No chain, no clock.**
+  claim every device in 0..entered.devices {
+    if not entered.is_linked(reference, device) { result.clocks[device] is none }
+  }
+
+  // **Drift needs two separate moments.**
+  claim every device in 0..entered.devices {
+    if result.clocks[device]?.drift is not none { entered.has_separate_moments(device) }
+  }
+
+  // **No disagreement goes without a highlight.**
+  claim every moment in 0..entered.rows.size {
+    every first in 0..entered.devices {
+      every other in 0..entered.devices {
+        if not result.verdict(Cell { moment, device: first }).is_highlighted
+            and not result.verdict(Cell { moment, device: other }).is_highlighted {
+          land_together(entered.rows[moment], result.clocks, first, other, tolerance)
+        }
+      }
+    }
+  }
+
+  question = Question { entered, reference, tolerance }
+  var trial = question.without([])
+  while question.disagreement(trial) is some(cell) {
+    invariant question.is_about(trial)
+
+    // With no strains, rounding is all that's wrong, as it can be between moments months apart.
+    worst = trial.fit.strains.entry_list().max_by(entry => entry.value)?.key else cell
+    trial = question.without(trial.left_out + [worst])
+  }
+
+  // While several wrong entries were in, a right one may have looked the worst.
+  var disputed = Set<Cell>()
+  for cell in copy trial.left_out {
+    invariant question.is_about(trial) and question.is_settled_by(trial)
+
+    trial = question.reconsider(trial, cell, edit disputed)
+  }
+
+  prove every device in 0..entered.devices {
+    every links: Int {
+      if trial.trusted.has_chain(reference, device, links) {
+        entered.has_chain(reference, device, links)
+      }
+    }
+  } by {
+    grid.leaving_out_adds_no_chain(trial.trusted, entered, reference, device, links)
+  }
+
+  Sync {
+    clocks: trial.fit.clocks,
+    trusted: trial.trusted,
+    checked: Set.of(trial.fit.strains.keys()),
+    disputed,
+  }
+}
+
+// The verdict on a cell that has an entry.
+pub fn Sync.verdict(self, cell: Cell) -> Verdict {
+  if @disputed.has(cell) { return :disputed }
+  if @trusted.rows[cell.moment][cell.device] is none { return :outvoted }
+  if @checked.has(cell) { :agrees } else { :unchecked }
+}
+
+// When a moment happened on the reference clock: the average of its trusted entries.
+pub fn Sync.time_of(self, moment: Size) -> Int? {
+  landed = landings(@trusted.rows[moment], @clocks).filter_map(time => time)
+  first = try landed.first()
+  first + landed.sum(time => time - first) / landed.size
+}
+
+// Where each of a moment's entries lands on the reference clock.
+fn landings(row: Row, clocks: [DeviceClock?]) -> List<Int?> {
+  require row.size == clocks.size
+
+  List.filled_by(row.size, device => some((try clocks[device]).common_time(try row[device])))
+}
+
+spec fn land_together(
+  row: [Reading?],
+  clocks: [DeviceClock?],
+  first: Int,
+  other: Int,
+  tolerance: Int,
+) -> Bool {
+  if row.get(first) is some(some(a))
+      and row.get(other) is some(some(b))
+      and clocks.get(first) is some(some(a_clock))
+      and clocks.get(other) is some(some(b_clock)) {
+    a_clock.corrected(a) - b_clock.corrected(b) <= tolerance
+  } else {
+    true
+  }
+}
+
+data Question { entered: Grid, reference: Size, tolerance: Size } where reference < entered.devices
+
+// The clocks that result from leaving some entries out.
+data Trial { left_out: List<Cell>, trusted: Grid, fit: Fit }
+
+spec fn Question.is_about(self, trial: Trial) -> Bool {
+  trial.trusted.is_part_of(@entered)
+    and fit.follows_the_rules(trial.fit.clocks, trial.trusted, @reference)
+}
+
+spec fn Question.is_settled_by(self, trial: Trial) -> Bool {
+  every row in trial.trusted.rows { all_land_together(row, trial.fit.clocks, @tolerance) }
+}
+
+spec fn all_land_together(row: [Reading?], clocks: [DeviceClock?], tolerance: Int) -> Bool {
+  every first in 0..row.size {
+    every other in 0..row.size { land_together(row, clocks, first, other, tolerance) }
+  }
+}
+
+fn Question.without(self, left_out: [Cell]) -> Trial {
+  claim @is_about(result)
+
+  trusted = @entered.without(Set.of(left_out))
+  Trial { left_out, fit: Fit.of(trusted, @reference), trusted }
+}
+
+// Finds a trusted entry that lands too far from another of its moment.
+fn Question.disagreement(self, trial: Trial) -> Cell? {
+  claim if result is none { @is_settled_by(trial) }
+
+  for moment, row in trial.trusted.rows {
+    if straggler(row, trial.fit.clocks, @tolerance) is some(device) {
+      return Cell { moment, device }
+    }
+  }
+
+  none
+}
+
+fn straggler(row: Row, clocks: [DeviceClock?], tolerance: Size) -> Size? {
+  claim if result is none { all_land_together(row, clocks, tolerance) }
+
+  landed = landings(row, clocks)
+  landed.find_where(
+    late => landed.any(early => late is some(a) and early is some(b) and a - b > tolerance)
+  )
+}
+
+// Puts back an entry that was left out. If that brings a disagreement, this leaves out the
+// likeliest entry to have caused it, and if others are about as likely, it adds them all to
+// `disputed`.
+fn Question.reconsider(self, settled: Trial, cell: Cell, edit disputed: Set<Cell>) -> Trial {
+  proved require @is_about(settled) and @is_settled_by(settled)
+
+  claim @is_about(result) and @is_settled_by(result)
+
+  restored = @without(settled.left_out.filter(other => other != cell))
+  if @disagreement(restored) is none { return restored }
+
+  var best = copy settled, suspects: List<(Cell, F64)> = [(cell, @unlikeliness(settled.fit))]
+  for rival in rivals(restored.fit, cell) {
+    invariant @is_about(best) and @is_settled_by(best)
+
+    trial = @without([rival] + copy restored.left_out)
+    if @disagreement(trial) is not none { continue }
+    suspects.push((rival, @unlikeliness(trial.fit)))
+    if @unlikeliness(trial.fit) < @unlikeliness(best.fit) { best = trial }
+  }
+
+  suspects.retain(((_, score)) => score <= @unlikeliness(best.fit) + close_call)
+  if suspects.size > 1 { disputed.extend(suspects.map(suspect => suspect.0)) }
+  best
+}
+
+// The other entries that explain at least half as much of the misfit as this one does.
+fn rivals(found: Fit, cell: Cell) -> List<Cell> {
+  own = found.strains.get(cell) else return []
+  found.strains.filter_map((other, strain) => if other != cell and strain >= own / 2.0 {
+    some(other)
+  } else {
+    none
+  })
+}
+
+// A typical clock's gain, which is 50 ppm.
+const usual_gain = 50_000.0
+
+// Three standard deviations, squared.
+const close_call = 9.0
+
+// Scores a fit in squared standard deviations: of its entries, which are typically a quarter of the
+// tolerance out, and of the drifts that it calls for.
+fn Question.unlikeliness(self, found: Fit) -> F64 {
+  found.misfit / (fit.seconds(@tolerance) / 4.0).powi(2)
+    + found.clocks.filter_map(clock => clock).sum(clock => (F64(clock.gain()) / usual_gain).powi(2))
+}

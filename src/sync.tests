@@ -1,0 +1,109 @@
+import ./helpers { Wedding, grid_of }
+import ./rate { second }
+import ./times { hour, millisecond, minute }
+
+const tolerance = 80 * millisecond
+
+table letter(verdict: Verdict) -> Str {
+  :agrees    => "a"
+  :unchecked => "u"
+  :outvoted  => "X"
+  :disputed  => "?"
+}
+
+// A word for each moment, with a letter for each device.
+fn verdicts(entered: Grid) -> Text {
+  found = Sync.of(entered, 0, tolerance)
+  List
+    .filled_by(
+      entered.rows.size,
+      moment => List
+        .filled_by(entered.devices, device => {
+          if entered.rows[moment][device] is none {
+            "-"
+          } else {
+            letter(found.verdict(Cell { moment, device }))
+          }
+        })
+        .join(""),
+    )
+    .join(" ")
+}
+
+test "an entry agrees only if something checks it" {
+  expect verdicts(grid_of(["0 30 5", "10 40 -", "20 - -"])) == "aau aa- u--"
+  expect verdicts(grid_of(["0 30", "10000 10031"])) == "uu uu"
+}
+
+test "a wrong entry is outvoted, even on the reference, and moves nothing" {
+  entered = grid_of(["0 30 60", "13 40 70", "20 50 80"])
+  expect verdicts(entered) == "aaa Xaa aaa"
+
+  found = Sync.of(entered, 0, tolerance)
+  expect found.clocks.map(clock => clock?.offset) == [0, 30 * second, 60 * second]
+  expect found.time_of(1) == 10 * second
+}
+
+test "where nothing says which entry is wrong, all the suspects are disputed" {
+  expect verdicts(grid_of(["0 30", "10 43", "20 50"])) == "aa ?? aa"
+  expect verdicts(grid_of(["0 30 60", "10 43 70"])) == "a?a a?a"
+  expect verdicts(grid_of(["0 30", "5000 5130"])) == "?? ??"
+}
+
+test "of three moments, the one to blame is the one that would need a wild drift" {
+  // The two that remain fix the offset and the drift, with nothing over to check them.
+  expect verdicts(grid_of(["0 0", "5000 5000.1", "10000 10004"])) == "uu uu ??"
+}
+
+test "an outvoted entry doesn't count as a second moment for drift" {
+  entered = grid_of(["0 0 0", "5 5 5", "5000 5000 9000"])
+  expect verdicts(entered) == "aaa aaa uuX"
+  expect Sync.of(entered, 0, tolerance).clocks[2] == DeviceClock {}
+}
+
+test "entries exactly the tolerance apart still agree" {
+  expect verdicts(grid_of(["0 30", "10 40.16"])) == "aa aa"
+  expect verdicts(grid_of(["0 30", "10 40.162"])) == "?? ??"
+}
+
+test "a moment that only unsynchronized devices caught has no time" {
+  expect Sync.of(grid_of(["- 1 2"]), 0, tolerance).time_of(0) is none
+}
+
+test "honest entries are never highlighted" (seed: u32) {
+  expect verdicts(Wedding.new(seed, moments: 4).grid()) == "aaaa aaaa aaaa aaaa"
+}
+
+type Slip = Int where second <= it <= 10 * hour
+
+test "one slip of a second or more is the only entry highlighted" (
+  seed: u32,
+  place: u8,
+  slip: Slip,
+  is_early: Bool,
+) {
+  (moment, device) = (Int(place) % 6, Int(place) / 6 % 4)
+  var rows = Wedding.new(seed, moments: 6).grid().rows
+  rows[moment][device] =
+    rows[moment][device].map(reading => Reading(reading + if is_early { -slip } else { slip }))
+  letters = verdicts(Grid { devices: 4, rows })
+  expect letters.count("a") == 23 and letters[moment * 5 + device] == 'X'
+}
+
+test "however wild the entries, leaving some out never breaks a chain" (
+  rows: List<[Reading?; 4]>,
+  stretch: Bool,
+) {
+  // Generated numbers are mostly tiny, so half of the runs turn them into minutes.
+  entered = Grid {
+    devices: 4,
+    rows: rows.map(row => row.map(entry => if stretch {
+      Reading.of((try entry) % 1000 * minute)
+    } else {
+      entry
+    })),
+  }
+
+  expect Sync.of(entered, 0, tolerance).clocks.map(clock => clock is none)
+    == entered.chain_lengths(0).map(length => length is none)
+}
