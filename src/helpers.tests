@@ -1,6 +1,8 @@
 // What the tests of several modules share.
 import random
+import ./clips { Clip }
 import ./grid { Grid }
+import ./sheet { Entry, SharedMoment, Sheet }
 import ./times { Reading, day, hour, millisecond }
 
 // Builds a grid from rows such as "10.5 - 30", in seconds, where a dash is an empty cell.
@@ -44,3 +46,42 @@ pub fn Wedding.grid(self) -> Grid {
     ),
   }
 }
+
+// Side's clock is about three hours ahead of Main's, and the recorder's was never set.
+pub const clip_csv = """
+  device,clip,start,frames,rate
+  Main,A1,10:00:00,90000,25
+  Main,A2,12:00:00,90000,25
+  Side,B1,13:30:00,180000,50
+  Side,B2,15:30:00,180000,50
+  Sound,S1,2000-01-01 00:00:00,86400000,48000
+  Drone,D1,09:00:00,3000,29.97
+  """
+
+pub fn clips_of(text: Str) -> List<Clip> {
+  clips.parse(text) catch _ { panic("it's a valid list") }
+}
+
+// Builds a sheet from moments such as "Clap, Main A1 100, Side B1 200".
+pub fn sheet_of(moments: [Str]) -> Sheet {
+  var sheet = Sheet { reference: "Main" }
+  for text in moments {
+    fields = text.split(',').list()
+    var moment = SharedMoment { name: fields[0] }
+    for field in fields[1..] {
+      [device, clip, frame] = field.words().list() else panic("an entry has three words")
+      moment.entries[device] = Entry { clip, frame: frame.to_int() else panic("it's a number") }
+    }
+
+    sheet.moments.push(moment)
+  }
+
+  sheet
+}
+
+// At 10:30, Side is exactly three hours ahead. By 12:30, it has gained 360 ms.
+pub const clap = "Clap, Main A1 45000, Side B1 0"
+pub const kiss = "Kiss, Main A2 45000, Side B2 18"
+
+// The recorder starts at 11:15.
+pub const bells = "Bells, Side B1 135000, Sound S1 0"

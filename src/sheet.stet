@@ -1,0 +1,13 @@
+// What the user has typed. It refers to devices and clips by name, so it still holds after the clip
+// list has been corrected, added to or put in another order.
+
+// The frame in which a device caught a moment. A clip's first frame is number 0.
+pub data Entry { clip: Text, frame: Size }
+
+// `entries` is keyed by device.
+pub data SharedMoment { name: Text, entries: Map<Text, Entry> = Map() }
+
+// How many milliseconds apart two entries of a moment may land and still agree, up to a day.
+pub type Tolerance = Int where 1 <= it <= 86_400_000
+
+pub data Sheet { reference: Text, tolerance_ms: Tolerance = 80, moments: List<SharedMoment> = [] }

@@ -1,0 +1,104 @@
+// Everything that follows from the clip list and the sheet: each device's clock, each clip's place
+// on the common timeline, and the parts of the day. Common times are those of the reference clock.
+import ./clips { Clip }
+import ./coverage { Part, Span }
+import ./device_clock { DeviceClock }
+import ./grid { Cell, Grid, Row }
+import ./sheet { Entry, Sheet }
+import ./sync { Sync, Verdict }
+import ./times { Reading, millisecond }
+
+pub type Timeline {
+  pub readonly clips: List<Clip>,
+  pub readonly sheet: Sheet,
+  // The table's columns.
+  pub readonly devices: List<Text>,
+  pub readonly reference: Size,
+  // A cell is empty here if its entry is stale, which means that the clip list has no such frame.
+  pub readonly readings: Grid,
+  pub readonly sync: Sync,
+  // For each clip.
+  pub readonly spans: List<Span?>,
+  pub readonly parts: List<Part>,
+}
+
+pub fn Timeline.of(take clip_list: List<Clip>, take sheet: Sheet) -> Timeline {
+  // A clip has a place only if a chain of shared moments leads from the reference to its device.
+  claim result.spans.size == result.clips.size
+  claim every at, clip in result.clips {
+    if result.spans[at] is not none {
+      any device, name in result.devices {
+        name == clip.device and result.readings.is_linked(result.reference, device)
+      }
+    }
+  }
+
+  devices = devices_in(clip_list, sheet)
+  reference = column_of(devices, sheet.reference)
+  readings = Grid { devices: devices.size, rows: read_entries(clip_list, sheet, devices) }
+  found = Sync.of(readings, reference, sheet.tolerance_ms * millisecond)
+  spans = clip_list.map(clip => place(clip, found.clocks[column_of(devices, clip.device)]))
+  parts = coverage.split_day(spans)
+  Timeline { clips: clip_list, sheet, devices, reference, readings, sync: found, spans, parts }
+}
+
+// A device that has left the clip list keeps its column while the sheet mentions it.
+fn devices_in(clip_list: [Clip], sheet: Sheet) -> List<Text> {
+  var names = Set.of(clip_list.map(clip => clip.device))
+  names.add(sheet.reference)
+  for moment in sheet.moments { names.extend(moment.entries.keys()) }
+  names.keys()
+}
+
+fn column_of(devices: [Text], name: Str) -> Size {
+  devices.find_where(device => device == name) else panic("every device has a column")
+}
+
+fn read_entries(clip_list: [Clip], sheet: Sheet, devices: [Text]) -> List<Row> {
+  sheet.moments.map(
+    moment => devices.map(device => reading_of(clip_list, device, try moment.entries.get(device)))
+  )
+}
+
+fn reading_of(clip_list: [Clip], device: Str, entry: Entry) -> Reading? {
+  clip = try clip_list.first_where(clip => clip.name == entry.clip and clip.device == device)
+  if entry.frame < clip.frames { clip.reading_at(entry.frame) } else { none }
+}
+
+fn place(clip: Clip, found: DeviceClock?) -> Span? {
+  clock = try found
+  Span { start: clock.common_time(clip.start), end: clock.common_time(clip.end()) }
+}
+
+pub fn Timeline.device_of(self, clip: Clip) -> Size { column_of(@devices, clip.device) }
+
+pub fn Timeline.entry(self, cell: Cell) -> Entry? {
+  @sheet.moments[cell.moment].entries.get(@devices[cell.device])
+}
+
+pub type CellState = empty | stale | unlinked | judged(Verdict)
+
+pub fn Timeline.state(self, cell: Cell) -> CellState {
+  if @entry(cell) is none { return :empty }
+  if @readings.rows[cell.moment][cell.device] is none { return :stale }
+  if @sync.clocks[cell.device] is none { :unlinked } else { :judged(@sync.verdict(cell)) }
+}
+
+pub table Status | text: Str {
+  reference      | "reference"
+  synchronized   | "synchronized"
+  relative_drift | "relative drift"
+  offset_only    | "offset only"
+  disputed       | "disputed"
+  unsynchronized | "unsynchronized"
+}
+
+pub fn Timeline.status(self, device: Size) -> Status {
+  claim (result == :unsynchronized) == (@sync.clocks[device] is none)
+
+  clock = @sync.clocks[device] else return :unsynchronized
+  if device == @reference { return :reference }
+  if @sync.disputed.any(cell => cell.device == device) { return :disputed }
+  drift = clock.drift else return :offset_only
+  if drift.is_relative { :relative_drift } else { :synchronized }
+}

@@ -1,0 +1,57 @@
+import ./helpers { bells, clap, clip_csv, clips_of, kiss, sheet_of }
+
+fn timeline_of(moments: [Str]) -> Timeline { Timeline.of(clips_of(clip_csv), sheet_of(moments)) }
+
+fn Timeline.statuses(self) -> List<Status> {
+  List.filled_by(@devices.size, device => @status(device))
+}
+
+fn Timeline.place_of(self, clip: Size) -> Text? {
+  span = try @spans[clip]
+  "{times.full_text(span.start)} {times.full_text(span.end)}"
+}
+
+test "with no moments, only the reference's clips have a place" {
+  timeline = timeline_of([])
+  expect timeline.statuses() == [:reference, :unsynchronized, :unsynchronized, :unsynchronized]
+  expect timeline.parts.map(part => part.clips.size) == [1, 0, 1]
+}
+
+test "a chain places a device that never met the reference" {
+  timeline = timeline_of([clap, bells])
+  expect timeline.statuses() == [:reference, :offset_only, :offset_only, :unsynchronized]
+  expect timeline.place_of(4) == "11:15:00.000 11:45:00.000"
+  expect timeline_of([bells]).place_of(4) is none
+}
+
+test "drift moves a clip's start, and changes its length" {
+  timeline = timeline_of([clap, kiss])
+  expect timeline.status(1) == :synchronized
+  expect timeline.place_of(2) == "10:30:00.000 11:29:59.820"
+  expect timeline.place_of(3) == "12:29:59.640 13:29:59.460"
+}
+
+test "a device whose place is in doubt says so" {
+  expect timeline_of([clap, "Kiss, Main A2 45000, Side B1 18"]).status(1) == :disputed
+  expect timeline_of([clap, bells, "Toast, Side B1 170000, Sound S1 33600000"]).status(2)
+    == :relative_drift
+}
+
+test "an entry for a frame, a clip or a device that isn't in the list links nothing" {
+  timeline = timeline_of(["Clap, Main A1 0, Side B1 180000, Sound S9 0, Phone P1 0"])
+  expect timeline.devices == ["Main", "Side", "Sound", "Drone", "Phone"]
+  expect timeline.state(Cell { moment: 0, device: each(1, 2, 4) }) == :stale
+  expect timeline.statuses()[1..].all(status => status == :unsynchronized)
+}
+
+test "two rates agree at both ends of a ten-hour clip, with no drift" {
+  long = clips_of(
+    "device,clip,start,frames,rate\nMain,A,0:00:00,999999,25\nSide,B,1:00:00,1200000,29.97"
+  )
+  timeline = Timeline.of(long, sheet_of([
+    "First, Main A 0, Side B 0",
+    "Last, Main A 900900, Side B 1080000",
+  ]))
+  expect timeline.sync.clocks[1]?.drift?.gain == 0
+  expect timeline.place_of(1) == "00:00:00.000 11:07:20.000"
+}
