@@ -15,6 +15,8 @@ pub data Drift {
   is_relative: Bool = false,
 }
 
+pub fn Drift.ppm(self) -> F64 { F64(@gain) / 1000.0 }
+
 // When the device's clock showed `anchor`, it was `offset` ahead of the reference clock.
 pub data DeviceClock { anchor: Reading = 0, offset: Int = 0, drift: Drift? = none }
 

@@ -9,6 +9,7 @@ import terminal
 import extra/term_ui as ui
 import ./app { App }
 import ./folder
+import ./sheet { Sheet }
 import ./view
 
 // Puts the clips that FOLDER/clips.csv lists on one common timeline.
@@ -37,7 +38,8 @@ fn report(message: Str) -> u8 { io.report(1, "clocktable: {system.unquoted_line(
 fn main() -> u8 {
   options = cli.read<Options>("clocktable") catch e { return cli.report(e) }
   path = options.folder.path()
-  var app = App { clips: folder.read_clips(path) catch e { return report(e.message) } }
+  clip_list = folder.read_clips(path) catch e { return report(e.message) }
+  var app = App.new(clip_list, Sheet { reference: clip_list[0].device })
   ending = run_on_screen(edit app) catch e { return report("can't use the terminal: {e}") }
 
   match ending {

@@ -84,6 +84,42 @@ pub fn Timeline.state(self, cell: Cell) -> CellState {
   if @sync.clocks[cell.device] is none { :unlinked } else { :judged(@sync.verdict(cell)) }
 }
 
+// The entries that disagree or are stale, row by row.
+pub fn Timeline.highlighted(self) -> List<Cell> {
+  var cells = List<Cell>()
+  for moment in 0..@sheet.moments.size {
+    for device in 0..@devices.size {
+      cell = Cell { moment, device }
+      state = @state(cell)
+      if state is :stale or (state is :judged(verdict) and verdict.is_highlighted) {
+        cells.push(cell)
+      }
+    }
+  }
+
+  cells
+}
+
+// How much later than its moment's trusted entries this one lands.
+pub fn Timeline.error_of(self, cell: Cell) -> Int? {
+  clock = try @sync.clocks[cell.device]
+  clock.common_time(try @readings.rows[cell.moment][cell.device]) - try @sync.time_of(cell.moment)
+}
+
+// The frame in which the device should have caught the moment, if it was recording then.
+pub fn Timeline.expected_entry(self, cell: Cell) -> Entry? {
+  time = try @sync.time_of(cell.moment)
+  for at, clip in @clips {
+    if @spans[at] is some(span) and span.has(time) and clip.device == @devices[cell.device] {
+      nearest = clip.frames.mul_div(time - span.start, span.length(), :half_up)
+        else panic("it's a share of the clip")
+      return Entry { clip: clip.name, frame: min(nearest, clip.frames - 1) }
+    }
+  }
+
+  none
+}
+
 pub table Status | text: Str {
   reference      | "reference"
   synchronized   | "synchronized"

@@ -67,25 +67,42 @@ fn below(digits: Str, limit: Int) -> Int? {
   if number < limit { number } else { none }
 }
 
-// Writes a time on a clock, such as "2026-06-20 14:03:22.480".
+// Writes a time on a clock to the nearest millisecond, such as "2026-06-20 14:03:22.480".
 pub fn full_text(reading: Int) -> Text {
-  if is_undated(reading) { return clock_text(reading) }
-  "{time.Date.from_day_number(reading.floor_div(day))} {clock_text(reading)}"
+  shown = rounded(reading)
+  if is_undated(shown) { return length_text(shown) }
+  "{time.Date.from_day_number(shown.floor_div(day))} {length_text(shown.floor_mod(day))}"
 }
 
 // The same, without the date.
 pub fn clock_text(reading: Int) -> Text {
-  length_text(if is_undated(reading) { reading } else { reading.floor_mod(day) })
+  shown = rounded(reading)
+  length_text(if is_undated(shown) { shown } else { shown.floor_mod(day) })
 }
+
+// The hour and the minute alone.
+pub fn minute_text(reading: Int) -> Text { clock_text(reading).cut_last(':').0 }
 
 fn is_undated(reading: Int) -> Bool { reading.abs() < undated_hours * hour }
 
+fn rounded(exact: Int) -> Int {
+  (exact + millisecond / 2).floor_div(millisecond) * millisecond
+}
+
 // Writes a length of time, such as "00:12:30.040".
 pub fn length_text(length: Int) -> Text {
+  size = rounded(length.abs())
   sign = if length < 0 { "-" } else { "" }
-  "{sign}{seconds_text(length.abs() / second)}.{(length.abs() % second / millisecond).zero_pad(3)}"
+  "{sign}{seconds_text(size / second)}.{(size % second / millisecond).zero_pad(3)}"
 }
 
 fn seconds_text(seconds: Int) -> Text {
   [seconds / 3600, seconds / 60 % 60, seconds % 60].map(field => field.zero_pad(2)).join(":")
+}
+
+// Writes a length of time in seconds, such as "750.040", cut off after one to six places.
+pub fn decimal_seconds(length: Int, places: Size) -> Text {
+  require length >= 0
+
+  "{length / second}.{(length % second).zero_pad(6).first_bytes(places)}"
 }

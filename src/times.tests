@@ -11,6 +11,10 @@ test "a time may have a fraction and a date" {
   expect reread("1904-01-01 23:59:59.999") == "1904-01-01 23:59:59.999"
 }
 
+test "a microsecond before midnight is shown as the next day" {
+  expect reread("2026-06-20 23:59:59.999999") == "2026-06-21 00:00:00.000"
+}
+
 test "a time with no date carries on past midnight, both ways" {
   expect reread("25:30:00") == "25:30:00.000"
   expect full_text(-90 * second) == "-00:01:30.000"
@@ -39,10 +43,10 @@ test "so is a date that no clock shows" {
     is none
 }
 
-test "a time reads back from its text, to the millisecond" (reading: Reading) {
+test "a time reads back from its text, to the nearest millisecond" (reading: Reading) {
   // A clip can't start at a negative time, which is how the days just before 1970 are written.
-  if reading >= 0 or not is_undated(reading) {
-    expect parse(full_text(reading), pal) == reading.floor_div(millisecond) * millisecond
+  if reading >= 0 or not is_undated(rounded(reading)) {
+    expect parse(full_text(reading), pal) == (reading + 500).floor_div(millisecond) * millisecond
   }
 }
 

@@ -1,36 +1,39 @@
-// What the screen shows, and what each key does.
+// What surrounds every screen, and the keys that work on all of them.
 import extra/term_ui as ui
-import ./app { App }
-import ./times
-
-const clip_columns = [
-  ui.TableColumn { title: "Device" },
-  ui.TableColumn { title: "Clip" },
-  ui.TableColumn { title: "Start" },
-  ui.TableColumn { title: "Frames" },
-  ui.TableColumn { title: "Rate" },
-]
+import extra/tui { Style }
+import ./app { App, Screen }
+import ./clips_screen
+import ./moments_screen
+import ./styles
 
 pub fn show(edit app: App) {
-  app.clip_row = ui.table_list(
-    "clips",
-    clip_columns,
-    app.clips.size,
-    app.clip_row,
-    (row, column) => {
-      clip = app.clips[row]
-      ui.label(
-        [
-          clip.device,
-          clip.name,
-          times.clock_text(clip.start),
-          "{clip.frames}",
-          clip.rate.text(),
-        ][column]
-      )
-    },
-  )
+  title_bar(app)
+  ui.column(height: :fill, () => match app.screen {
+    :moments => moments_screen.show(edit app)
+    :clips => clips_screen.show(edit app)
+  })
 
+  if ui.is_pressed(:tab, help: "screen") { app.turn_screen(1) }
+  if ui.is_pressed(:tab, mods: :shift) { app.turn_screen(-1) }
   if ui.is_pressed(:char('q'), help: "quit") { ui.quit() }
   ui.key_help()
+}
+
+fn title_bar(app: App) {
+  unsynchronized = app.timeline.sync.clocks.count(clock => clock is none)
+  highlighted = app.timeline.highlighted().size
+  ui.row(gap: 1, () => {
+    for screen in Screen.all {
+      ui.label(" {screen.title} ", style: Style { bold: true, reverse: screen == app.screen })
+    }
+
+    ui.spacer()
+    if highlighted > 0 {
+      ui.label("{highlighted.with_noun("entry", "entries")} to check ", style: styles.bad)
+    }
+
+    if unsynchronized > 0 {
+      ui.label("{unsynchronized} unsynchronized", style: styles.bad)
+    }
+  })
 }

@@ -1,0 +1,38 @@
+// Every clip, with its place on the reference clock.
+import extra/term_ui as ui
+import ./app { App }
+import ./styles
+import ./timeline { Timeline }
+import ./times
+
+const columns = [
+  ui.TableColumn { title: "Device" },
+  ui.TableColumn { title: "Clip" },
+  ui.TableColumn { title: "Rate", width: :fixed(11) },
+  ui.TableColumn { title: "Starts", width: :fixed(12) },
+  ui.TableColumn { title: "Ends", width: :fixed(12) },
+  ui.TableColumn { title: "Clock", width: :fixed(14) },
+]
+
+pub fn show(edit app: App) {
+  app.clip_row = ui.table_list(
+    "clips",
+    columns,
+    app.timeline.clips.size,
+    app.clip_row,
+    (row, column) => cell(app.timeline.value, row, column),
+  )
+}
+
+fn cell(timeline: Timeline, row: Size, column: Size) {
+  clip = timeline.clips[row]
+  status = timeline.status(timeline.device_of(clip))
+  match column {
+    0 => ui.label(clip.device)
+    1 => ui.label(clip.name)
+    2 => ui.label(clip.rate.text())
+    3 => ui.label(timeline.spans[row].map(span => times.clock_text(span.start)) else "")
+    4 => ui.label(timeline.spans[row].map(span => times.clock_text(span.end)) else "")
+    else => ui.label(status.text, style: styles.of_status(status))
+  }
+}
