@@ -1,7 +1,8 @@
 // The state of the interface, and what the user can do to it. Nothing here draws or uses files.
+import unicode
 import ./clips { Clip }
 import ./grid { Cell }
-import ./sheet { Sheet }
+import ./sheet { Entry, SharedMoment, Sheet, Tolerance }
 import ./timeline { Timeline }
 
 pub table Screen | title: Str {
@@ -9,12 +10,29 @@ pub table Screen | title: Str {
   clips          | "Clips"
 }
 
+pub table Field | prompt: Str     | placeholder: Str {
+  new_moment    | "Name:"         | "such as First kiss"
+  moment_name   | "Name:"         | ""
+  frame         | "Frame:"        | "the clip's first is 0"
+  tolerance     | "Milliseconds:" | ""
+}
+
+// An open dialog. For a frame, `clip` is a position among the clips of the cursor's device.
+pub data Form { field: Field, typed: Text = "", clip: Size = 0, problem: Text = "" }
+
+data Refusal { reason: Text }
+
 pub data App {
   // It's frozen because the event loop copies the App for every key.
   timeline: Frozen<Timeline>,
   screen: Screen = :moments,
   cursor: Cell = Cell { moment: 0, device: 0 },
   clip_row: Size = 0,
+  form: Form? = none,
+  // A message that's shown until the next key.
+  notice: Text = "",
+  // The sheet and the cursor before each change, for undo.
+  earlier: List<(Frozen<Sheet>, Cell)> = [],
 }
 
 pub fn App.new(take clip_list: List<Clip>, take sheet: Sheet) -> App {
@@ -40,7 +58,111 @@ pub fn App.move(edit self, down: Int, right: Int) {
 
 pub fn App.make_reference(edit self) { @change(Sheet { ..@sheet(), reference: @device() }) }
 
-fn App.change(edit self, take sheet: Sheet) { @show(@timeline.clips, sheet) }
+pub fn App.ask_for_new_moment(edit self) { @form = Form { field: :new_moment } }
+
+pub fn App.ask_for_name(edit self) {
+  @form = Form { field: :moment_name, typed: @sheet().moments[@cursor.moment].name }
+}
+
+pub fn App.ask_for_tolerance(edit self) {
+  @form = Form { field: :tolerance, typed: "{@sheet().tolerance_ms}" }
+}
+
+// Opens the cursor's cell at its entry's clip, or else at the clip that was running at that moment.
+// If the user began by typing a digit, that replaces the old frame.
+pub fn App.ask_for_frame(edit self, digit: Char?) {
+  choices = @timeline.clips_on(@cursor.device)
+  if choices.is_empty() {
+    @notice = "The clip list has no clips from {@device()}."
+    return
+  }
+
+  entry = @timeline.entry(@cursor)
+  likely = entry else @timeline.expected_entry(@cursor)
+  @form = Form {
+    field: :frame,
+    typed: digit.map(first => "{first}") else entry.map(known => "{known.frame}") else "",
+    clip: choices.find_where(at => likely?.clip == @timeline.clips[at].name) else 0,
+  }
+}
+
+// Closes the dialog and makes its change, or leaves it open and says what's wrong.
+pub fn App.submit(edit self) {
+  form = @form.take() else panic("only an open dialog is submitted")
+  changed = @sheet_after(form) catch refusal {
+    @form = Form { ..form, problem: refusal.reason }
+    return
+  }
+
+  @change(changed)
+  if form.field is :new_moment { @move(1, 0) }
+}
+
+fn App.sheet_after(self, form: Form) -> Sheet {
+  var sheet = copy @timeline.sheet
+  typed = unicode.trim(form.typed)
+  match form.field {
+    :new_moment => {
+      below_cursor = min(@cursor.moment + 1, sheet.moments.size)
+      sheet.moments.insert(below_cursor, SharedMoment { name: read_name(typed) })
+    }
+    :moment_name => sheet.moments[@cursor.moment].name = read_name(typed)
+    :frame => {
+      clip = @timeline.clips[@timeline.clips_on(@cursor.device)[form.clip]]
+      sheet.moments[@cursor.moment].entries[@device()] = read_entry(clip, typed)
+    }
+    :tolerance => sheet.tolerance_ms = read_tolerance(typed)
+  }
+
+  sheet
+}
+
+fn read_name(typed: Str) -> Text {
+  if typed.is_empty() { fail Refusal { reason: "A moment needs a name." } }
+  typed
+}
+
+fn read_entry(clip: Clip, typed: Str) -> Entry {
+  if typed.to_int() is some(frame) and 0 <= frame < clip.frames {
+    return Entry { clip: clip.name, frame }
+  }
+
+  fail Refusal { reason: "{clip.name} has frames 0 to {clip.frames - 1}." }
+}
+
+fn read_tolerance(typed: Str) -> Tolerance {
+  if typed.to_int() is some(number) and Tolerance.of(number) is some(tolerance) { return tolerance }
+  fail Refusal { reason: "Type a whole number of milliseconds, from 1 up to a day's worth." }
+}
+
+pub fn App.erase_entry(edit self) {
+  var sheet = copy @timeline.sheet
+  sheet.moments[@cursor.moment].entries.retain((device, _) => device != @device())
+  @change(sheet)
+}
+
+pub fn App.delete_moment(edit self) {
+  var sheet = copy @timeline.sheet
+  deleted = sheet.moments.remove(@cursor.moment)
+  @change(sheet)
+  @notice = "Deleted {deleted.name}. Press u to bring it back."
+}
+
+pub fn App.undo(edit self) {
+  (sheet, cursor) = @earlier.pop() else {
+    @notice = "There's nothing to undo."
+    return
+  }
+
+  @cursor = cursor
+  @show(@timeline.clips, sheet.value)
+}
+
+fn App.change(edit self, take sheet: Sheet) {
+  if sheet == @sheet() { return }
+  @earlier.push((Frozen.of(@sheet()), @cursor))
+  @show(@timeline.clips, sheet)
+}
 
 fn App.show(edit self, take clip_list: List<Clip>, take sheet: Sheet) {
   @timeline = Frozen.of(Timeline.of(clip_list, sheet))

@@ -30,6 +30,21 @@ pub fn show(edit app: App) {
   if ui.is_pressed(:page_up) { app.move(-page, 0) }
   if ui.is_pressed(:page_down) { app.move(page, 0) }
   if ui.is_pressed(:char('r')) { app.make_reference() }
+  if ui.is_pressed(:char('t')) { app.ask_for_tolerance() }
+  if ui.is_pressed(:char('a'), help: "add") { app.ask_for_new_moment() }
+  if not app.sheet().moments.is_empty() { row_keys(edit app) }
+  if ui.is_pressed(:char('u'), help: "undo") { app.undo() }
+}
+
+fn row_keys(edit app: App) {
+  if ui.is_pressed(:enter, help: "frame") { app.ask_for_frame(none) }
+  for digit in "0123456789".chars {
+    if ui.is_pressed(:char(digit)) { app.ask_for_frame(digit) }
+  }
+
+  if ui.is_pressed(:delete) or ui.is_pressed(:backspace) { app.erase_entry() }
+  if ui.is_pressed(:char('n')) { app.ask_for_name() }
+  if ui.is_pressed(:char('d')) { app.delete_moment() }
 }
 
 // Which devices are on the screen, and how wide the column before them is.

@@ -72,6 +72,16 @@ fn place(clip: Clip, found: DeviceClock?) -> Span? {
 
 pub fn Timeline.device_of(self, clip: Clip) -> Size { column_of(@devices, clip.device) }
 
+// The positions of a device's clips, in the order in which it recorded them.
+pub fn Timeline.clips_on(self, device: Size) -> List<Size> {
+  var positions = List<Size>()
+  for at, clip in @clips {
+    if clip.device == @devices[device] { positions.push(at) }
+  }
+
+  positions.sorted_by(at => @clips[at].start)
+}
+
 pub fn Timeline.entry(self, cell: Cell) -> Entry? {
   @sheet.moments[cell.moment].entries.get(@devices[cell.device])
 }

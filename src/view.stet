@@ -3,10 +3,16 @@ import extra/term_ui as ui
 import extra/tui { Style }
 import ./app { App, Screen }
 import ./clips_screen
+import ./dialogs
 import ./moments_screen
 import ./styles
 
 pub fn show(edit app: App) {
+  ui.intercept_keys(_ => {
+    app.notice.clear()
+    false
+  })
+
   title_bar(app)
   ui.column(height: :fill, () => match app.screen {
     :moments => moments_screen.show(edit app)
@@ -16,7 +22,9 @@ pub fn show(edit app: App) {
   if ui.is_pressed(:tab, help: "screen") { app.turn_screen(1) }
   if ui.is_pressed(:tab, mods: :shift) { app.turn_screen(-1) }
   if ui.is_pressed(:char('q'), help: "quit") { ui.quit() }
+  if not app.notice.is_empty() { ui.text(app.notice, style: styles.doubtful) }
   ui.key_help()
+  dialogs.show(edit app)
 }
 
 fn title_bar(app: App) {

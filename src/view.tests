@@ -3,6 +3,8 @@ import ./helpers { bells, clap, clip_csv, clips_of, kiss, sheet_of }
 
 const down = "\x1b[B"
 const right = "\x1b[C"
+const backspace = "\x7f"
+const escape = "\x1b"
 
 fn app_with(moments: [Str]) -> App { App.new(clips_of(clip_csv), sheet_of(moments)) }
 
@@ -70,4 +72,64 @@ test "every screen can be drawn at any size" (columns: u8, rows: u8, screen: Scr
   var app = App { ..app_with([clap, kiss, bells]), screen }
   var session = ui.Session.new((Int(columns), Int(rows)))
   _ = render(edit session, edit app)
+}
+
+test "moments and frames are typed in, and the running clip is offered first" {
+  var app = app_with([])
+  _ = app.press("aClap\r45000\r{right}0\raKiss\r18{down}\r\x1b[D")
+  expect app.press("\r").contains("The others put it near A2, frame 45009.")
+  expect app.press("45000\r").contains("+50.0 ppm")
+  expect app.sheet() == sheet_of([clap, kiss])
+}
+
+test "a new moment goes below the cursor" {
+  var app = app_with([clap, kiss])
+  _ = app.press("aquiet vows\rn!\r")
+  expect app.sheet() == sheet_of([clap, "quiet vows!", kiss])
+}
+
+test "what's refused stays in its dialog, and Esc changes nothing" {
+  (keys, problem) = each(
+    ("90000\r", "A1 has frames 0 to 89999."),
+    ("\rx\r", "Frame: 45000x"),
+    ("a \r", "A moment needs a name."),
+    ("t{backspace}{backspace}0\r", "Type a whole number"),
+  )
+  var app = app_with([clap])
+  expect app.press(keys).contains(problem)
+  _ = app.press(escape)
+  expect app.form is none and app.sheet() == sheet_of([clap])
+}
+
+test "a wider tolerance settles a small dispute" {
+  var app = app_with([clap, "Again, Main A1 45100, Side B1 220"])
+  expect app.press("").contains("4 entries to check")
+  expect not app.press("t0\r").contains("to check")
+}
+
+test "each change can be undone" {
+  var app = app_with([clap, kiss])
+  _ = app.press(right + each("d", backspace, "7\r", "r", "t0\r", "aVows\r", "n2\r"))
+  expect app.sheet() != sheet_of([clap, kiss])
+  _ = app.press("u")
+  expect app.sheet() == sheet_of([clap, kiss])
+  expect app.press("u").contains("There's nothing to undo.")
+  expect not app.press(down).contains("There's nothing to undo.")
+}
+
+test "erasing the only link marks everything beyond it as unsynchronized" {
+  expect screen_after([clap, bells], backspace)
+    .contains("reference unsynchronized unsynchronized unsynchronized")
+}
+
+test "no keys move the cursor off the table" (choices: List<u8>) {
+  var app = app_with([clap, "Toast, Phone P1 7"]), session = ui.Session.new((80, 24))
+  _ = render(edit session, edit app)
+  for choice in choices {
+    events = session.active_events()
+    session.send_event(events[choice % events.size])
+    _ = render(edit session, edit app)
+    expect app.cursor.device < app.timeline.devices.size
+    expect app.cursor.moment < max(app.sheet().moments.size, 1)
+  }
 }

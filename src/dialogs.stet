@@ -1,0 +1,65 @@
+// The dialogs in which the user types a name, a frame or the tolerance.
+import extra/term_ui as ui
+import ./app { App, Form }
+import ./explain
+import ./styles
+import ./times
+
+pub fn show(edit app: App) {
+  var form = app.form else return
+  var is_submitted = false, is_canceled = false
+  ui.dialog("form", title(app, form), width: :fixed(64), () => {
+    match form.field {
+      :new_moment | :moment_name => {}
+      :frame => clip_list(app, edit form)
+      :tolerance => ui.text("How many milliseconds apart may two entries of a moment be?")
+    }
+
+    ui.row(gap: 1, () => {
+      ui.label(form.field.prompt, style: styles.heading)
+      is_submitted = ui.text_input("typed", edit form.typed, placeholder: form.field.placeholder)
+    })
+
+    ui.text(form.problem, style: styles.bad)
+    ui.label("enter accept · esc cancel", style: styles.muted)
+    is_canceled = ui.is_pressed(:escape)
+  })
+
+  app.form = if is_canceled { none } else { form }
+  if is_submitted { app.submit() }
+}
+
+fn title(app: App, form: Form) -> Text {
+  match form.field {
+    :new_moment => "New moment"
+    :moment_name => "Rename the moment"
+    :frame => "{app.sheet().moments[app.cursor.moment].name}, on {app.device()}"
+    :tolerance => "Tolerance"
+  }
+}
+
+fn clip_list(app: App, edit form: Form) {
+  choices = app.timeline.clips_on(app.cursor.device)
+  ui.label("Choose the clip with Up and Down.", style: styles.muted)
+  form.clip = ui.list(
+    "clips",
+    choices.size,
+    form.clip,
+    takes_focus: false,
+    height: :fixed(min(choices.size, 8)),
+    at => {
+      clip = app.timeline.clips[choices[at]]
+      ui.row(gap: 1, () => {
+        ui.label(clip.name, width: :fill)
+        ui.label(times.clock_text(clip.start))
+        ui.label(clip.frames.with_noun("frame", "frames"), align: :right, width: :fixed(20))
+      })
+    },
+  )
+
+  ui.separator()
+  if app.timeline.state(app.cursor) is :empty | :judged(:outvoted)
+      and app.timeline.expected_entry(app.cursor) is some(expected) {
+    ui.text("The others put it near {explain.place(expected)}.", style: styles.muted)
+  }
+}
