@@ -158,6 +158,11 @@ pub fn App.undo(edit self) {
   @show(@timeline.clips, sheet.value)
 }
 
+pub fn App.replace_clips(edit self, take clip_list: List<Clip>) {
+  @notice = "Loaded {clip_list.size.with_noun("clip", "clips")}."
+  @show(clip_list, @sheet())
+}
+
 fn App.change(edit self, take sheet: Sheet) {
   if sheet == @sheet() { return }
   @earlier.push((Frozen.of(@sheet()), @cursor))

@@ -1,13 +1,41 @@
 // The files in a wedding's folder.
 import io
 import ./clips { Clip }
+import ./sheet { Sheet }
 
 // What went wrong, in words for the user.
 pub data Trouble { message: Text }
 
+fn trouble(error: io.Error) -> Trouble { Trouble { message: "{error.unquoted()}" } }
+
+// Keeps out a second copy of the program, whose saves would overwrite this one's.
+pub fn lock(folder: Path) -> io.Lock {
+  io.lock("{folder}/", 0s) catch e {
+    if e.reason is :busy {
+      fail Trouble { message: "that folder is already open in another terminal" }
+    }
+
+    fail trouble(e)
+  }
+}
+
 pub fn read_clips(folder: Path) -> List<Clip> {
-  text = io.read_text("{folder}/clips.csv") catch e { fail Trouble { message: "{e.unquoted()}" } }
+  text = io.read_text("{folder}/clips.csv") catch e { fail trouble(e) }
   clips.parse(text) catch e {
     fail Trouble { message: "clips.csv, line {e.line}: {e.problem}" }
   }
+}
+
+// Returns none if nothing has been saved yet.
+pub fn read_sheet(folder: Path) -> Sheet? {
+  bytes = io.read("{folder}/moments.json") catch e {
+    if e.reason is :missing { return none }
+    fail trouble(e)
+  }
+
+  Sheet.from_json(bytes) catch e { fail Trouble { message: "can't read moments.json: {e}" } }
+}
+
+pub fn save_sheet(folder: Path, sheet: Sheet) {
+  io.save("{folder}/moments.json", sheet.to_json()) catch e { fail trouble(e) }
 }

@@ -7,10 +7,8 @@ import screen_io { ScreenIo }
 import system
 import terminal
 import extra/term_ui as ui
-import ./app { App }
-import ./folder
-import ./sheet { Sheet }
-import ./view
+import ./folder { Trouble }
+import ./workspace { Workspace }
 
 // Puts the clips that FOLDER/clips.csv lists on one common timeline.
 data Options { folder: cli.File }
@@ -20,11 +18,13 @@ Options is cli.Cli { folder as "FOLDER" }
 // How long the program has to finish after a signal such as SIGTERM.
 const time_to_stop = 5s
 
+const ui_options = ui.Options { uses_mouse: false, uses_alt: false }
+
 // Takes over the terminal, runs the view until it ends, and then puts the terminal back.
-fn run_on_screen(edit app: App) -> ui.Ending {
+fn run_on_screen(edit workspace: Workspace, path: Path) -> ui.Ending {
   (ending, received) = terminal.full_screen(time_to_stop, screen => with ScreenIo = screen.io() {
-    ui.run(edit app, (edit draft, edit provider) => with ui.View = edit provider {
-      view.show(edit draft)
+    ui.run(edit workspace, ui_options, (edit draft, edit provider) => with ui.View = edit provider {
+      draft.show(path)
     })
   })
 
@@ -33,14 +33,30 @@ fn run_on_screen(edit app: App) -> ui.Ending {
   ending
 }
 
-fn report(message: Str) -> u8 { io.report(1, "clocktable: {system.unquoted_line(message)}") }
+fn run(path: Path) -> ui.Ending {
+  _lock = folder.lock(path)
+  var workspace = Workspace.open(path)
+  ending = run_on_screen(edit workspace, path) catch e {
+    save_or_print(edit workspace, path)
+    fail Trouble { message: "can't use the terminal: {e}" }
+  }
+
+  save_or_print(edit workspace, path)
+  ending
+}
+
+fn save_or_print(edit workspace: Workspace, path: Path) {
+  workspace.save(path) catch e {
+    Console.print(workspace.app.sheet().to_json())
+    fail Trouble { message: "can't save the table, so it's printed above: {e.message}" }
+  }
+}
 
 fn main() -> u8 {
   options = cli.read<Options>("clocktable") catch e { return cli.report(e) }
-  path = options.folder.path()
-  clip_list = folder.read_clips(path) catch e { return report(e.message) }
-  var app = App.new(clip_list, Sheet { reference: clip_list[0].device })
-  ending = run_on_screen(edit app) catch e { return report("can't use the terminal: {e}") }
+  ending = run(options.folder.path()) catch e {
+    return io.report(1, "clocktable: {system.unquoted_line(e.message)}")
+  }
 
   match ending {
     :quit => 0

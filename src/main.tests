@@ -1,7 +1,7 @@
 // These tests run the real main on a simulated machine.
 import extra/tui
 import server/scenarios {
-  CommandResult, HostProcess, becomes_true, run_command, start_command, write_file,
+  CommandResult, HostProcess, becomes_true, read_file, run_command, start_command, write_file,
 }
 
 const clip_list =
@@ -45,8 +45,74 @@ test "q is a success, and Ctrl-C isn't" with scenarios {
 test "it says why it can't start" with scenarios {
   with_wedding(() => {
     expect run_command("day").stderr.starts_with("clocktable: can't use the terminal")
-    expect run_command("night") == refusal("night/clips.csv: no such file or folder")
+    expect run_command("night") == refusal("night/: no such file or folder")
     write_file("day/clips.csv", "camera\n")
     expect run_command("day") == refusal("clips.csv, line 1: there's no column named device")
+  })
+}
+
+test "what's typed is there after the program is killed" with scenarios {
+  with_wedding(() => {
+    first = start()
+    press(first, "aClap\r25\r\x1b[C50\r", "+03:00:01.000")
+    first.signal(each(:kill, :term))
+    _ = first.wait_for_exit(10s)
+    press(start(), "", "+03:00:01.000")
+  })
+}
+
+test "a second copy can't open the folder until the first has quit" with scenarios {
+  with_wedding(() => {
+    first = start()
+    expect run_command("day") == refusal("that folder is already open in another terminal")
+    first.type_text("aVows\rq")
+    expect first.wait_for_exit(5s) == 0
+    press(start(), "", "Vows")
+  })
+}
+
+test "a damaged table is refused and left alone" with scenarios {
+  damaged = each("", `{"reference":"Main","tolerance_ms":0}`, `{"reference":"Main","momnets":[]}`)
+  with_wedding(() => {
+    write_file("day/moments.json", damaged)
+    expect run_command("day").stderr.starts_with("clocktable: can't read moments.json")
+    expect read_file("day/moments.json") == damaged
+  })
+}
+
+test "l loads the clip list again, unless it has a mistake" with scenarios {
+  with_wedding(() => {
+    program = start()
+    press(program, "aClap\r25\r\x1b[C50\r", "+03:00:01.000")
+    write_file("day/clips.csv", clip_list.replace("13:00", "14:00"))
+    press(program, "l", "+04:00:01.000")
+    write_file("day/clips.csv", clip_list.replace("13:00", "noon"))
+    press(program, "l", "Not loaded: clips.csv, line 3")
+    expect screen(program).contains("+04:00:01.000")
+  })
+}
+
+fn set_free_space(bytes: Size) {
+  scenarios.main_host().edit_disk(disk => disk.free_bytes = bytes)
+}
+
+test "a save that fails is reported, and tried again" with scenarios {
+  with_wedding(() => {
+    program = start()
+    set_free_space(0)
+    press(program, "aVows\r", "NOT SAVED")
+    set_free_space(1 << 20)
+    expect becomes_true(5s, () => not screen(program).contains("NOT SAVED"))
+    expect read_file("day/moments.json") is some(saved) and saved.contains("Vows")
+  })
+}
+
+test "a table that can't be saved is printed at the end" with scenarios {
+  with_wedding(() => {
+    program = start()
+    set_free_space(0)
+    program.type_text("aVows\rq")
+    expect program.wait_for_exit(5s) == 1
+    expect program.terminal_output().contains(`"name": "Vows"`)
   })
 }
