@@ -7,6 +7,7 @@ import ./timeline { Timeline }
 
 pub table Screen | title: Str {
   moments        | "Moments"
+  coverage       | "Coverage"
   clips          | "Clips"
 }
 
@@ -27,6 +28,7 @@ pub data App {
   timeline: Frozen<Timeline>,
   screen: Screen = :moments,
   cursor: Cell = Cell { moment: 0, device: 0 },
+  part_row: Size = 0,
   clip_row: Size = 0,
   form: Form? = none,
   // A message that's shown until the next key.
@@ -54,6 +56,20 @@ pub fn App.move(edit self, down: Int, right: Int) {
     moment: max(min(@cursor.moment + down, @sheet().moments.size - 1), 0),
     device: max(min(@cursor.device + right, @timeline.devices.size - 1), 0),
   }
+}
+
+// After the last gap, this goes round to the first.
+pub fn App.go_to_next_gap(edit self) {
+  count = @timeline.parts.size
+  for step in 1..=count {
+    row = (@part_row + step) % count
+    if @timeline.cover(@timeline.parts[row]) is :gap {
+      @part_row = row
+      return
+    }
+  }
+
+  @notice = "There are no gaps."
 }
 
 pub fn App.make_reference(edit self) { @change(Sheet { ..@sheet(), reference: @device() }) }
@@ -172,6 +188,7 @@ fn App.change(edit self, take sheet: Sheet) {
 fn App.show(edit self, take clip_list: List<Clip>, take sheet: Sheet) {
   @timeline = Frozen.of(Timeline.of(clip_list, sheet))
 
-  // The table may have shrunk.
+  // The table and the day may have shrunk.
   @move(0, 0)
+  if @part_row >= @timeline.parts.size { @part_row = 0 }
 }

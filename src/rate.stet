@@ -44,6 +44,9 @@ pub fn Rate.text(self) -> Text {
   if @seconds == 1 { "{@frames}" } else { "{@frames}/{@seconds}" }
 }
 
+// No sound is recorded at a lower rate than this, and no wedding is filmed at one so high.
+pub fn Rate.is_sound(self) -> Bool { @frames >= 8000 * @seconds }
+
 // The microseconds that `count` frames take, which is also when frame number `count` begins.
 pub fn Rate.time_of(self, count: Size) -> i128 {
   // However many frames there are, this is less than a microsecond short of the exact time.

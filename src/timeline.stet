@@ -4,6 +4,7 @@ import ./clips { Clip }
 import ./coverage { Part, Span }
 import ./device_clock { DeviceClock }
 import ./grid { Cell, Grid, Row }
+import ./rate { Rate }
 import ./sheet { Entry, Sheet }
 import ./sync { Sync, Verdict }
 import ./times { Reading, millisecond }
@@ -20,9 +21,13 @@ pub type Timeline {
   // For each clip.
   pub readonly spans: List<Span?>,
   pub readonly parts: List<Part>,
+  // The common timeline's frame rate, which is that of the first clip with a picture.
+  pub readonly rate: Rate,
 }
 
 pub fn Timeline.of(take clip_list: List<Clip>, take sheet: Sheet) -> Timeline {
+  require not clip_list.is_empty()
+
   // A clip has a place only if a chain of shared moments leads from the reference to its device.
   claim result.spans.size == result.clips.size
   claim every at, clip in result.clips {
@@ -39,7 +44,18 @@ pub fn Timeline.of(take clip_list: List<Clip>, take sheet: Sheet) -> Timeline {
   found = Sync.of(readings, reference, sheet.tolerance_ms * millisecond)
   spans = clip_list.map(clip => place(clip, found.clocks[column_of(devices, clip.device)]))
   parts = coverage.split_day(spans)
-  Timeline { clips: clip_list, sheet, devices, reference, readings, sync: found, spans, parts }
+  rate = clip_list.first_where(clip => not clip.rate.is_sound())?.rate else clip_list[0].rate
+  Timeline {
+    clips: clip_list,
+    sheet,
+    devices,
+    reference,
+    readings,
+    sync: found,
+    spans,
+    parts,
+    rate,
+  }
 }
 
 // A device that has left the clip list keeps its column while the sheet mentions it.
@@ -147,4 +163,19 @@ pub fn Timeline.status(self, device: Size) -> Status {
   if @sync.disputed.any(cell => cell.device == device) { return :disputed }
   drift = clock.drift else return :offset_only
   if drift.is_relative { :relative_drift } else { :synchronized }
+}
+
+// From the start of the first synchronized clip to the end of the last.
+pub fn Timeline.whole_day(self) -> Span? {
+  Span { start: (try @parts.first()).span.start, end: (try @parts.last()).span.end }
+}
+
+// From best to worst. A seam has no picture, but is too short to have held a frame. Rounded start
+// times leave one where a camera has split a long recording into files.
+pub type Cover = picture | seam | sound_only | gap
+
+pub fn Timeline.cover(self, part: Part) -> Cover {
+  if part.clips.any(at => not @clips[at].rate.is_sound()) { return :picture }
+  if part.span.length() < @rate.time_of(1) { return :seam }
+  if part.clips.is_empty() { :gap } else { :sound_only }
 }

@@ -55,3 +55,16 @@ test "two rates agree at both ends of a ten-hour clip, with no drift" {
   expect timeline.sync.clocks[1]?.drift?.gain == 0
   expect timeline.place_of(1) == "00:00:00.000 11:07:20.000"
 }
+
+test "a missing frame is a gap, and less than a frame is a seam" {
+  split = clips_of("""
+    device,clip,start,frames,rate
+    Main,S,0:00:09,48000,48000
+    Main,A,0:00:10,25,25
+    Main,B,0:00:11.039,25,25
+    Main,C,0:00:12.079,25,25
+    """)
+  timeline = Timeline.of(split, sheet_of([]))
+  expect timeline.parts.map(part => timeline.cover(part))
+    == [:sound_only, :picture, :seam, :picture, :gap, :picture]
+}

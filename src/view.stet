@@ -3,6 +3,7 @@ import extra/term_ui as ui
 import extra/tui { Style }
 import ./app { App, Screen }
 import ./clips_screen
+import ./coverage_screen
 import ./dialogs
 import ./moments_screen
 import ./styles
@@ -16,6 +17,7 @@ pub fn show(edit app: App) {
   title_bar(app)
   ui.column(height: :fill, () => match app.screen {
     :moments => moments_screen.show(edit app)
+    :coverage => coverage_screen.show(edit app)
     :clips => clips_screen.show(edit app)
   })
 

@@ -133,3 +133,22 @@ test "no keys move the cursor off the table" (choices: List<u8>) {
     expect app.cursor.moment < max(app.sheet().moments.size, 1)
   }
 }
+
+test "the coverage screen lists each part's clips, and adds up the gaps" {
+  screen = screen_after([clap, bells], "\t{down}")
+  expect screen.contains("10:30:00.000 00:30:00.000 A1, B1")
+  expect screen.contains("11:30:00.000 00:15:00.000 sound only: S1")
+  expect screen.contains("picture 03:00:00.000 ▒ sound only 00:15:00.000 ░ 1 gap 00:15:00.000")
+  expect screen.contains("10:30:00.000 to 11:00:00.000: A1 (Main), B1 (Side)")
+  expect screen.contains("Drone unsynchronized")
+}
+
+test "g goes to the next gap, and round again" {
+  expect screen_after([clap, bells], each("\tg", "\tgg"))
+    .contains("11:45:00.000 to 12:00:00.000: no synchronized")
+}
+
+test "a gap of one second shows in the chart of a long day" {
+  var app = App.new(clips_of(clip_csv.replace("12:00:00", "11:00:01")), sheet_of([]))
+  expect app.press("\t").contains("█░")
+}
