@@ -39,3 +39,7 @@ pub fn read_sheet(folder: Path) -> Sheet? {
 pub fn save_sheet(folder: Path, sheet: Sheet) {
   io.save("{folder}/moments.json", sheet.to_json()) catch e { fail trouble(e) }
 }
+
+pub fn save_export(folder: Path, text: Str) {
+  io.save("{folder}/timeline.csv", text) catch e { fail trouble(e) }
+}

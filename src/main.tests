@@ -116,3 +116,17 @@ test "a table that can't be saved is printed at the end" with scenarios {
     expect program.terminal_output().contains(`"name": "Vows"`)
   })
 }
+
+test "x writes the timeline, or says why it can't" with scenarios {
+  with_wedding(() => {
+    program = start()
+    press(program, "x", "Wrote 2 clips to timeline.csv, 1 of them unsynchronized.")
+    press(program, "aClap\r25\r\x1b[C50\rx", "Wrote 2 clips to timeline.csv.")
+    set_free_space(0)
+    press(program, "x", "Not exported")
+    expect read_file("day/timeline.csv") is some(text)
+      and text.contains(
+        "Side,B1,offset only,,0.000000,3600.000000,0,90000,00:00:00:00,25,09:59:59.000"
+      )
+  })
+}

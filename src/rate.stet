@@ -55,3 +55,13 @@ pub fn Rate.time_of(self, count: Size) -> i128 {
 
   i128(count) * @seconds * second / @frames
 }
+
+// The number of the frame that begins nearest to a time, where frame 0 begins at time 0.
+pub fn Rate.nearest_frame(self, time: Int) -> i128 {
+  require time >= 0
+
+  // However late the time is, this is within half a frame of it.
+  claim 2 * (result * @seconds * second - time * @frames).abs() <= @seconds * second
+
+  (2 * i128(time) * @frames + @seconds * second) / (2 * @seconds * second)
+}

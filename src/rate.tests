@@ -23,3 +23,7 @@ test "ten hours of frames end on the exact microsecond" {
   expect ntsc.time_of(1) == 33_366
   expect ntsc.time_of(1_080_000) == 36_036 * second
 }
+
+test "a frame's time leads back to that frame" (frame: u32) {
+  expect ntsc.nearest_frame(Int(ntsc.time_of(frame))) == frame
+}

@@ -96,6 +96,12 @@ pub fn length_text(length: Int) -> Text {
   "{sign}{seconds_text(size / second)}.{(size % second / millisecond).zero_pad(3)}"
 }
 
+// Writes a frame's number as a timecode that drops no frames, such as "00:12:30:01".
+pub fn timecode(frame: i128, rate: Rate) -> Text {
+  base = timecode_base(rate)
+  "{seconds_text(Int(frame / base))}:{Int(frame % base).zero_pad(2)}"
+}
+
 fn seconds_text(seconds: Int) -> Text {
   [seconds / 3600, seconds / 60 % 60, seconds % 60].map(field => field.zero_pad(2)).join(":")
 }

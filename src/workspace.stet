@@ -1,6 +1,7 @@
 // Joins the interface to the wedding's folder.
 import extra/term_ui as ui
 import ./app { App }
+import ./export
 import ./folder
 import ./sheet { Sheet }
 import ./styles
@@ -34,6 +35,10 @@ pub fn Workspace.show(edit self, path: Path) {
     @reload(path) catch e { @app.notice = "Not loaded: {e.message}" }
   }
 
+  if ui.is_pressed(:char('x'), help: "export") {
+    @export(path) catch e { @app.notice = "Not exported: {e.message}" }
+  }
+
   // Each change is saved at once. After a failure the work goes on, under a warning.
   if @saved is not none or ui.every("retry", retry_interval) {
     @save(path) catch e { @save_problem = e.message }
@@ -43,3 +48,11 @@ pub fn Workspace.show(edit self, path: Path) {
 }
 
 fn Workspace.reload(edit self, path: Path) { @app.replace_clips(folder.read_clips(path)) }
+
+fn Workspace.export(edit self, path: Path) {
+  timeline = @app.timeline.value
+  folder.save_export(path, export.to_csv(timeline))
+  unplaced = timeline.spans.count(span => span is none)
+  warning = if unplaced > 0 { ", {unplaced} of them unsynchronized" } else { "" }
+  @app.notice = "Wrote {timeline.clips.size.with_noun("clip", "clips")} to timeline.csv{warning}."
+}
