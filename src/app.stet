@@ -31,6 +31,7 @@ pub data App {
   part_row: Size = 0,
   clip_row: Size = 0,
   form: Form? = none,
+  shows_help: Bool = false,
   // A message that's shown until the next key.
   notice: Text = "",
   // The sheet and the cursor before each change, for undo.

@@ -1,4 +1,4 @@
-// The dialogs in which the user types a name, a frame or the tolerance.
+// The dialogs in which the user types a name, a frame or the tolerance, and the help.
 import extra/term_ui as ui
 import ./app { App, Form }
 import ./explain
@@ -62,4 +62,36 @@ fn clip_list(app: App, edit form: Form) {
       and app.timeline.expected_entry(app.cursor) is some(expected) {
     ui.text("The others put it near {explain.place(expected)}.", style: styles.muted)
   }
+}
+
+const help_text = """
+  Tab      next screen            x  export timeline.csv
+  Arrows   move                   l  load clips.csv again
+  g        next gap, in Coverage  q  quit (all is saved as you go)
+
+  In Moments
+  0-9      type a frame           a  add a moment
+  Enter    change a frame         n  rename the moment
+  Delete   erase a frame          d  delete the moment
+  t        set the tolerance      r  make this device the reference
+  u        undo
+
+  ✓  agrees with the other entries
+  ✗  disagrees with them, and is left out
+  ?  is one of several that can't all be right
+  !  names a clip or a frame that isn't in the clip list
+     An entry with no mark has nothing to check it.
+  """
+
+pub fn show_help(edit app: App) {
+  ui.dialog("help", "Keys and marks", width: :fixed(70), () => {
+    for line in help_text.lines() { ui.label(line) }
+    if ui.is_pressed(:escape, help: "close")
+        or ui.is_pressed(:char('?'))
+        or ui.is_pressed(:char('q')) {
+      app.shows_help = false
+    }
+
+    ui.key_help()
+  })
 }

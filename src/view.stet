@@ -23,10 +23,12 @@ pub fn show(edit app: App) {
 
   if ui.is_pressed(:tab, help: "screen") { app.turn_screen(1) }
   if ui.is_pressed(:tab, mods: :shift) { app.turn_screen(-1) }
+  if ui.is_pressed(:char('?'), help: "help") { app.shows_help = true }
   if ui.is_pressed(:char('q'), help: "quit") { ui.quit() }
   if not app.notice.is_empty() { ui.text(app.notice, style: styles.doubtful) }
   ui.key_help()
   dialogs.show(edit app)
+  if app.shows_help { dialogs.show_help(edit app) }
 }
 
 fn title_bar(app: App) {

@@ -152,3 +152,8 @@ test "a gap of one second shows in the chart of a long day" {
   var app = App.new(clips_of(clip_csv.replace("12:00:00", "11:00:01")), sheet_of([]))
   expect app.press("\t").contains("█░")
 }
+
+test "? opens the help, and Esc closes it" {
+  expect screen_after([], "?").contains("nothing to check it.")
+  expect not screen_after([], "?" + escape).contains("Keys and marks")
+}
