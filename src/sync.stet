@@ -23,6 +23,8 @@ pub data Sync {
   trusted: Grid,
   checked: Set<Cell>,
   disputed: Set<Cell>,
+  // For each device, whether it has a chain that no dispute touches.
+  is_undisputed: List<Bool>,
 }
 
 pub fn Sync.of(entered: Grid, reference: Size, tolerance: Size) -> Sync {
@@ -85,8 +87,21 @@ pub fn Sync.of(entered: Grid, reference: Size, tolerance: Size) -> Sync {
     clocks: trial.fit.clocks,
     trusted: trial.trusted,
     checked: Set.of(trial.fit.strains.keys()),
+    is_undisputed: undisputed_devices(trial.trusted, reference, disputed),
     disputed,
   }
+}
+
+// A dispute puts a device's whole clock in doubt, and with it each clock that's only linked through
+// that device.
+fn undisputed_devices(trusted: Grid, reference: Size, disputed: Set<Cell>) -> List<Bool> {
+  var doubted = copy disputed
+  for cell in disputed {
+    if cell.device == reference { continue }
+    for moment in 0..trusted.rows.size { doubted.add(Cell { moment, device: cell.device }) }
+  }
+
+  trusted.without(doubted).chain_lengths(reference).map(length => length is not none)
 }
 
 // The verdict on a cell that has an entry.

@@ -160,7 +160,7 @@ pub fn Timeline.status(self, device: Size) -> Status {
 
   clock = @sync.clocks[device] else return :unsynchronized
   if device == @reference { return :reference }
-  if @sync.disputed.any(cell => cell.device == device) { return :disputed }
+  if not @sync.is_undisputed[device] { return :disputed }
   drift = clock.drift else return :offset_only
   if drift.is_relative { :relative_drift } else { :synchronized }
 }

@@ -68,3 +68,9 @@ test "a missing frame is a gap, and less than a frame is a seam" {
   expect timeline.parts.map(part => timeline.cover(part))
     == [:sound_only, :picture, :seam, :picture, :gap, :picture]
 }
+
+test "a dispute reaches the devices that are only linked through it" {
+  wrong_clip = "Kiss, Main A2 45000, Side B1 18"
+  timeline = timeline_of([clap, wrong_clip, bells, "Wave, Main A1 0, Drone D1 0"])
+  expect timeline.statuses() == [:reference, :disputed, :disputed, :offset_only]
+}
