@@ -174,8 +174,11 @@ pub fn Timeline.whole_day(self) -> Span? {
 // times leave one where a camera has split a long recording into files.
 pub type Cover = picture | seam | sound_only | gap
 
+// The timeline's own frame may be far longer than this, if the first clip is a time-lapse.
+const longest_seam = 42 * millisecond
+
 pub fn Timeline.cover(self, part: Part) -> Cover {
   if part.clips.any(at => not @clips[at].rate.is_sound()) { return :picture }
-  if part.span.length() < @rate.time_of(1) { return :seam }
+  if part.span.length() < min(Int(@rate.time_of(1)), longest_seam) { return :seam }
   if part.clips.is_empty() { :gap } else { :sound_only }
 }

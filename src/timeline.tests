@@ -74,3 +74,9 @@ test "a dispute reaches the devices that are only linked through it" {
   timeline = timeline_of([clap, wrong_clip, bells, "Wave, Main A1 0, Drone D1 0"])
   expect timeline.statuses() == [:reference, :disputed, :disputed, :offset_only]
 }
+
+test "a time-lapse's long frames hide no gap" {
+  lapse = clips_of("device,clip,start,frames,rate\nMain,A,0:00:00,1,1/60\nMain,B,0:01:05,25,25")
+  timeline = Timeline.of(lapse, sheet_of([]))
+  expect timeline.cover(timeline.parts[1]) == :gap
+}
