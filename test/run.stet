@@ -25,11 +25,16 @@ fn main() {
   }
 
   io.make_folders("day")
-  io.save("day/clips.csv", "device,clip,start,frames,rate\nMain,A1,10:00:00,90000,29.97\n")
+  io.save(
+    "day/clips.csv",
+    "device,clip,start,frames,rate\nMain,A1,10:00:00,90000,29.97\nSide,B1,11:00:00,500,25\n",
+  )
   :started(child) = exec.start("{program} day", options) else panic("it didn't start")
   terminal = Exec.stream(child, :input) else panic("it has no terminal")
   var screen = tui.Pane.new(80, 24, 0)
-  wait_for(terminal, edit screen, "reference")
+  wait_for(terminal, edit screen, "unsynchronized")
+  terminal.add("aClap\r30\r\x1b[C50\r".bytes)
+  wait_for(terminal, edit screen, "+01:00:00.999")
   terminal.add("q".bytes)
 
   // Read to the end, since it can't end while the terminal's buffer is full.
