@@ -17,3 +17,22 @@
 5. Each part of the day lists exactly the clips that cover it, so no gap is hidden or invented.
 6. The export has every clip, once.
 7. What I typed is never lost without my being told.
+
+## Other rules
+- A moment is taken to happen at the start of its frame, so a camera may sit up to a frame from a
+  sound recorder.
+- The reference is the list's first device until the user chooses another.
+- An offset is the device's clock minus the reference, at the device's first shared moment. A
+  positive drift is a fast clock. A device's clock and its frames are taken to drift together.
+- A drift beyond 2,000 ppm isn't believed. The entries behind it are highlighted instead.
+- In a dispute, the positions follow the likeliest explanation, which is the one with the smallest
+  errors and drifts. Every suspect is highlighted.
+- An entry whose clip or frame has left the clip list is kept and highlighted, and links nothing.
+- A clip list with any mistake is refused whole, and so is a damaged `moments.json`. Clocks may show
+  any date within 300 years of 1970.
+- A rate of 8,000 or more is sound. A part with sound and no picture is shown as such, not as a gap.
+- A part shorter than a timeline frame, and than 42 ms, is listed but isn't counted as a gap.
+- Only one copy of the program can have a folder open. It overwrites edits that are made by hand to
+  `moments.json` while it's open, and each export replaces `timeline.csv`.
+- A save that fails is shown and tried again. If it still fails at the end, the table is printed.
+- Undo goes back to when the program started.
