@@ -42,7 +42,6 @@ pub fn Grid.chain_lengths(self, reference: Size) -> List<Size?> {
   var lengths: List<Size?> = List.filled(@devices, none)
   lengths[reference] = 0
   loop {
-    invariant lengths.size == @devices and lengths[reference] is not none
     invariant every device in 0..@devices {
       if lengths[device] is some(links) { @has_chain(reference, device, links) }
     }

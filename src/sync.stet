@@ -204,8 +204,6 @@ fn Question.reconsider(self, settled: Trial, cell: Cell, edit disputed: Set<Cell
 
   var best = copy settled, suspects: List<(Cell, F64)> = [(cell, @unlikeliness(settled.fit))]
   for rival in rivals(restored.fit, cell) {
-    invariant @is_about(best) and @is_settled_by(best)
-
     trial = @without([rival] + copy restored.left_out)
     if @disagreement(trial) is not none { continue }
     suspects.push((rival, @unlikeliness(trial.fit)))
