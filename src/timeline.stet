@@ -3,6 +3,7 @@
 import ./clips { Clip }
 import ./coverage { Part, Span }
 import ./device_clock { DeviceClock }
+import ./fit
 import ./grid { Cell, Grid, Row }
 import ./rate { Rate }
 import ./sheet { Entry, Sheet }
@@ -27,6 +28,10 @@ pub type Timeline {
 
 pub fn Timeline.of(take clip_list: List<Clip>, take sheet: Sheet) -> Timeline {
   require not clip_list.is_empty()
+
+  // The clocks that are shown follow the rules for the entries that are shown.
+  claim result.sync.trusted.is_part_of(result.readings)
+  claim fit.follows_the_rules(result.sync.clocks, result.sync.trusted, result.reference)
 
   // A clip has a place only if a chain of shared moments leads from the reference to its device.
   claim result.spans.size == result.clips.size
