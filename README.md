@@ -69,7 +69,8 @@ timeline begins with the first synchronized clip, and has the rate of the list's
 These hold for every input, whenever the calculation finishes.
 
 - A device with no chain of shared moments to the reference gets no clock, its status is
-  unsynchronized, and its clips get no position.
+  unsynchronized, and its clips get no position. A device with a chain always gets a clock: that
+  is checked each time an entry is left out.
 - A device gets a drift only if it shares two moments that are ten minutes or more apart on its own
   clock. Entries that were left out don't count.
 - Any frame's time is within a microsecond of the exact fraction, however long the clip. So is the
@@ -81,7 +82,6 @@ These hold for every input, whenever the calculation finishes.
 - The export has one row for each clip, with empty position cells for a clip that has no position.
 
 The rest is only tested. That includes the accuracy of the offsets and drifts (a least-squares fit
-in floating point), which entry gets the blame, that leaving an entry out never breaks a chain,
-looking up an entry's clip, the numbers in the export, which parts are called gaps, reading and
-saving files, and the screens. `test/large.py` compares the built program's export of 4,800 clips
-with their true positions.
+in floating point), which entry gets the blame, looking up an entry's clip, the numbers in the
+export, which parts are called gaps, reading and saving files, and the screens. `test/large.py`
+compares the built program's export of 4,800 clips with their true positions.

@@ -5,8 +5,8 @@ test "every clip has a row, and an unsynchronized one has no position" {
     "device,clip,status,drift_ppm,start_seconds,end_seconds,start_frame,end_frame,timecode,timeline_rate,reference_clock",
     "Main,A1,reference,,0.000000,3600.000000,0,90000,00:00:00:00,25,10:00:00.000",
     "Main,A2,reference,,7200.000000,10800.000000,180000,270000,02:00:00:00,25,12:00:00.000",
-    "Side,B1,synchronized,49.998,1800.000000,5399.820008,45000,134996,00:30:00:00,25,10:30:00.000",
-    "Side,B2,synchronized,49.998,8999.640015,12599.460022,224991,314987,02:29:59:16,25,12:29:59.640",
+    "Side,B1,synchronized,49.998,1800.000000,5399.820009,45000,134996,00:30:00:00,25,10:30:00.000",
+    "Side,B2,synchronized,49.998,8999.640018,12599.460027,224991,314987,02:29:59:16,25,12:29:59.640",
     "Sound,S1,unsynchronized,,,,,,,,", "Drone,D1,unsynchronized,,,,,,,,",
   ]
 }

@@ -165,7 +165,7 @@ fn Problem.offset(self, system: System, device: Size) -> Int {
 }
 
 fn gain(system: System, device: Size) -> Gain? {
-  Gain.of(try (system.value(gain_of(device)) * 1e9).round().to_int())
+  Gain.of(try (system.value(gain_of(device)) * F64(device_clock.gain_scale)).round().to_int())
 }
 
 // A drift is called relative if it takes up more than this share of one that's unknown.

@@ -7,7 +7,7 @@ fn estimates(rows: [Str]) -> List<Text> {
     clock = found else return "unsynchronized"
     offset = seconds(clock.offset).to_fixed(3)
     drift = clock.drift else return offset
-    "{offset} {if drift.is_relative { "~" } else { "" }}{(F64(drift.gain) / 1000.0).to_fixed(1)}"
+    "{offset} {if drift.is_relative { "~" } else { "" }}{drift.ppm().to_fixed(1)}"
   })
 }
 

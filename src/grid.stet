@@ -156,6 +156,17 @@ fn shared_reading(row: Row, device: Size) -> Reading? {
   none
 }
 
+pub fn Grid.filled_cells(self) -> List<Cell> {
+  var cells = List<Cell>()
+  for moment, row in @rows {
+    for device, reading in row {
+      if reading is not none { cells.push(Cell { moment, device }) }
+    }
+  }
+
+  cells
+}
+
 pub fn Grid.without(self, cells: Set<Cell>) -> Grid {
   claim result.is_part_of(self)
 
@@ -170,27 +181,6 @@ pub spec fn Grid.is_part_of(self, whole: Grid) -> Bool {
   @devices == whole.devices and @rows.size == whole.rows.size and every moment in 0..@rows.size {
     every device in 0..@devices {
       @rows[moment][device] is none or @rows[moment][device] == whole.rows[moment][device]
-    }
-  }
-}
-
-pub proof fn leaving_out_adds_no_chain(
-  some_of: Grid,
-  whole: Grid,
-  reference: Int,
-  device: Int,
-  links: Int,
-) {
-  require some_of.is_part_of(whole)
-  decreases links
-
-  claim if some_of.has_chain(reference, device, links) { whole.has_chain(reference, device, links) }
-
-  if links > 0 {
-    prove every via in 0..whole.devices {
-      if some_of.has_chain(reference, via, links - 1) { whole.has_chain(reference, via, links - 1) }
-    } by {
-      leaving_out_adds_no_chain(some_of, whole, reference, via, links - 1)
     }
   }
 }

@@ -33,9 +33,9 @@ pub fn Sync.of(entered: Grid, reference: Size, tolerance: Size) -> Sync {
   claim result.trusted.is_part_of(entered)
   claim fit.follows_the_rules(result.clocks, result.trusted, reference)
 
-  // **No chain, no clock.**
+  // **A device has a clock just when it has a chain.**
   claim every device in 0..entered.devices {
-    if not entered.is_linked(reference, device) { result.clocks[device] is none }
+    (result.clocks[device] is not none) == entered.is_linked(reference, device)
   }
 
   // **Drift needs two separate moments.**
@@ -56,13 +56,11 @@ pub fn Sync.of(entered: Grid, reference: Size, tolerance: Size) -> Sync {
   }
 
   question = Question { entered, reference, tolerance }
-  var trial = question.without([])
-  while question.disagreement(trial) is some(cell) {
+  var trial = Trial { left_out: [], trusted: entered, fit: Fit.of(entered, reference) }
+  while question.has_disagreement(trial) {
     invariant question.is_about(trial)
 
-    // With no strains, rounding is all that's wrong, as it can be between moments months apart.
-    worst = trial.fit.strains.entry_list().max_by(entry => entry.value)?.key else cell
-    trial = question.without(trial.left_out + [worst])
+    trial = question.without_worst(trial)
   }
 
   // While several wrong entries were in, a right one may have looked the worst.
@@ -71,16 +69,6 @@ pub fn Sync.of(entered: Grid, reference: Size, tolerance: Size) -> Sync {
     invariant question.is_about(trial) and question.is_settled_by(trial)
 
     trial = question.reconsider(trial, cell, edit disputed)
-  }
-
-  prove every device in 0..entered.devices {
-    every links: Int {
-      if trial.trusted.has_chain(reference, device, links) {
-        entered.has_chain(reference, device, links)
-      }
-    }
-  } by {
-    grid.leaving_out_adds_no_chain(trial.trusted, entered, reference, device, links)
   }
 
   Sync {
@@ -150,6 +138,9 @@ data Trial { left_out: List<Cell>, trusted: Grid, fit: Fit }
 spec fn Question.is_about(self, trial: Trial) -> Bool {
   trial.trusted.is_part_of(@entered)
     and fit.follows_the_rules(trial.fit.clocks, trial.trusted, @reference)
+    and every device in 0..@entered.devices {
+      (trial.fit.clocks[device] is not none) == @entered.is_linked(@reference, device)
+    }
 }
 
 spec fn Question.is_settled_by(self, trial: Trial) -> Bool {
@@ -162,31 +153,42 @@ spec fn all_land_together(row: [Reading?], clocks: [DeviceClock?], tolerance: In
   }
 }
 
-fn Question.without(self, left_out: [Cell]) -> Trial {
-  claim @is_about(result)
+// Returns none if leaving these entries out would cut a device off from the reference.
+fn Question.without(self, left_out: [Cell]) -> Trial? {
+  claim if result is some(trial) { @is_about(trial) }
 
   trusted = @entered.without(Set.of(left_out))
-  Trial { left_out, fit: Fit.of(trusted, @reference), trusted }
-}
-
-// Finds a trusted entry that lands too far from another of its moment.
-fn Question.disagreement(self, trial: Trial) -> Cell? {
-  claim if result is none { @is_settled_by(trial) }
-
-  for moment, row in trial.trusted.rows {
-    if straggler(row, trial.fit.clocks, @tolerance) is some(device) {
-      return Cell { moment, device }
-    }
+  found = Fit.of(trusted, @reference)
+  for device, length in @entered.chain_lengths(@reference) {
+    if (length is none) != (found.clocks[device] is none) { return none }
   }
 
-  none
+  Trial { left_out, trusted, fit: found }
 }
 
-fn straggler(row: Row, clocks: [DeviceClock?], tolerance: Size) -> Size? {
-  claim if result is none { all_land_together(row, clocks, tolerance) }
+// Leaves out the most strained entry that can be spared.
+fn Question.without_worst(self, trial: Trial) -> Trial {
+  claim @is_about(result)
+
+  for cell in trial.trusted.filled_cells()
+      .sorted_by(each => -(trial.fit.strains.get(each) else 0.0)) {
+    if @without(copy trial.left_out + [cell]) is some(next) { return next }
+  }
+
+  panic("entries that are all needed as links can't disagree")
+}
+
+fn Question.has_disagreement(self, trial: Trial) -> Bool {
+  claim result or @is_settled_by(trial)
+
+  trial.trusted.rows.any(row => is_scattered(row, trial.fit.clocks, @tolerance))
+}
+
+fn is_scattered(row: Row, clocks: [DeviceClock?], tolerance: Size) -> Bool {
+  claim result or all_land_together(row, clocks, tolerance)
 
   landed = landings(row, clocks)
-  landed.find_where(
+  landed.any(
     late => landed.any(early => late is some(a) and early is some(b) and a - b > tolerance)
   )
 }
@@ -200,12 +202,13 @@ fn Question.reconsider(self, settled: Trial, cell: Cell, edit disputed: Set<Cell
   claim @is_about(result) and @is_settled_by(result)
 
   restored = @without(settled.left_out.filter(other => other != cell))
-  if @disagreement(restored) is none { return restored }
+    else panic("putting an entry back breaks no chain")
+  if not @has_disagreement(restored) { return restored }
 
   var best = copy settled, suspects: List<(Cell, F64)> = [(cell, @unlikeliness(settled.fit))]
   for rival in rivals(restored.fit, cell) {
-    trial = @without([rival] + copy restored.left_out)
-    if @disagreement(trial) is not none { continue }
+    trial = @without([rival] + copy restored.left_out) else continue
+    if @has_disagreement(trial) { continue }
     suspects.push((rival, @unlikeliness(trial.fit)))
     if @unlikeliness(trial.fit) < @unlikeliness(best.fit) { best = trial }
   }
@@ -225,8 +228,7 @@ fn rivals(found: Fit, cell: Cell) -> List<Cell> {
   })
 }
 
-// A typical clock's gain, which is 50 ppm.
-const usual_gain = 50_000.0
+const usual_gain = F64(50 * device_clock.one_ppm)
 
 // Three standard deviations, squared.
 const close_call = 9.0

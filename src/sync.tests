@@ -107,3 +107,7 @@ test "however wild the entries, leaving some out never breaks a chain" (
   expect Sync.of(entered, 0, tolerance).clocks.map(clock => clock is none)
     == entered.chain_lengths(0).map(length => length is none)
 }
+
+test "moments that are decades apart don't disagree by rounding" {
+  expect verdicts(grid_of(["0 2044976481.991459 2047010927.089472", "- 0.252501 0"])) == "uuu -uu"
+}

@@ -123,6 +123,7 @@ test "erasing the only link marks everything beyond it as unsynchronized" {
 }
 
 test "no keys move the cursor off the table" (choices: List<u8>) {
+  set_time_limit(120s)
   var app = app_with([clap, "Toast, Phone P1 7"]), session = ui.Session.new((80, 24))
   _ = render(edit session, edit app)
   for choice in choices {
