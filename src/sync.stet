@@ -58,6 +58,7 @@ pub fn Sync.of(entered: Grid, reference: Size, tolerance: Size) -> Sync {
   question = Question { entered, reference, tolerance }
   var trial = Trial { left_out: [], trusted: entered, fit: Fit.of(entered, reference) }
   while question.has_disagreement(trial) {
+    // Whichever entries are left out, the rules on chains and drift still hold.
     invariant question.is_about(trial)
 
     trial = question.without_worst(trial)
@@ -66,6 +67,7 @@ pub fn Sync.of(entered: Grid, reference: Size, tolerance: Size) -> Sync {
   // While several wrong entries were in, a right one may have looked the worst.
   var disputed = Set<Cell>()
   for cell in copy trial.left_out {
+    // A second thought is only acted on if the trusted entries still agree.
     invariant question.is_about(trial) and question.is_settled_by(trial)
 
     trial = question.reconsider(trial, cell, edit disputed)
