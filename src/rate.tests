@@ -11,6 +11,44 @@ test "an NTSC decimal stands for its exact fraction" {
   expect Rate.parse(each("23.976", "23.98")) == Rate { frames: 24_000, seconds: 1001 }
 }
 
+// Each decimal that people write for an NTSC rate, and the whole rate that it's 1000/1001 of.
+const ntsc_decimals: List<(Text, Int)> = [
+  ("23.976", 24),
+  ("23.98", 24),
+  ("29.97", 30),
+  ("47.952", 48),
+  ("47.95", 48),
+  ("59.94", 60),
+  ("119.88", 120),
+  ("239.76", 240),
+]
+
+test "every NTSC rate is 1000/1001 of a whole one" {
+  (decimal, whole) = each(ntsc_decimals)
+  expect Rate.parse(each(decimal, "{decimal}0"))
+    == Rate { frames: Term(whole * 1000), seconds: 1001 }
+}
+
+test "up to 250, no decimal is read as another rate, and only the NTSC ones are changed at all" {
+  for thousandths in 1..=250_000 {
+    typed = "{thousandths / 1000}.{(thousandths % 1000).zero_pad(3)}"
+    rate = Rate.parse(typed) else panic("{typed} is a rate")
+    error = (rate.frames * 1000 - thousandths * rate.seconds).abs()
+    expect error < 5 * rate.seconds
+    expect error == 0 or ntsc_decimals.any(((decimal, _)) => typed.trim_suffix("0") == decimal)
+  }
+}
+
+test "a fraction keeps its exact value" (frames: Term, seconds: Term) {
+  expect Rate.parse("{frames}/{seconds}") is some(rate)
+    and i128(rate.frames) * seconds == i128(frames) * rate.seconds
+}
+
+test "sound begins at 8,000 a second, however the rate is written" {
+  expect Rate.parse(each("8000", "16001/2", "44100"))?.is_sound() == true
+  expect Rate.parse(each("7999", "15999/2", "239.76"))?.is_sound() == false
+}
+
 test "anything else is refused" {
   expect Rate.parse(each("", "0", "-25", "25/0", "1/2/3", "2.5.1", "fast", "99999999999")) is none
 }

@@ -1,3 +1,5 @@
+import ./rate { Term }
+
 const pal = Rate { frames: 25, seconds: 1 }
 const ntsc = Rate { frames: 30_000, seconds: 1001 }
 
@@ -32,6 +34,30 @@ test "drop-frame timecode skips two numbers in nine minutes out of ten" {
   expect parse("01:00:00;00", ntsc) == Int(ntsc.time_of(107_892))
   expect parse("00:01:00;01", ntsc) is none
   expect parse("00:01:00;02", pal) is none
+}
+
+test "at each drop-frame rate, the timecodes that exist count the frames one by one" {
+  (base, dropped) = each((30, 2), (60, 4), (120, 8))
+  rate = Rate { frames: Term(base * 1000), seconds: 1001 }
+  var count = 0
+  for seconds in 0..11 * 60 {
+    for number in 0..base {
+      read = parse("0:{seconds / 60}:{seconds % 60};{number}", rate)
+      if seconds % 60 == 0 and seconds % 600 != 0 and number < dropped {
+        expect read is none
+      } else {
+        expect read == count * 1001 * second / (base * 1000)
+        count += 1
+      }
+    }
+  }
+}
+
+test "a frame's timecode reads back as that frame's time" (frame: u16, hours: u8) {
+  rate =
+    Rate.parse(each("23.976", "25", "29.97", "50", "59.94", "119.88")) else panic("it's a rate")
+  count = Int(frame) + Int(hours) * 30_011
+  expect parse(timecode(count, rate), rate) == Int(rate.time_of(count))
 }
 
 test "anything else is refused" {
