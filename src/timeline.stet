@@ -183,6 +183,16 @@ pub type Cover = picture | seam | sound_only | gap
 const longest_seam = 42 * millisecond
 
 pub fn Timeline.cover(self, part: Part) -> Cover {
+  // A part has a picture just when a camera's clip is among those that it lists.
+  claim (result == :picture)
+    == any at in part.clips { @clips.get(at) is some(clip) and not clip.rate.is_sound() }
+
+  // A seam is shorter than a frame of the timeline, and than 42 ms, so it hides no real gap.
+  spec length = part.span.end - part.span.start
+  spec is_brief = length < 42_000 and (length + 1) * @rate.frames <= @rate.seconds * 1_000_000
+  claim (result == :seam) == (result != :picture and is_brief)
+  claim (result == :gap) == (part.clips.size == 0 and not is_brief)
+
   if part.clips.any(at => not @clips[at].rate.is_sound()) { return :picture }
   if part.span.length() < min(Int(@rate.time_of(1)), longest_seam) { return :seam }
   if part.clips.is_empty() { :gap } else { :sound_only }

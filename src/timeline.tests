@@ -76,7 +76,17 @@ test "a dispute reaches the devices that are only linked through it" {
 }
 
 test "a time-lapse's long frames hide no gap" {
-  lapse = clips_of("device,clip,start,frames,rate\nMain,A,0:00:00,1,1/60\nMain,B,0:01:05,25,25")
+  (start, cover) = each(("05", Cover.gap), ("00.5", :gap), ("00.042", :gap), ("00.041999", :seam))
+  lapse =
+    clips_of("device,clip,start,frames,rate\nMain,A,0:00:00,1,1/60\nMain,B,0:01:{start},25,25")
   timeline = Timeline.of(lapse, sheet_of([]))
-  expect timeline.cover(timeline.parts[1]) == :gap
+  expect timeline.cover(timeline.parts[1]) == cover
+}
+
+test "with no camera, the timeline counts the recorder's samples" {
+  sound =
+    clips_of("device,clip,start,frames,rate\nMain,A,0:00:00,8000,8000\nMain,B,0:00:01.001,1,48000")
+  timeline = Timeline.of(sound, sheet_of([]))
+  expect timeline.rate.text() == "8000"
+  expect timeline.parts.map(part => timeline.cover(part)) == [:sound_only, :gap, :seam]
 }
