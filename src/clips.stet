@@ -16,12 +16,16 @@ fn ends_in_range(start: Reading, frames: Size, rate: Rate) -> Bool {
 pub fn Clip.reading_at(self, frame: Size) -> Reading {
   require frame <= @frames
 
-  // The last frame is as exact as the first: each is less than a microsecond early.
-  claim (result - @start) * @rate.frames
-    <= frame * @rate.seconds * second
-    < (result - @start + 1) * @rate.frames
+  claim @frame_begins_at(frame, result)
 
   Int(@start + @rate.time_of(frame))
+}
+
+// The last frame is as exact as the first: each is less than a microsecond early.
+pub spec fn Clip.frame_begins_at(self, frame: Int, reading: Int) -> Bool {
+  (reading - @start) * @rate.frames
+    <= frame * @rate.seconds * second
+    < (reading - @start + 1) * @rate.frames
 }
 
 pub fn Clip.end(self) -> Reading { @reading_at(@frames) }
@@ -32,12 +36,25 @@ const columns: List<Text> = ["device", "clip", "start", "frames", "rate"]
 
 // Reads the whole list, or fails at the first line that's wrong. Other columns are ignored.
 pub fn parse(text: Str) -> List<Clip> {
+  claim if succeeds { have_own_names(result) }
+
   read_rows(text) catch csv.ParseError(e) {
     fail BadList { line: e.line, problem: "{e.kind.message()}" }
   }
 }
 
+// An entry names its clip, so two clips of one device can't share a name.
+spec fn have_own_names(clips: [Clip]) -> Bool {
+  every later in 0..clips.size {
+    every earlier in 0..later {
+      clips[earlier].device != clips[later].device or clips[earlier].name != clips[later].name
+    }
+  }
+}
+
 fn read_rows(text: Str) -> List<Clip> {
+  claim if succeeds { have_own_names(result) }
+
   var reader = csv.named_reader(text, csv.guess_separator(text))
   reader.rename_columns(name => name.trim().lower_ascii())
   if columns.first_where(name => not reader.names.has(name)) is some(missing) {
@@ -46,6 +63,9 @@ fn read_rows(text: Str) -> List<Clip> {
 
   var clips = List<Clip>(), seen = Set<(Text, Text)>(), uses_dates = Map<Text, Bool>()
   while reader.next() {
+    invariant have_own_names(clips)
+      and every known in clips { seen.has((known.device, known.name)) }
+
     if reader.row.all(value => value.is_blank()) { continue }
     clip = read_clip(reader)
     if seen.has((clip.device, clip.name)) {

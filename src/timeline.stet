@@ -25,9 +25,18 @@ pub type Timeline {
   // The common timeline's frame rate, which is that of the first clip with a picture.
   pub readonly rate: Rate,
 }
+  // Each device has one column, and the reference is the one that the user chose.
+  claim are_columns_for(@devices, @clips, @sheet)
+  claim @reference < @devices.size and @devices[@reference] == @sheet.reference
+
+  // The readings are the frames that were typed.
+  claim @readings.devices == @devices.size
+  claim are_readings_of(@readings.rows, @clips, @sheet, @devices)
 
 pub fn Timeline.of(take clip_list: List<Clip>, take sheet: Sheet) -> Timeline {
   require not clip_list.is_empty()
+
+  claim result.clips == clip_list and identical(result.sheet, sheet)
 
   // The clocks that are shown follow the rules for the entries that are shown.
   claim result.sync.trusted.is_part_of(result.readings)
@@ -65,10 +74,27 @@ pub fn Timeline.of(take clip_list: List<Clip>, take sheet: Sheet) -> Timeline {
 
 // A device that has left the clip list keeps its column while the sheet mentions it.
 fn devices_in(clip_list: [Clip], sheet: Sheet) -> List<Text> {
+  claim are_columns_for(result, clip_list, sheet)
+
   var names = Set.of(clip_list.map(clip => clip.device))
   names.add(sheet.reference)
-  for moment in sheet.moments { names.extend(moment.entries.keys()) }
+  for at, moment in sheet.moments {
+    invariant every done in sheet.moments[..at] {
+      every name, _ in done.entries { names.has(name) }
+    }
+
+    names.extend(moment.entries.keys())
+  }
+
   names.keys()
+}
+
+spec fn are_columns_for(devices: [Text], clip_list: [Clip], sheet: Sheet) -> Bool {
+  devices.all_distinct(name => name)
+    and (every clip in clip_list { devices.has(clip.device) })
+    and every moment in sheet.moments {
+      every name, _ in moment.entries { devices.has(name) }
+    }
 }
 
 fn column_of(devices: [Text], name: Str) -> Size {
@@ -76,14 +102,44 @@ fn column_of(devices: [Text], name: Str) -> Size {
 }
 
 fn read_entries(clip_list: [Clip], sheet: Sheet, devices: [Text]) -> List<Row> {
+  claim are_readings_of(result, clip_list, sheet, devices)
+
   sheet.moments.map(
     moment => devices.map(device => reading_of(clip_list, device, try moment.entries.get(device)))
   )
 }
 
 fn reading_of(clip_list: [Clip], device: Str, entry: Entry) -> Reading? {
-  clip = try clip_list.first_where(clip => clip.name == entry.clip and clip.device == device)
-  if entry.frame < clip.frames { clip.reading_at(entry.frame) } else { none }
+  claim is_reading_of(result, clip_list, device, entry)
+
+  clip = try clip_list.first_where(
+    clip => clip.name == entry.clip and clip.device == device and entry.frame < clip.frames
+  )
+  clip.reading_at(entry.frame)
+}
+
+spec fn are_readings_of(rows: [Row], clip_list: [Clip], sheet: Sheet, devices: [Text]) -> Bool {
+  rows.size == sheet.moments.size and every moment, row in rows {
+    row.size == devices.size and every column, device in devices {
+      match sheet.moments[moment].entries.get(device) {
+        some(entry) => is_reading_of(row[column], clip_list, device, entry)
+        none => row[column] is none
+      }
+    }
+  }
+}
+
+// An entry's reading is when its frame began on its own device's clock. It has none only if the
+// clip list has no such frame.
+spec fn is_reading_of(reading: Reading?, clip_list: [Clip], device: Str, entry: Entry) -> Bool {
+  time = reading else return not any clip in clip_list { is_in(clip, device, entry) }
+  any clip in clip_list {
+    is_in(clip, device, entry) and clip.frame_begins_at(entry.frame, time)
+  }
+}
+
+spec fn is_in(clip: Clip, device: Str, entry: Entry) -> Bool {
+  clip.device == device and clip.name == entry.clip and entry.frame < clip.frames
 }
 
 fn place(clip: Clip, found: DeviceClock?) -> Span? {

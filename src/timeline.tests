@@ -44,6 +44,12 @@ test "an entry for a frame, a clip or a device that isn't in the list links noth
   expect timeline.statuses()[1..].all(status => status == :unsynchronized)
 }
 
+test "an entry is read from its own device's clip, though another's has the same name" {
+  twins = clips_of("device,clip,start,frames,rate\nMain,C1,1:00:00,50,25\nSide,C1,2:00:00,99,50")
+  timeline = Timeline.of(twins, sheet_of(["Clap, Main C1 49, Side C1 98", "Late, Main C1 50"]))
+  expect timeline.readings == helpers.grid_of(["3601.96 7201.96", "- -"])
+}
+
 test "two rates agree at both ends of a ten-hour clip, with no drift" {
   long = clips_of(
     "device,clip,start,frames,rate\nMain,A,0:00:00,999999,25\nSide,B,1:00:00,1200000,29.97"
