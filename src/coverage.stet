@@ -11,23 +11,7 @@ pub data Part { span: Span, clips: List<Size> }
 
 // `spans` has each clip's place, or none for a clip that has no place.
 pub fn split_day(spans: [Span?]) -> List<Part> {
-  // At every instant of a part, the clips that are running are exactly the ones that it lists.
-  claim every part in result {
-    every time in part.span.start..part.span.end {
-      every clip in 0..spans.size { part.clips.has(clip) == is_running(spans[clip], time) }
-    }
-  }
-
-  // The parts follow one another with nothing between them, and no clip runs outside them.
-  claim every part in result { part.span.start < part.span.end }
-  claim every at in 1..result.size { result[at - 1].span.end == result[at].span.start }
-  claim every place in spans {
-    if place is some(span) and span.start < span.end {
-      result.size > 0
-        and result[0].span.start <= span.start
-        and span.end <= result[result.size - 1].span.end
-    }
-  }
+  claim are_parts_of(result, spans)
 
   edges = edges_of(spans)
   if edges.is_empty() { return [] }
@@ -35,6 +19,43 @@ pub fn split_day(spans: [Span?]) -> List<Part> {
     span: Span { start: edges[at], end: edges[at + 1] },
     clips: running_at(spans, edges[at]),
   })
+}
+
+pub spec fn are_parts_of(parts: [Part], spans: [Span?]) -> Bool {
+  (every part in parts { lists_its_clips(part, spans) }) and fill_the_day(parts, spans)
+}
+
+// At every instant of a part, the clips that are running are exactly the ones that it lists.
+spec fn lists_its_clips(part: Part, spans: [Span?]) -> Bool {
+  (every clip in part.clips { clip < spans.size })
+    and every time in part.span.start..part.span.end {
+      every clip in 0..spans.size { part.clips.has(clip) == is_running(spans[clip], time) }
+    }
+}
+
+// The parts follow one another with nothing between them, and no clip runs outside them. Each
+// begins and ends where a clip does, so no gap is invented at either end of the day, and none is
+// cut into pieces that are too short to count.
+spec fn fill_the_day(parts: [Part], spans: [Span?]) -> Bool {
+  (every part in parts {
+    part.span.start < part.span.end
+      and is_edge(spans, part.span.start)
+      and is_edge(spans, part.span.end)
+  })
+    and (every at in 1..parts.size { parts[at - 1].span.end == parts[at].span.start })
+    and every place in spans {
+      if place is some(span) and span.start < span.end {
+        parts.size > 0
+          and parts[0].span.start <= span.start
+          and span.end <= parts[parts.size - 1].span.end
+      }
+    }
+}
+
+spec fn is_edge(spans: [Span?], time: Int) -> Bool {
+  any place in spans {
+    place is some(span) and (time == span.start or time == span.end)
+  }
 }
 
 spec fn is_running(place: Span?, time: Int) -> Bool {
@@ -51,8 +72,11 @@ fn edges_of(spans: [Span?]) -> List<Int> {
     if place is some(span) { result.has(span.start) and result.has(span.end) }
   }
 
+  claim every time in result { is_edge(spans, time) }
+
   var edges = Set<Int>()
   for at, place in spans {
+    invariant every time in edges { is_edge(spans, time) }
     invariant every done in spans[..at] {
       if done is some(added) { edges.has(added.start) and edges.has(added.end) }
     }

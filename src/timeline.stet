@@ -33,24 +33,30 @@ pub type Timeline {
   claim @readings.devices == @devices.size
   claim are_readings_of(@readings.rows, @clips, @sheet, @devices)
 
+  // The clocks that are shown follow the rules for the entries that are shown.
+  claim @sync.trusted.is_part_of(@readings)
+  claim fit.follows_the_rules(@sync.clocks, @sync.trusted, @reference)
+
+  // **A device has a clock just when a chain of shared moments leads to it from the reference.**
+  claim every device in 0..@devices.size {
+    (@sync.clocks[device] is not none) == @readings.is_linked(@reference, device)
+  }
+
+  // **A clip has a place just when its device has a clock, and it's where that clock puts it.**
+  claim @spans.size == @clips.size
+  claim every at, clip in @clips {
+    every device, name in @devices {
+      if name == clip.device { is_place_of(@spans[at], clip, @sync.clocks[device]) }
+    }
+  }
+
+  // **Each part of the day lists exactly the clips that cover it.**
+  claim coverage.are_parts_of(@parts, @spans)
+
 pub fn Timeline.of(take clip_list: List<Clip>, take sheet: Sheet) -> Timeline {
   require not clip_list.is_empty()
 
   claim result.clips == clip_list and identical(result.sheet, sheet)
-
-  // The clocks that are shown follow the rules for the entries that are shown.
-  claim result.sync.trusted.is_part_of(result.readings)
-  claim fit.follows_the_rules(result.sync.clocks, result.sync.trusted, result.reference)
-
-  // A clip has a place only if a chain of shared moments leads from the reference to its device.
-  claim result.spans.size == result.clips.size
-  claim every at, clip in result.clips {
-    if result.spans[at] is not none {
-      any device, name in result.devices {
-        name == clip.device and result.readings.is_linked(result.reference, device)
-      }
-    }
-  }
 
   devices = devices_in(clip_list, sheet)
   reference = column_of(devices, sheet.reference)
@@ -98,6 +104,8 @@ spec fn are_columns_for(devices: [Text], clip_list: [Clip], sheet: Sheet) -> Boo
 }
 
 fn column_of(devices: [Text], name: Str) -> Size {
+  claim result < devices.size and devices[result] == name
+
   devices.find_where(device => device == name) else panic("every device has a column")
 }
 
@@ -143,8 +151,18 @@ spec fn is_in(clip: Clip, device: Str, entry: Entry) -> Bool {
 }
 
 fn place(clip: Clip, found: DeviceClock?) -> Span? {
+  claim is_place_of(result, clip, found)
+
   clock = try found
   Span { start: clock.common_time(clip.start), end: clock.common_time(clip.end()) }
+}
+
+spec fn is_place_of(placed: Span?, clip: Clip, found: DeviceClock?) -> Bool {
+  clock = found else return placed is none
+  length = clip.frames * clip.rate.seconds * 1_000_000 / clip.rate.frames
+  placed is some(span)
+    and span.start == clock.corrected(clip.start)
+    and span.end == clock.corrected(clip.start + length)
 }
 
 pub fn Timeline.device_of(self, clip: Clip) -> Size { column_of(@devices, clip.device) }
@@ -217,7 +235,12 @@ pub table Status | text: Str {
 }
 
 pub fn Timeline.status(self, device: Size) -> Status {
+  // **A device with no chain is always marked as unsynchronized,** and no other is.
   claim (result == :unsynchronized) == (@sync.clocks[device] is none)
+  claim (result == :unsynchronized) == not @readings.is_linked(@reference, device)
+
+  // No status says that a drift is known unless two separate moments stand behind it.
+  claim if result is :synchronized | :relative_drift { @sync.trusted.has_separate_moments(device) }
 
   clock = @sync.clocks[device] else return :unsynchronized
   if device == @reference { return :reference }
