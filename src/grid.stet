@@ -12,6 +12,10 @@ pub data Cell { moment: Size, device: Size }
 // Over a shorter time than this, being one frame out looks like more drift than a real clock has.
 pub const min_separation = 10 * minute
 
+pub spec fn Grid.has_entry(self, cell: Cell) -> Bool {
+  @rows.get(cell.moment) is some(row) and row.get(cell.device) is some(some(_))
+}
+
 pub spec fn Grid.shares(self, first: Int, other: Int) -> Bool {
   0 <= first < @devices
     and 0 <= other < @devices

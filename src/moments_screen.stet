@@ -124,11 +124,19 @@ fn draw_moment(app: App, layout: Layout, moment: Size) {
     },
     device => {
       cell = Cell { moment, device }
-      (mark, style) = look(app.timeline.state(cell))
+      (mark, style) = look_of(app.timeline.value, cell)
       frame = app.timeline.entry(cell).map(entry => "{entry.frame}") else ""
       ("{frame} {mark}".pad_start(device_width - 1), Style { ..style, reverse: cell == app.cursor })
     },
   )
+}
+
+fn look_of(timeline: Timeline, cell: Cell) -> (Str, Style) {
+  // An entry is red, and has a mark for terminals with no color, just when it needs checking.
+  claim (result.1 == styles.bad) == timeline.needs_checking(cell)
+  claim (result.0 == "✗" or result.0 == "?" or result.0 == "!") == timeline.needs_checking(cell)
+
+  look(timeline.state(cell))
 }
 
 table look(state: CellState) -> (Str, Style) {

@@ -44,16 +44,7 @@ pub fn Sync.of(entered: Grid, reference: Size, tolerance: Size) -> Sync {
   }
 
   // **No disagreement goes without a highlight.**
-  claim every moment in 0..entered.rows.size {
-    every first in 0..entered.devices {
-      every other in 0..entered.devices {
-        if not result.verdict(Cell { moment, device: first }).is_highlighted
-            and not result.verdict(Cell { moment, device: other }).is_highlighted {
-          land_together(entered.rows[moment], result.clocks, first, other, tolerance)
-        }
-      }
-    }
-  }
+  claim result.highlights_every_disagreement(entered, tolerance)
 
   question = Question { entered, reference, tolerance }
   var trial = Trial { left_out: [], trusted: entered, fit: Fit.of(entered, reference) }
@@ -82,6 +73,23 @@ pub fn Sync.of(entered: Grid, reference: Size, tolerance: Size) -> Sync {
   }
 }
 
+pub spec fn Sync.highlights_every_disagreement(self, entered: Grid, tolerance: Int) -> Bool {
+  every moment in 0..entered.rows.size {
+    every first in 0..entered.devices {
+      every other in 0..entered.devices {
+        @doubts(Cell { moment, device: first })
+          or @doubts(Cell { moment, device: other })
+          or land_together(entered.rows[moment], @clocks, first, other, tolerance)
+      }
+    }
+  }
+}
+
+// Whether an entry is disputed or has been left out.
+pub spec fn Sync.doubts(self, cell: Cell) -> Bool {
+  @disputed.has(cell) or not @trusted.has_entry(cell)
+}
+
 // A dispute puts a device's whole clock in doubt, and with it each clock that's only linked through
 // that device.
 fn undisputed_devices(trusted: Grid, reference: Size, disputed: Set<Cell>) -> List<Bool> {
@@ -96,6 +104,9 @@ fn undisputed_devices(trusted: Grid, reference: Size, disputed: Set<Cell>) -> Li
 
 // The verdict on a cell that has an entry.
 pub fn Sync.verdict(self, cell: Cell) -> Verdict {
+  claim result.is_highlighted == @doubts(cell)
+  claim (result == :disputed) == @disputed.has(cell)
+
   if @disputed.has(cell) { return :disputed }
   if @trusted.rows[cell.moment][cell.device] is none { return :outvoted }
   if @checked.has(cell) { :agrees } else { :unchecked }
@@ -115,7 +126,7 @@ fn landings(row: Row, clocks: [DeviceClock?]) -> List<Int?> {
   List.filled_by(row.size, device => some((try clocks[device]).common_time(try row[device])))
 }
 
-spec fn land_together(
+pub spec fn land_together(
   row: [Reading?],
   clocks: [DeviceClock?],
   first: Int,

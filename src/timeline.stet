@@ -42,6 +42,9 @@ pub type Timeline {
     (@sync.clocks[device] is not none) == @readings.is_linked(@reference, device)
   }
 
+  // Entries are judged by the tolerance that the user chose.
+  claim @sync.highlights_every_disagreement(@readings, @sheet.tolerance_ms * 1000)
+
   // **A clip has a place just when its device has a clock, and it's where that clock puts it.**
   claim @spans.size == @clips.size
   claim every at, clip in @clips {
@@ -183,22 +186,69 @@ pub fn Timeline.entry(self, cell: Cell) -> Entry? {
 
 pub type CellState = empty | stale | unlinked | judged(Verdict)
 
+pub fn CellState.is_highlighted(self) -> Bool {
+  match self {
+    :empty | :unlinked => false
+    :stale => true
+    :judged(verdict) => verdict.is_highlighted
+  }
+}
+
 pub fn Timeline.state(self, cell: Cell) -> CellState {
+  require cell.moment < @sheet.moments.size and cell.device < @devices.size
+
+  claim result.is_highlighted() == @needs_checking(cell)
+
   if @entry(cell) is none { return :empty }
   if @readings.rows[cell.moment][cell.device] is none { return :stale }
   if @sync.clocks[cell.device] is none { :unlinked } else { :judged(@sync.verdict(cell)) }
 }
 
+// Whether the cell has an entry that's stale, or that's synchronized and in doubt.
+pub spec fn Timeline.needs_checking(self, cell: Cell) -> Bool {
+  if cell.moment >= @sheet.moments.size or cell.device >= @devices.size { return false }
+  if not @readings.has_entry(cell) {
+    return @sheet.moments[cell.moment].entries.has(@devices[cell.device])
+  }
+
+  @sync.clocks.get(cell.device) is some(some(_)) and @sync.doubts(cell)
+}
+
+// **Two entries of one moment never disagree without a highlight.**
+pub proof fn disagreement_is_highlighted(timeline: Timeline, late: Cell, early: Cell) {
+  require late.moment == early.moment and late.moment < timeline.sheet.moments.size
+  require late.device < timeline.devices.size and early.device < timeline.devices.size
+
+  claim timeline.state(late).is_highlighted()
+    or timeline.state(early).is_highlighted()
+    or sync.land_together(
+      timeline.readings.rows[late.moment],
+      timeline.sync.clocks,
+      late.device,
+      early.device,
+      timeline.sheet.tolerance_ms * 1000,
+    )
+}
+
 // The entries that disagree or are stale, row by row.
 pub fn Timeline.highlighted(self) -> List<Cell> {
+  claim every cell: Cell { result.has(cell) == @needs_checking(cell) }
+
   var cells = List<Cell>()
   for moment in 0..@sheet.moments.size {
+    invariant every done: Cell {
+      cells.has(done) == (done.moment < moment and @needs_checking(done))
+    }
+
     for device in 0..@devices.size {
-      cell = Cell { moment, device }
-      state = @state(cell)
-      if state is :stale or (state is :judged(verdict) and verdict.is_highlighted) {
-        cells.push(cell)
+      invariant every done: Cell {
+        cells.has(done)
+          == ((done.moment < moment or (done.moment == moment and done.device < device))
+            and @needs_checking(done))
       }
+
+      cell = Cell { moment, device }
+      if @state(cell).is_highlighted() { cells.push(cell) }
     }
   }
 

@@ -50,6 +50,15 @@ test "an entry is read from its own device's clip, though another's has the same
   expect timeline.readings == helpers.grid_of(["3601.96 7201.96", "- -"])
 }
 
+test "entries agree up to the sheet's tolerance, and no further" {
+  // The two moments share the error, so each pair lands 10 ms apart for each of Side's frames.
+  (tolerance_ms, frames) = each((10, 1), (80, 8), (1000, 100))
+  is_beyond = each(false, true)
+  again = "Again, Main A1 45100, Side B1 {200 + frames + Int(is_beyond)}"
+  sheet = Sheet { ..sheet_of([clap, again]), tolerance_ms: sheet.Tolerance(tolerance_ms) }
+  expect Timeline.of(clips_of(clip_csv), sheet).highlighted().size == if is_beyond { 4 } else { 0 }
+}
+
 test "two rates agree at both ends of a ten-hour clip, with no drift" {
   long = clips_of(
     "device,clip,start,frames,rate\nMain,A,0:00:00,999999,25\nSide,B,1:00:00,1200000,29.97"
