@@ -64,6 +64,13 @@ pub fn Sync.of(entered: Grid, reference: Size, tolerance: Size) -> Sync {
     trial = question.reconsider(trial, cell, edit disputed)
   }
 
+  // A second thought may have cleared an entry that was reconsidered before it.
+  loop {
+    invariant question.is_about(trial) and question.is_settled_by(trial)
+
+    trial = question.with_one_more(trial) else break
+  }
+
   Sync {
     clocks: trial.fit.clocks,
     trusted: trial.trusted,
@@ -179,6 +186,25 @@ fn Question.without(self, left_out: [Cell]) -> Trial? {
   Trial { left_out, trusted, fit: found }
 }
 
+fn Question.put_back(self, trial: Trial, cell: Cell) -> Trial {
+  claim @is_about(result)
+
+  @without(trial.left_out.filter(other => other != cell))
+    else panic("putting an entry back breaks no chain")
+}
+
+// Puts back an entry that agrees with the trusted ones, or returns none if there's no such entry.
+fn Question.with_one_more(self, trial: Trial) -> Trial? {
+  claim if result is some(next) { @is_about(next) and @is_settled_by(next) }
+
+  for cell in trial.left_out {
+    restored = @put_back(trial, cell)
+    if not @has_disagreement(restored) { return restored }
+  }
+
+  none
+}
+
 // Leaves out the most strained entry that can be spared.
 fn Question.without_worst(self, trial: Trial) -> Trial {
   claim @is_about(result)
@@ -214,8 +240,7 @@ fn Question.reconsider(self, settled: Trial, cell: Cell, edit disputed: Set<Cell
 
   claim @is_about(result) and @is_settled_by(result)
 
-  restored = @without(settled.left_out.filter(other => other != cell))
-    else panic("putting an entry back breaks no chain")
+  restored = @put_back(settled, cell)
   if not @has_disagreement(restored) { return restored }
 
   var best = copy settled, suspects: List<(Cell, F64)> = [(cell, @unlikeliness(settled.fit))]

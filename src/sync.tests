@@ -61,6 +61,11 @@ test "an outvoted entry doesn't count as a second moment for drift" {
   expect Sync.of(entered, 0, tolerance).clocks[2] == DeviceClock {}
 }
 
+test "an entry that was left out goes back in if a later second thought clears it" {
+  expect verdicts(grid_of(["0 0 -", "3000.5 3000 3000.1", "6000 6000.5 6000", "9000 9000 9000"]))
+    == "aa- ??a a?a ??a"
+}
+
 test "entries exactly the tolerance apart still agree" {
   expect verdicts(grid_of(["0 30", "10 40.16"])) == "aa aa"
   expect verdicts(grid_of(["0 30", "10 40.162"])) == "?? ??"
