@@ -173,6 +173,7 @@ pub fn Grid.filled_cells(self) -> List<Cell> {
 
 pub fn Grid.without(self, cells: Set<Cell>) -> Grid {
   claim result.is_part_of(self)
+  claim result.is_all_but(cells.keys(), self)
 
   rows: List<Row> = List.filled_by(@rows.size, moment => List.filled_by(@devices, device => {
     if cells.has(Cell { moment, device }) { none } else { @rows[moment][device] }
@@ -185,6 +186,16 @@ pub spec fn Grid.is_part_of(self, whole: Grid) -> Bool {
   @devices == whole.devices and @rows.size == whole.rows.size and every moment in 0..@rows.size {
     every device in 0..@devices {
       @rows[moment][device] is none or @rows[moment][device] == whole.rows[moment][device]
+    }
+  }
+}
+
+// Whether this grid has just the entries of the whole that aren't in these cells.
+pub spec fn Grid.is_all_but(self, cells: [Cell], whole: Grid) -> Bool {
+  @devices == whole.devices and @rows.size == whole.rows.size and every moment in 0..@rows.size {
+    every device in 0..@devices {
+      @rows[moment][device]
+        == if cells.has(Cell { moment, device }) { none } else { whole.rows[moment][device] }
     }
   }
 }

@@ -46,11 +46,16 @@ pub fn Sync.of(entered: Grid, reference: Size, tolerance: Size) -> Sync {
   // **No disagreement goes without a highlight.**
   claim result.highlights_every_disagreement(entered, tolerance)
 
+  // **No highlight goes without a disagreement.**
+  claim result.highlights_only_suspects(entered, reference, tolerance)
+
   question = Question { entered, reference, tolerance }
+  spec agree_as_typed = not disagree(entered, reference, tolerance)
   var trial = Trial { left_out: [], trusted: entered, fit: Fit.of(entered, reference) }
   while question.has_disagreement(trial) {
     // Whichever entries are left out, the rules on chains and drift still hold.
     invariant question.is_about(trial)
+    invariant if agree_as_typed { trial.trusted == entered and trial.left_out.size == 0 }
 
     trial = question.without_worst(trial)
   }
@@ -60,6 +65,8 @@ pub fn Sync.of(entered: Grid, reference: Size, tolerance: Size) -> Sync {
   for cell in copy trial.left_out {
     // A second thought is only acted on if the trusted entries still agree.
     invariant question.is_about(trial) and question.is_settled_by(trial)
+    invariant if agree_as_typed { trial.left_out.size == 0 and disputed.size == 0 }
+    invariant every suspect in disputed { is_suspect(suspect, entered, reference, tolerance) }
 
     trial = question.reconsider(trial, cell, edit disputed)
   }
@@ -67,8 +74,13 @@ pub fn Sync.of(entered: Grid, reference: Size, tolerance: Size) -> Sync {
   // A second thought may have cleared an entry that was reconsidered before it.
   loop {
     invariant question.is_about(trial) and question.is_settled_by(trial)
+    invariant if agree_as_typed { trial.left_out.size == 0 }
 
     trial = question.with_one_more(trial) else break
+  }
+
+  prove every cell: Cell {
+    if entered.has_entry(cell) and not trial.trusted.has_entry(cell) { trial.left_out.has(cell) }
   }
 
   Sync {
@@ -90,6 +102,47 @@ pub spec fn Sync.highlights_every_disagreement(self, entered: Grid, tolerance: I
       }
     }
   }
+}
+
+pub spec fn Sync.highlights_only_suspects(
+  self,
+  entered: Grid,
+  reference: Size,
+  tolerance: Int,
+) -> Bool {
+  (every cell in @disputed { is_suspect(cell, entered, reference, tolerance) })
+    and every cell: Cell {
+      if entered.has_entry(cell) {
+        // If the entries agree as they were typed, none is in doubt.
+        (disagree(entered, reference, tolerance) or not @doubts(cell))
+          // An entry is left out only if it disagrees with the ones that are kept.
+          and (@trusted.has_entry(cell) or spoils(cell, @trusted, entered, reference, tolerance))
+      }
+    }
+}
+
+// Whether the clocks that best fit these entries leave two of one moment too far apart.
+spec fn disagree(entries: Grid, reference: Size, tolerance: Int) -> Bool {
+  reference < entries.devices and not every row in entries.rows {
+    all_land_together(row, Fit.of(entries, reference).clocks, tolerance)
+  }
+}
+
+// Whether `others` agree, but don't once the entry that was typed in `cell` joins them.
+spec fn spoils(cell: Cell, others: Grid, entered: Grid, reference: Size, tolerance: Int) -> Bool {
+  opaque
+
+  not disagree(others, reference, tolerance) and any joined: Grid {
+    joined.is_part_of(entered)
+      and others.is_all_but([cell], joined)
+      and disagree(joined, reference, tolerance)
+  }
+}
+
+spec fn is_suspect(cell: Cell, entered: Grid, reference: Size, tolerance: Int) -> Bool {
+  opaque
+
+  any others: Grid { spoils(cell, others, entered, reference, tolerance) }
 }
 
 // Whether an entry is disputed or has been left out.
@@ -157,6 +210,8 @@ data Trial { left_out: List<Cell>, trusted: Grid, fit: Fit }
 
 spec fn Question.is_about(self, trial: Trial) -> Bool {
   trial.trusted.is_part_of(@entered)
+    and trial.trusted.is_all_but(trial.left_out, @entered)
+    and trial.fit.clocks == Fit.of(trial.trusted, @reference).clocks
     and fit.follows_the_rules(trial.fit.clocks, trial.trusted, @reference)
     and every device in 0..@entered.devices {
       (trial.fit.clocks[device] is not none) == @entered.is_linked(@reference, device)
@@ -175,7 +230,7 @@ spec fn all_land_together(row: [Reading?], clocks: [DeviceClock?], tolerance: In
 
 // Returns none if leaving these entries out would cut a device off from the reference.
 fn Question.without(self, left_out: [Cell]) -> Trial? {
-  claim if result is some(trial) { @is_about(trial) }
+  claim if result is some(trial) { @is_about(trial) and trial.left_out == left_out }
 
   trusted = @entered.without(Set.of(left_out))
   found = Fit.of(trusted, @reference)
@@ -187,7 +242,10 @@ fn Question.without(self, left_out: [Cell]) -> Trial? {
 }
 
 fn Question.put_back(self, trial: Trial, cell: Cell) -> Trial {
-  claim @is_about(result)
+  require trial.left_out.has(cell)
+  proved require @is_about(trial)
+
+  claim @is_about(result) and trial.trusted.is_all_but([cell], result.trusted)
 
   @without(trial.left_out.filter(other => other != cell))
     else panic("putting an entry back breaks no chain")
@@ -195,9 +253,23 @@ fn Question.put_back(self, trial: Trial, cell: Cell) -> Trial {
 
 // Puts back an entry that agrees with the trusted ones, or returns none if there's no such entry.
 fn Question.with_one_more(self, trial: Trial) -> Trial? {
-  claim if result is some(next) { @is_about(next) and @is_settled_by(next) }
+  proved require @is_about(trial) and @is_settled_by(trial)
 
-  for cell in trial.left_out {
+  claim if result is some(next) {
+    @is_about(next) and @is_settled_by(next) and trial.left_out.size > 0
+  }
+
+  claim if result is none {
+    every cell in trial.left_out {
+      spoils(cell, trial.trusted, @entered, @reference, @tolerance)
+    }
+  }
+
+  for at, cell in trial.left_out {
+    invariant every done in trial.left_out[..at] {
+      spoils(done, trial.trusted, @entered, @reference, @tolerance)
+    }
+
     restored = @put_back(trial, cell)
     if not @has_disagreement(restored) { return restored }
   }
@@ -218,13 +290,13 @@ fn Question.without_worst(self, trial: Trial) -> Trial {
 }
 
 fn Question.has_disagreement(self, trial: Trial) -> Bool {
-  claim result or @is_settled_by(trial)
+  claim result == not @is_settled_by(trial)
 
   trial.trusted.rows.any(row => is_scattered(row, trial.fit.clocks, @tolerance))
 }
 
 fn is_scattered(row: Row, clocks: [DeviceClock?], tolerance: Size) -> Bool {
-  claim result or all_land_together(row, clocks, tolerance)
+  claim result == not all_land_together(row, clocks, tolerance)
 
   landed = landings(row, clocks)
   landed.any(
@@ -239,14 +311,22 @@ fn Question.reconsider(self, settled: Trial, cell: Cell, edit disputed: Set<Cell
   proved require @is_about(settled) and @is_settled_by(settled)
 
   claim @is_about(result) and @is_settled_by(result)
+  claim every suspect in disputed {
+    (old disputed).has(suspect) or is_suspect(suspect, @entered, @reference, @tolerance)
+  }
 
   restored = @put_back(settled, cell)
   if not @has_disagreement(restored) { return restored }
 
   var best = copy settled, suspects: List<(Cell, F64)> = [(cell, @unlikeliness(settled.fit))]
+  prove spoils(cell, settled.trusted, @entered, @reference, @tolerance)
   for rival in rivals(restored.fit, cell) {
+    invariant every suspect in suspects { is_suspect(suspect.0, @entered, @reference, @tolerance) }
+
     trial = @without([rival] + copy restored.left_out) else continue
     if @has_disagreement(trial) { continue }
+    prove trial.trusted.is_all_but([rival], restored.trusted)
+    prove spoils(rival, trial.trusted, @entered, @reference, @tolerance)
     suspects.push((rival, @unlikeliness(trial.fit)))
     if @unlikeliness(trial.fit) < @unlikeliness(best.fit) { best = trial }
   }

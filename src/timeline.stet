@@ -44,6 +44,7 @@ pub type Timeline {
 
   // Entries are judged by the tolerance that the user chose.
   claim @sync.highlights_every_disagreement(@readings, @sheet.tolerance_ms * 1000)
+  claim @sync.highlights_only_suspects(@readings, @reference, @sheet.tolerance_ms * 1000)
 
   // **A clip has a place just when its device has a clock, and it's where that clock puts it.**
   claim @spans.size == @clips.size
