@@ -2,6 +2,7 @@
 // synchronized clip.
 import csv
 import ./coverage { Span }
+import ./rate { Rate }
 import ./timeline { Timeline }
 import ./times
 
@@ -30,23 +31,50 @@ fn rows(timeline: Timeline) -> List<List<Text>> {
     }
   }
 
+  // Each row has the clock of its clip's own device, and that clip's own place.
+  claim every at, row in result {
+    row.size == 11 and every device, name in timeline.devices {
+      if name == timeline.clips[at].device { is_clock_of(timeline, device, row[2], row[3]) }
+    }
+  }
+
+  claim every at, row in result {
+    if timeline.spans[at] is some(span) { is_position_of(timeline, span, row[4..]) }
+  }
+
   List.filled_by(timeline.clips.size, at => {
     clip = timeline.clips[at]
-    device = timeline.device_of(clip)
-    drift = timeline.sync.clocks[device]?.drift
-    about: List<Text> = [
-      clip.device,
-      clip.name,
-      timeline.status(device).text,
-      drift.map(known => known.ppm().to_fixed(3)) else "",
-    ]
+    (status, drift) = clock(timeline, timeline.device_of(clip))
+    about: List<Text> = [clip.device, clip.name, status, drift]
     span = timeline.spans[at] else return about + List.filled(position_columns.size, Text())
     about + position(timeline, span)
   })
 }
 
+fn clock(timeline: Timeline, device: Size) -> (Text, Text) {
+  claim is_clock_of(timeline, device, result.0, result.1)
+
+  drift = timeline.sync.clocks[device]?.drift
+  (timeline.status(device).text, drift.map(known => known.ppm().to_fixed(3)) else "")
+}
+
+spec fn is_clock_of(timeline: Timeline, device: Size, status: Str, drift: Str) -> Bool {
+  device < timeline.devices.size
+    and status == timeline.status(device).text
+    // **A device with no chain is marked as unsynchronized,** and no other is.
+    and (status == "unsynchronized") == not timeline.readings.is_linked(timeline.reference, device)
+    // **Drift needs two separate moments.**
+    and (drift == "" or timeline.sync.trusted.has_separate_moments(device))
+    and match timeline.sync.clocks[device]?.drift {
+      some(known) => drift == known.ppm().to_fixed(3)
+      none => drift == ""
+    }
+}
+
 // Each end is rounded to a frame by itself, so no clip inherits another's rounding.
 fn position(timeline: Timeline, span: Span) -> List<Text> {
+  claim is_position_of(timeline, span, result)
+
   // There's no day only if every clip is shorter than a microsecond.
   origin = timeline.whole_day()?.start else span.start
   (start, end) = (span.start - origin, span.end - origin)
@@ -60,4 +88,29 @@ fn position(timeline: Timeline, span: Span) -> List<Text> {
     timeline.rate.text(),
     times.full_text(span.start),
   ]
+}
+
+// The seconds are exact, and the frames are the nearest. Both count from the day's first part.
+spec fn is_position_of(timeline: Timeline, span: Span, cells: [Text]) -> Bool {
+  origin = if timeline.parts.size > 0 { timeline.parts[0].span.start } else { span.start }
+  cells.size == 7
+    and cells[0] == times.exact_seconds(span.start - origin)
+    and cells[1] == times.exact_seconds(span.end - origin)
+    and is_frame_at(timeline.rate, span.start - origin, cells[2])
+    and is_frame_at(timeline.rate, span.end - origin, cells[3])
+    and is_timecode_of(timeline.rate, cells[2], cells[4])
+    and cells[5] == timeline.rate.text()
+    and cells[6] == times.full_text(span.start)
+}
+
+spec fn is_frame_at(rate: Rate, time: Int, cell: Str) -> Bool {
+  any frame: i128 {
+    cell == signed_decimal(frame) and rate.is_nearest_frame(frame, time)
+  }
+}
+
+spec fn is_timecode_of(rate: Rate, frame_cell: Str, cell: Str) -> Bool {
+  any frame: i128 {
+    frame_cell == signed_decimal(frame) and cell == times.timecode(frame, rate)
+  }
 }

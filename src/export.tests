@@ -1,3 +1,4 @@
+import ./clips { Clip }
 import ./helpers { clap, clip_csv, clips_of, kiss, sheet_of }
 
 test "every clip has a row, and an unsynchronized one has no position" {
@@ -24,4 +25,29 @@ test "clips that follow each other at 29.97 still meet on the same frame after t
 test "a name can't add a column or run as a formula" {
   odd = clips_of("device,clip,start,frames,rate\nMain,\"=1,2\",1:00:00,1,25")
   expect to_csv(Timeline.of(odd, sheet_of([]))).contains(`"Main","'=1,2","reference"`)
+}
+
+test "whatever the names, the file reads back with each clip's row under the header" (
+  names: List<(Text, Text)>,
+) {
+  var list = clips_of(clip_csv)
+  for (device, name) in names { list.push(Clip { ..list[0], device, name }) }
+  timeline = Timeline.of(list, sheet_of([clap, kiss]))
+  read = csv.rows(to_csv(timeline), ',')
+  expect read[1..].map(row => row.map(cell => csv.unescape_formula(cell))) == rows(timeline)
+}
+
+test "a slow clock's drift is negative, and the timeline may begin before the reference's clips" {
+  early = clips_of("""
+    device,clip,start,frames,rate
+    Main,S,9:00:00,172800000,48000
+    Side,B,1:00:00,180000,50
+    """)
+  sheet = sheet_of(["Clap, Main S 0, Side B 500", "Kiss, Main S 96000000, Side B 100495"])
+
+  // B's corrections are 500.03 and 179,508.98 microseconds, and each is cut to a whole number.
+  expect csv.rows(to_csv(Timeline.of(early, sheet)), ',')[1..].map(row => row.join(" ")) == [
+    "Main S reference  10.000500 3610.000500 500 180500 00:00:10:00 50 09:00:00.000",
+    "Side B synchronized -50.003 0.000000 3600.180008 0 180009 00:00:00:00 50 08:59:50.000",
+  ]
 }

@@ -60,8 +60,12 @@ pub fn Rate.time_of(self, count: Size) -> i128 {
 pub fn Rate.nearest_frame(self, time: Int) -> i128 {
   require time >= 0
 
-  // However late the time is, this is within half a frame of it.
-  claim 2 * (result * @seconds * second - time * @frames).abs() <= @seconds * second
+  claim @is_nearest_frame(result, time)
 
   (2 * i128(time) * @frames + @seconds * second) / (2 * @seconds * second)
+}
+
+// However late the time is, the frame begins within half a frame of it.
+pub spec fn Rate.is_nearest_frame(self, frame: Int, time: Int) -> Bool {
+  2 * (frame * @seconds * second - time * @frames).abs() <= @seconds * second
 }

@@ -54,6 +54,11 @@ pub type Timeline {
     }
   }
 
+  // The timeline counts the frames of the list's first clip that has a picture.
+  claim if @clips.find_where(clip => not clip.rate.is_sound()) is some(at) {
+    @rate == @clips[at].rate
+  }
+
   // **Each part of the day lists exactly the clips that cover it.**
   claim coverage.are_parts_of(@parts, @spans)
 

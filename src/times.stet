@@ -110,5 +110,11 @@ fn seconds_text(seconds: Int) -> Text {
 pub fn decimal_seconds(length: Int, places: Size) -> Text {
   require length >= 0
 
+  claim if places == 6 { result == exact_seconds(length) }
+
   "{length / second}.{(length % second).zero_pad(6).first_bytes(places)}"
+}
+
+pub spec fn exact_seconds(microseconds: Int) -> [u8] {
+  signed_decimal(microseconds / 1_000_000) + "." + zero_padded(microseconds % 1_000_000, 6)
 }
