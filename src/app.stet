@@ -23,22 +23,40 @@ pub data Form { field: Field, typed: Text = "", clip: Size = 0, problem: Text = 
 
 data Refusal { reason: Text }
 
-pub data App {
+pub type App {
   // It's frozen because the event loop copies the App for every key.
-  timeline: Frozen<Timeline>,
-  screen: Screen = :moments,
-  cursor: Cell = Cell { moment: 0, device: 0 },
-  part_row: Size = 0,
-  clip_row: Size = 0,
-  form: Form? = none,
-  shows_help: Bool = false,
+  pub readonly timeline: Frozen<Timeline>,
+  pub screen: Screen = :moments,
+  pub readonly cursor: Cell = Cell { moment: 0, device: 0 },
+  pub part_row: Size = 0,
+  pub clip_row: Size = 0,
+  pub form: Form? = none,
+  pub shows_help: Bool = false,
   // A message that's shown until the next key.
-  notice: Text = "",
+  pub notice: Text = "",
   // The sheet and the cursor before each change, for undo.
   earlier: List<(Frozen<Sheet>, Cell)> = [],
 }
+  // **What I typed is never lost.** An action leaves the sheet alone, or keeps the old one for
+  // undo.
+  claim every pub method except [undo] {
+    (identical(@timeline.sheet, old @timeline.sheet) and identical(@earlier, old @earlier))
+      or adds_a_step(@earlier, old @earlier, old @timeline.sheet)
+  }
+
+spec fn adds_a_step(
+  steps: [(Frozen<Sheet>, Cell)],
+  before: [(Frozen<Sheet>, Cell)],
+  sheet: Sheet,
+) -> Bool {
+  steps.size == before.size + 1
+    and identical(steps[..before.size], before)
+    and identical(steps[before.size].0.value, sheet)
+}
 
 pub fn App.new(take clip_list: List<Clip>, take sheet: Sheet) -> App {
+  claim identical(result.timeline.sheet, sheet)
+
   App { timeline: Frozen.of(Timeline.of(clip_list, sheet)) }
 }
 
@@ -166,6 +184,13 @@ pub fn App.delete_moment(edit self) {
 }
 
 pub fn App.undo(edit self) {
+  // It takes back one change exactly, and no more.
+  claim if (old @earlier).is_empty() {
+    identical(@timeline.sheet, old @timeline.sheet)
+  } else {
+    adds_a_step(old @earlier, @earlier, @timeline.sheet)
+  }
+
   (sheet, cursor) = @earlier.pop() else {
     @notice = "There's nothing to undo."
     return
@@ -176,17 +201,28 @@ pub fn App.undo(edit self) {
 }
 
 pub fn App.replace_clips(edit self, take clip_list: List<Clip>) {
+  claim identical(@timeline.sheet, old @timeline.sheet) and @timeline.clips == clip_list
+
   @notice = "Loaded {clip_list.size.with_noun("clip", "clips")}."
   @show(clip_list, @sheet())
 }
 
 fn App.change(edit self, take sheet: Sheet) {
+  claim if sheet == old @timeline.sheet {
+    identical(self, old self)
+  } else {
+    identical(@timeline.sheet, sheet) and adds_a_step(@earlier, old @earlier, old @timeline.sheet)
+  }
+
   if sheet == @sheet() { return }
   @earlier.push((Frozen.of(@sheet()), @cursor))
   @show(@timeline.clips, sheet)
 }
 
 fn App.show(edit self, take clip_list: List<Clip>, take sheet: Sheet) {
+  claim identical(@timeline.sheet, sheet) and @timeline.clips == clip_list
+  claim identical(@earlier, old @earlier)
+
   @timeline = Frozen.of(Timeline.of(clip_list, sheet))
 
   // The table and the day may have shrunk.

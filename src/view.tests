@@ -69,7 +69,8 @@ test "the table scrolls both ways to follow the cursor" {
 }
 
 test "every screen can be drawn at any size" (columns: u8, rows: u8, screen: Screen) {
-  var app = App { ..app_with([clap, kiss, bells]), screen }
+  var app = app_with([clap, kiss, bells])
+  app.screen = screen
   var session = ui.Session.new((Int(columns), Int(rows)))
   _ = render(edit session, edit app)
 }
