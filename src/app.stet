@@ -91,7 +91,11 @@ pub fn App.go_to_next_gap(edit self) {
   @notice = "There are no gaps."
 }
 
-pub fn App.make_reference(edit self) { @change(Sheet { ..@sheet(), reference: @device() }) }
+pub fn App.make_reference(edit self) {
+  claim @timeline.sheet == Sheet { ..old @timeline.sheet, reference: (old self).device() }
+
+  @change(Sheet { ..@sheet(), reference: @device() })
+}
 
 pub fn App.ask_for_new_moment(edit self) { @form = Form { field: :new_moment } }
 
@@ -123,6 +127,12 @@ pub fn App.ask_for_frame(edit self, digit: Char?) {
 
 // Closes the dialog and makes its change, or leaves it open and says what's wrong.
 pub fn App.submit(edit self) {
+  claim if @form is some(open) {
+    (old @form)?.typed == open.typed and identical(@timeline.sheet, old @timeline.sheet)
+  } else {
+    old @form is some(closed) and @timeline.sheet == (old self).sheet_after(closed)
+  }
+
   form = @form.take() else panic("only an open dialog is submitted")
   changed = @sheet_after(form) catch refusal {
     @form = Form { ..form, problem: refusal.reason }
@@ -134,6 +144,27 @@ pub fn App.submit(edit self) {
 }
 
 fn App.sheet_after(self, form: Form) -> Sheet {
+  // A dialog changes only what it asked about.
+  claim if succeeds {
+    match form.field {
+      :new_moment =>
+        result.adds_only(min(@cursor.moment + 1, @timeline.sheet.moments.size), @timeline.sheet)
+      :moment_name => result.renames_only(@cursor.moment, @timeline.sheet)
+      :frame => result.changes_only_entry(@cursor.moment, @device(), @timeline.sheet)
+      :tolerance => result == Sheet { ..@timeline.sheet, tolerance_ms: result.tolerance_ms }
+    }
+  }
+
+  // The number that's kept is the one that was typed.
+  claim if succeeds and form.field is :frame {
+    result.moments[@cursor.moment].entries.get(@device()) is some(entry)
+      and unicode.trim(form.typed).to_int() == entry.frame
+  }
+
+  claim if succeeds and form.field is :tolerance {
+    unicode.trim(form.typed).to_int() == result.tolerance_ms
+  }
+
   var sheet = copy @timeline.sheet
   typed = unicode.trim(form.typed)
   match form.field {
@@ -171,12 +202,21 @@ fn read_tolerance(typed: Str) -> Tolerance {
 }
 
 pub fn App.erase_entry(edit self) {
+  claim @timeline.sheet.changes_only_entry(
+    old @cursor.moment,
+    (old self).device(),
+    old @timeline.sheet,
+  )
+
   var sheet = copy @timeline.sheet
   sheet.moments[@cursor.moment].entries.retain((device, _) => device != @device())
   @change(sheet)
 }
 
 pub fn App.delete_moment(edit self) {
+  claim @timeline.sheet.has_settings_of(old @timeline.sheet)
+  claim @timeline.sheet.moments == (old @timeline.sheet.moments).without(old @cursor.moment)
+
   var sheet = copy @timeline.sheet
   deleted = sheet.moments.remove(@cursor.moment)
   @change(sheet)

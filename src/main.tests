@@ -84,11 +84,15 @@ test "l loads the clip list again, unless it has a mistake" with scenarios {
   with_wedding(() => {
     program = start()
     press(program, "aClap\r25\r\x1b[C50\r", "+03:00:01.000")
+    press(program, "t0\r", "+03:00:01.000")
+    expect becomes_true(5s, () => read_file("day/moments.json")?.contains("800") == true)
+    saved = read_file("day/moments.json")
     write_file("day/clips.csv", clip_list.replace("13:00", "14:00"))
     press(program, "l", "+04:00:01.000")
     write_file("day/clips.csv", clip_list.replace("13:00", "noon"))
     press(program, "l", "Not loaded: clips.csv, line 3")
     expect screen(program).contains("+04:00:01.000")
+    expect read_file("day/moments.json") == saved
   })
 }
 

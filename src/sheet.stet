@@ -19,6 +19,34 @@ pub fn Sheet.to_json(self) -> Text { json.pretty(json.encode(self)) + "\n" }
 
 pub fn Sheet.from_json(bytes: [u8]) -> Sheet { json.decode_saved<Sheet>(bytes) }
 
+pub spec fn Sheet.has_settings_of(self, before: Sheet) -> Bool {
+  @reference == before.reference and @tolerance_ms == before.tolerance_ms
+}
+
+pub spec fn Sheet.adds_only(self, row: Int, before: Sheet) -> Bool {
+  @has_settings_of(before) and 0 <= row < @moments.size and @moments.without(row) == before.moments
+}
+
+pub spec fn Sheet.renames_only(self, row: Int, before: Sheet) -> Bool {
+  @has_settings_of(before)
+    and @moments.size == before.moments.size
+    and every at, moment in @moments {
+      moment.entries == before.moments[at].entries
+        and (at == row or moment.name == before.moments[at].name)
+    }
+}
+
+pub spec fn Sheet.changes_only_entry(self, row: Int, device: Str, before: Sheet) -> Bool {
+  @has_settings_of(before)
+    and @moments.size == before.moments.size
+    and every at, moment in @moments {
+      moment.name == before.moments[at].name and every other: Text {
+        (at == row and other == device)
+          or moment.entries.get(other) == before.moments[at].entries.get(other)
+      }
+    }
+}
+
 test "a sheet is the same after it's saved and read back" (sheet: Sheet) {
   expect Sheet.from_json(sheet.to_json()) == sheet
 }

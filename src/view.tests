@@ -1,8 +1,12 @@
 // A Session runs the view with no terminal.
+import ./clips { Clip }
 import ./helpers { bells, clap, clip_csv, clips_of, kiss, sheet_of }
+import ./sheet { Entry, SharedMoment, Sheet, Tolerance }
 
+const up = "\x1b[A"
 const down = "\x1b[B"
 const right = "\x1b[C"
+const left = "\x1b[D"
 const backspace = "\x7f"
 const escape = "\x1b"
 
@@ -158,4 +162,98 @@ test "a gap of one second shows in the chart of a long day" {
 test "? opens the help, and Esc closes it" {
   expect screen_after([], "?").contains("nothing to check it.")
   expect not screen_after([], "?" + escape).contains("Keys and marks")
+}
+
+type Action =
+  | add_moment
+  | rename(u8)
+  | type_frame(Place, u16)
+  | erase(Place)
+  | delete_moment(u8)
+  | choose_reference(Camera)
+  | set_tolerance(Tolerance)
+  | undo
+  | reload(ClipList)
+
+data Place { row: u8, camera: Camera }
+
+table Camera | device: Str | first_clip: Str {
+  main       | "Main"      | "A1"
+  side       | "Side"      | "B1"
+}
+
+table ClipList | rows: Str {
+  usual        | "Main,A1,10:00:00,90000,25\nSide,B1,13:00:00,90000,50"
+  reordered    | "Drone,D1,9:00:00,30,29.97\nSide,B1,13:00:00,90000,50\nMain,A1,11:00:00,90000,25"
+  without_side | "Main,A1,10:00:00,90000,25"
+}
+
+fn ClipList.clips(self) -> List<Clip> { clips_of("device,clip,start,frames,rate\n{@rows}") }
+
+// The keys that move the cursor to a cell, from anywhere.
+fn App.keys_to(self, row: Size, device: Str) -> Text? {
+  column = try @timeline.devices.find_where(name => name == device)
+  up.repeat(@cursor.moment) + down.repeat(row) + left.repeat(@cursor.device) + right.repeat(column)
+}
+
+type Actions = List<Action> where it.size <= 20
+
+test "the sheet is just what the keys made it, through any undos and reloads" (actions: Actions) {
+  set_time_limit(120s)
+  var versions: List<Sheet> = [
+    Sheet { ..sheet_of(["Clap, Main A1 5, Side B1 7"]), tolerance_ms: 120 },
+  ]
+  var app = App.new(ClipList.usual.clips(), versions[0]), list = ClipList.usual
+  for action in actions {
+    var sheet = copy versions[versions.size - 1]
+    rows = sheet.moments.size
+    match action {
+      :add_moment => {
+        _ = app.press(down.repeat(rows) + "aVows\r")
+        sheet.moments.push(SharedMoment { name: "Vows" })
+      }
+      :rename(row) => if rows > 0 {
+        _ = app.press(up.repeat(rows) + down.repeat(row % rows) + "n2\r")
+        sheet.moments[row % rows].name += "2"
+      }
+      :type_frame(place, frame) => if rows > 0
+          and (list != :without_side or place.camera == :main) {
+        keys = app.keys_to(place.row % rows, place.camera.device) else panic("it has clips")
+        _ = app.press("{keys}{frame}\r")
+        sheet.moments[place.row % rows].entries[place.camera.device] = Entry {
+          clip: place.camera.first_clip,
+          frame,
+        }
+      }
+      :erase(place) => if rows > 0
+          and app.keys_to(place.row % rows, place.camera.device) is some(keys) {
+        _ = app.press(keys + backspace)
+        _ = sheet.moments[place.row % rows].entries.swap_remove(place.camera.device)
+      }
+      :delete_moment(row) => if rows > 0 {
+        _ = app.press(up.repeat(rows) + down.repeat(row % rows) + "d")
+        _ = sheet.moments.remove(row % rows)
+      }
+      :choose_reference(camera) => if app.keys_to(0, camera.device) is some(keys) {
+        _ = app.press(keys + "r")
+        sheet.reference = camera.device
+      }
+      :set_tolerance(tolerance) => {
+        _ = app.press("t{backspace.repeat(8)}{tolerance}\r")
+        sheet.tolerance_ms = tolerance
+      }
+      :undo => {
+        _ = app.press("u")
+        versions.truncate(max(versions.size - 1, 1))
+        sheet = versions[versions.size - 1]
+      }
+      :reload(next) => {
+        app.replace_clips(next.clips())
+        list = next
+      }
+    }
+
+    if sheet != versions[versions.size - 1] { versions.push(sheet) }
+    expect app.sheet() == versions[versions.size - 1] and app.form is none
+  }
 }
