@@ -28,6 +28,9 @@ pub fn read_clips(folder: Path) -> List<Clip> {
 
 // Returns none if nothing has been saved yet.
 pub fn read_sheet(folder: Path) -> Sheet? {
+  // A file that can't be read isn't taken for a missing one, which the next save would replace.
+  claim if succeeds and result is none { io.read failed io.Error { reason: :missing, .. } }
+
   bytes = io.read("{folder}/moments.json") catch e {
     if e.reason is :missing { return none }
     fail trouble(e)
@@ -37,6 +40,10 @@ pub fn read_sheet(folder: Path) -> Sheet? {
 }
 
 pub fn save_sheet(folder: Path, sheet: Sheet) {
+  claim if succeeds {
+    any io.save(_, text, _) returned _ { text == sheet.to_json() }
+  }
+
   io.save("{folder}/moments.json", sheet.to_json()) catch e { fail trouble(e) }
 }
 

@@ -34,6 +34,10 @@ fn run_on_screen(edit workspace: Workspace, path: Path) -> ui.Ending {
 }
 
 fn run(path: Path) -> ui.Ending {
+  // **However the screen ends, the table is then saved or printed.**
+  claim after run_on_screen(_, _) returned _ { save_or_print called }
+  claim after run_on_screen(_, _) failed _ { save_or_print called }
+
   _lock = folder.lock(path)
   var workspace = Workspace.open(path)
   ending = run_on_screen(edit workspace, path) catch e {
@@ -46,6 +50,9 @@ fn run(path: Path) -> ui.Ending {
 }
 
 fn save_or_print(edit workspace: Workspace, path: Path) {
+  claim Workspace.save returned _
+    or any Console.print(text) returned _ { text == workspace.app.timeline.sheet.to_json() }
+
   workspace.save(path) catch e {
     Console.print(workspace.app.sheet().to_json())
     fail Trouble { message: "can't save the table, so it's printed above: {e.message}" }

@@ -1,4 +1,5 @@
 // These tests run the real main on a simulated machine.
+import unix
 import extra/tui
 import server/scenarios {
   CommandResult, HostProcess, becomes_true, read_file, run_command, start_command, write_file,
@@ -118,6 +119,40 @@ test "a table that can't be saved is printed at the end" with scenarios {
     program.type_text("aVows\rq")
     expect program.wait_for_exit(5s) == 1
     expect program.terminal_output().contains(`"name": "Vows"`)
+  })
+}
+
+test "a signal doesn't skip the last try at saving, or the printing" with scenarios {
+  (signal, has_room) = (each(unix.SignalKind.term, :hup, :int), each(true, false))
+  with_wedding(() => {
+    program = start()
+    set_free_space(0)
+    press(program, "aVows\r", "NOT SAVED")
+    if has_room { set_free_space(1 << 20) }
+    program.signal(signal)
+    expect program.wait_for_exit(10s) is not none
+    expect (read_file("day/moments.json")?.contains("Vows") == true) == has_room
+    expect program.terminal_output().contains(`"name": "Vows"`) == not has_room
+  })
+}
+
+test "whatever fails, what was shown with no warning is there after a power cut" with scenarios {
+  with_wedding(() => {
+    program = start()
+    var shown = List<Text>()
+    simulate(
+      () => for name in ["Clap", "Vows"] {
+        program.type_text("a{name}\r")
+        scenarios.wait(1s)
+        text = screen(program)
+        is_accepted = text.contains(name) and not text.contains("New moment")
+        if is_accepted and not text.contains("NOT SAVED") { shown.push(name) }
+      }
+    )
+
+    scenarios.main_host().power_loss()
+    restarted = start()
+    expect shown.all(name => screen(restarted).contains(name))
   })
 }
 

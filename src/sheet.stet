@@ -15,7 +15,11 @@ pub data Sheet { reference: Text, tolerance_ms: Tolerance = 80, moments: List<Sh
 
 pub Sheet is Json { is_saved = true }
 
-pub fn Sheet.to_json(self) -> Text { json.pretty(json.encode(self)) + "\n" }
+pub fn Sheet.to_json(self) -> Text {
+  claim Sheet.from_json(result) == self
+
+  json.pretty(json.encode(self)) + "\n"
+}
 
 pub fn Sheet.from_json(bytes: [u8]) -> Sheet { json.decode_saved<Sheet>(bytes) }
 

@@ -23,6 +23,14 @@ pub fn Workspace.open(path: Path) -> Workspace {
 }
 
 pub fn Workspace.save(edit self, path: Path) {
+  // The sheet counts as saved only once a save of that very sheet has succeeded.
+  claim if fails { @saved is none }
+  claim if succeeds { @saved is some(known) and known.value == @app.timeline.sheet }
+  claim if succeeds {
+    (old @saved is some(known) and known.value == @app.timeline.sheet)
+      or any folder.save_sheet(_, written) returned _ { written == @app.timeline.sheet }
+  }
+
   if @saved is some(known) and known.value == @app.sheet() { return }
   @saved = none
   folder.save_sheet(path, @app.sheet())
