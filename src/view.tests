@@ -1,7 +1,10 @@
 // A Session runs the view with no terminal.
 import ./clips { Clip }
+import ./export
 import ./helpers { bells, clap, clip_csv, clips_of, kiss, sheet_of }
+import ./rate { Rate }
 import ./sheet { Entry, SharedMoment, Sheet, Tolerance }
+import ./times { Reading }
 
 const up = "\x1b[A"
 const down = "\x1b[B"
@@ -256,4 +259,40 @@ test "the sheet is just what the keys made it, through any undos and reloads" (a
     if sheet != versions[versions.size - 1] { versions.push(sheet) }
     expect app.sheet() == versions[versions.size - 1] and app.form is none
   }
+}
+
+// A clip of one of four devices, and for each of four moments, a frame that may be one of its own.
+data OddClip { device: u8, start: Reading, frames: u32, rate: Rate, caught: [u32?; 4] }
+type OddClips = List<OddClip> where it.size <= 10
+
+fn odd_app(odd: [OddClip], tolerance_ms: Tolerance) -> App {
+  var list = clips_of("device,clip,start,frames,rate\n0,first,0:00:00,1,25")
+  var moments = List.filled(4, SharedMoment { name: "Clap" })
+  for at, clip in odd {
+    (device, name, frames) = ("{clip.device % 4}", "{at}", Int(clip.frames) + 1)
+    if clip.start + clip.rate.time_of(frames) > times.max_reading { continue }
+    list.push(Clip { device, name, start: clip.start, frames, rate: clip.rate })
+    for moment, caught in clip.caught {
+      if caught is some(frame) {
+        moments[moment].entries[device] = Entry { clip: name, frame: frame % (frames + 1) }
+      }
+    }
+  }
+
+  App.new(list, Sheet { reference: list[list.size - 1].device, tolerance_ms, moments })
+}
+
+test "however odd the clips and the entries, every screen is drawn and every clip exported" (
+  odd: OddClips,
+  tolerance_ms: Tolerance,
+) {
+  set_time_limit(120s)
+  var app = odd_app(odd, tolerance_ms)
+  screen = app.press("")
+  marks = (screen.cut_text("─ Clap").1 else panic("it has a table")).cut_text("─").0
+  expect marks.count("✗") + marks.count("?") + marks.count("!") == app.timeline.highlighted().size
+
+  _ = app.press("{right}{down}\r{escape}{right}{down}{right}{down}\tg{down}\t")
+  expect app.screen == :clips
+  expect export.to_csv(app.timeline.value).lines().size == app.timeline.clips.size + 1
 }
