@@ -51,3 +51,14 @@ test "a slow clock's drift is negative, and the timeline may begin before the re
     "Side B synchronized -50.003 0.000000 3600.180008 0 180009 00:00:00:00 50 08:59:50.000",
   ]
 }
+
+test "a clip that a chain of wrong dates puts before the year 0 still gets its row" {
+  var text = "device,clip,start,frames,rate\n"
+  for device in ["Main", "B", "C", "D"] {
+    text.add("{device},Old,1670-01-01 00:00:00,1,25\n{device},New,2270-01-01 00:00:00,1,25\n")
+  }
+
+  chain = sheet_of(["1, Main Old 0, B New 0", "2, B Old 0, C New 0", "3, C Old 0, D New 0"])
+  exported = rows(Timeline.of(clips_of(text), chain))
+  expect exported.size == 8 and exported[6][10] == "-18408168:00:00.000"
+}

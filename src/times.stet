@@ -71,7 +71,10 @@ fn below(digits: Str, limit: Int) -> Int? {
 pub fn full_text(reading: Int) -> Text {
   shown = rounded(reading)
   if is_undated(shown) { return length_text(shown) }
-  "{time.Date.from_day_number(shown.floor_div(day))} {length_text(shown.floor_mod(day))}"
+
+  // Each link in a chain of wrong dates can add centuries, until the calendar runs out.
+  days = time.DayNumber.of(shown.floor_div(day)) else return length_text(shown)
+  "{time.Date.from_day_number(days)} {length_text(shown.floor_mod(day))}"
 }
 
 // The same, without the date.
