@@ -162,6 +162,46 @@ test "a gap of one second shows in the chart of a long day" {
   expect app.press("\t").contains("█░")
 }
 
+test "a seam is listed, but g finds no gap in it" {
+  var app = App.new(clips_of(clip_csv.replace("12:00:00", "11:00:00.039")), sheet_of([]))
+  screen = app.press("\tg")
+  expect screen.contains("11:00:00.000 00:00:00.039 less than a frame")
+  expect screen.contains("0 gaps 00:00:00.000") and screen.contains("There are no gaps.")
+}
+
+test "the clips screen gives each clip its place, or says that it's unsynchronized" {
+  screen = screen_after([clap, kiss], "\t\t")
+  expect screen.contains("Side B2 50 12:29:59.640 13:29:59.460 synchronized")
+  expect screen.contains("Drone D1 30000/1001 unsynchronized")
+  expect screen.contains("2 unsynchronized")
+}
+
+test "a reload that removes the selected rows and the reference's clips leaves a working screen" {
+  (tabs, expected) = each(
+    ("", "Clap 0 45000 !"),
+    ("\t", "The reference has no clips"),
+    ("\t\t", "Side B1 50 unsynchronized"),
+  )
+  var app = app_with([clap, kiss, bells])
+  _ = app.press(tabs + down.repeat(9))
+  app.replace_clips(clips_of("device,clip,start,frames,rate\nSide,B1,13:30:00,9,50"))
+  expect app.press("").contains(expected)
+  expect app.sheet() == sheet_of([clap, kiss, bells])
+}
+
+test "a shorter day leaves one of its own parts selected" {
+  var app = app_with([clap, bells])
+  _ = app.press("\t" + down.repeat(9))
+  app.replace_clips(clips_of("device,clip,start,frames,rate\nMain,A1,10:00:00,25,25"))
+  expect app.press("").contains("10:00:00.000 to 10:00:01.000: A1 (Main)")
+}
+
+test "a frame can't be typed for a device that has no clips" {
+  var app = app_with(["Toast, Phone P1 7"])
+  expect app.press(right.repeat(4) + "5").contains("The clip list has no clips from Phone.")
+  expect app.form is none
+}
+
 test "? opens the help, and Esc closes it" {
   expect screen_after([], "?").contains("nothing to check it.")
   expect not screen_after([], "?" + escape).contains("Keys and marks")
