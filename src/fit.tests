@@ -46,6 +46,13 @@ test "a drift that no clock could have isn't believed" {
   expect estimates(["0 0", "1000 1100"]) == ["0.000", "50.000"]
 }
 
+test "a drift is believed up to 2,000 ppm, either way" {
+  expect estimates(["0 0 0", "998.001 1000 -", "1001.999 - 1000"])
+    == ["0.000", "0.000 1999.0", "0.000 -1999.0"]
+  expect estimates(["0 0 0", "997.998 1000 -", "1002.002 - 1000"])
+    .all(estimate => not estimate.contains(" "))
+}
+
 test "an entry has a strain only if others can check it" {
   strains = Fit.of(grid_of(["0 0 0", "10 11 -", "20 - -"]), 0).strains
   expect strains.keys().map(cell => (cell.moment, cell.device)) == [(0, 0), (0, 1), (1, 0), (1, 1)]

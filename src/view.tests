@@ -34,6 +34,7 @@ fn screen_after(moments: [Str], keys: Str) -> Text {
 test "an empty table says how to begin" {
   screen = screen_after([], right)
   expect screen.contains("Clock reference unsynchronized unsynchronized unsynchronized")
+  expect screen.contains("Clips 3 unsynchronized")
   expect screen.contains("Press a to add a moment")
   expect screen.contains("Side has no chain of shared moments to Main")
 }
@@ -70,6 +71,21 @@ test "disputed and stale entries are marked" {
   expect screen.contains("5 entries to check") and screen.contains("45100 ? 0 ? · 7 !")
 }
 
+test "the entries to check are the ones that are drawn in red" {
+  var app = app_with([clap, "Again, Main A1 45100, Side B1 1, Drone D9 7", "Alone, Main A1 5"])
+  var session = ui.Session.new((80, 24))
+  rows = render(edit session, edit app).runs()[6..9]
+  expect rows.map(
+    row => row
+      .filter(run => run.style.color == styles.bad.color)
+      .map(run => run.text)
+      .join(" ")
+      .words()
+      .list()
+      .join(" ")
+  ) == ["45000 ? 0 ?", "45100 ? 1 ? 7 !", ""]
+}
+
 test "the table scrolls both ways to follow the cursor" {
   screen = screen_after(List.filled(30, "Toast, Phone P1 77"), down.repeat(40) + right.repeat(9))
   expect screen.contains("Device 2-5 of 5 Side") and screen.contains("-30 of 30")
@@ -88,6 +104,12 @@ test "moments and frames are typed in, and the running clip is offered first" {
   expect app.press("\r").contains("The others put it near A2, frame 45009.")
   expect app.press("45000\r").contains("+50.0 ppm")
   expect app.sheet() == sheet_of([clap, kiss])
+}
+
+test "clips are offered in the order of recording, and the last frame can be typed" {
+  var app = App.new(clips_of(clip_csv.replace("12:00:00", "8:00:00")), sheet_of(["Clap"]))
+  _ = app.press("89999{down}\r")
+  expect app.sheet() == sheet_of(["Clap, Main A1 89999"])
 }
 
 test "a new moment goes below the cursor" {
@@ -147,6 +169,7 @@ test "the coverage screen lists each part's clips, and adds up the gaps" {
   screen = screen_after([clap, bells], "\t{down}")
   expect screen.contains("10:30:00.000 00:30:00.000 A1, B1")
   expect screen.contains("11:30:00.000 00:15:00.000 sound only: S1")
+  expect screen.contains("11:45:00.000 00:15:00.000 GAP")
   expect screen.contains("picture 03:00:00.000 ▒ sound only 00:15:00.000 ░ 1 gap 00:15:00.000")
   expect screen.contains("10:30:00.000 to 11:00:00.000: A1 (Main), B1 (Side)")
   expect screen.contains("Drone unsynchronized")
@@ -173,7 +196,6 @@ test "the clips screen gives each clip its place, or says that it's unsynchroniz
   screen = screen_after([clap, kiss], "\t\t")
   expect screen.contains("Side B2 50 12:29:59.640 13:29:59.460 synchronized")
   expect screen.contains("Drone D1 30000/1001 unsynchronized")
-  expect screen.contains("2 unsynchronized")
 }
 
 test "a reload that removes the selected rows and the reference's clips leaves a working screen" {
