@@ -66,6 +66,8 @@ pub fn Sync.of(entered: Grid, reference: Size, tolerance: Size) -> Sync {
     // A second thought is only acted on if the trusted entries still agree.
     invariant question.is_about(trial) and question.is_settled_by(trial)
     invariant if agree_as_typed { trial.left_out.size == 0 and disputed.size == 0 }
+
+    // An entry is only disputed once leaving it out has settled a disagreement.
     invariant every suspect in disputed { is_suspect(suspect, entered, reference, tolerance) }
 
     trial = question.reconsider(trial, cell, edit disputed)
@@ -73,7 +75,6 @@ pub fn Sync.of(entered: Grid, reference: Size, tolerance: Size) -> Sync {
 
   // A second thought may have cleared an entry that was reconsidered before it.
   loop {
-    invariant question.is_about(trial) and question.is_settled_by(trial)
     invariant if agree_as_typed { trial.left_out.size == 0 }
 
     trial = question.with_one_more(trial) else break

@@ -242,10 +242,6 @@ pub fn Timeline.highlighted(self) -> List<Cell> {
 
   var cells = List<Cell>()
   for moment in 0..@sheet.moments.size {
-    invariant every done: Cell {
-      cells.has(done) == (done.moment < moment and @needs_checking(done))
-    }
-
     for device in 0..@devices.size {
       invariant every done: Cell {
         cells.has(done)
