@@ -202,6 +202,8 @@ fn read_tolerance(typed: Str) -> Tolerance {
 }
 
 pub fn App.erase_entry(edit self) {
+  claim @timeline.sheet.moments.get(old @cursor.moment) is some(moment)
+    and not moment.entries.has((old self).device())
   claim @timeline.sheet.changes_only_entry(
     old @cursor.moment,
     (old self).device(),
