@@ -13,7 +13,8 @@
    unsynchronized, and its clips are given no position. A device with a chain always gets one.
 2. Drift is estimated only from at least two separate moments.
 3. Frame counts use exact fractional rates, so rounding never builds up over a long clip.
-4. Two entries of one moment never disagree without a highlight.
+4. Two entries of one moment never disagree without a highlight, and no entry is marked as
+   disagreeing without a disagreement behind it.
 5. Each part of the day lists exactly the clips that cover it, so no gap is hidden or invented.
 6. The export has every clip, once.
 7. What I typed is never lost without my being told.
@@ -21,15 +22,18 @@
 ## Other rules
 - A moment is taken to happen at the start of its frame, so a camera may sit up to a frame from a
   sound recorder.
-- The reference is the list's first device until the user chooses another.
+- The reference starts as the list's first device. Once the table has been saved, it stays the same
+  device until the user chooses another, even if the list changes.
 - An offset is the device's clock minus the reference, at the device's first shared moment. A
   positive drift is a fast clock. A device's clock and its frames are taken to drift together.
 - A drift beyond 2,000 ppm isn't believed. The entries behind it are highlighted instead.
 - In a dispute, the positions follow the likeliest explanation, which is the one with the smallest
   errors and drifts. Every suspect is highlighted.
+- An unsynchronized device's entries land nowhere, so they aren't judged until it has a chain.
 - An entry whose clip or frame has left the clip list is kept and highlighted, and links nothing.
 - A clip list with any mistake is refused whole, and so is a damaged `moments.json`. Clocks may show
-  any date within 300 years of 1970.
+  any date within 300 years of 1970. A position outside the years 0 to 9999 is written in hours
+  from 1970.
 - A rate of 8,000 or more is sound. A part with sound and no picture is shown as such, not as a gap.
 - A part shorter than a timeline frame, and than 42 ms, is listed but isn't counted as a gap.
 - Only one copy of the program can have a folder open. It overwrites edits that are made by hand to

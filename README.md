@@ -67,22 +67,59 @@ timeline begins with the first synchronized clip, and has the rate of the list's
 
 ## What's proved
 
-These hold for every input, whenever the calculation finishes.
+These hold for every clip list and every table, whenever the calculation finishes. That it does
+finish, with no panic, is only tested.
 
-- A device with no chain of shared moments to the reference gets no clock, its status is
-  unsynchronized, and its clips get no position. A device with a chain always gets a clock: that
-  is checked each time an entry is left out.
+**Clocks and positions**
+- Each entry is read as the start of the frame that you typed, in the clip that you chose on that
+  device, to within a microsecond of the exact fraction however long the clip. It's ignored only if
+  the clip list has no such frame. No device has two clips of one name.
+- A device is unsynchronized, and its clips have no position, just when no chain of shared moments
+  leads to it from the reference. That no chain is broken by leaving an entry out is checked each
+  time.
 - A device gets a drift only if it shares two moments that are ten minutes or more apart on its own
   clock. Entries that were left out don't count.
-- Any frame's time is within a microsecond of the exact fraction, however long the clip. So is the
-  correction for drift, which never reverses two times. A time becomes the nearest timeline frame.
-- If two synchronized entries of a moment land further apart than the tolerance, at least one of them
-  is judged to need a highlight. This is checked on every call: entries are left out until it holds.
-- Given the clips' positions, the parts of the day leave nothing out, and each lists exactly the clips
-  that run during it.
-- The export has one row for each clip, with empty position cells for a clip that has no position.
+- Both ends of a clip are where its own device's clock puts them. The correction for drift is within
+  a microsecond, and never reverses two times.
 
-The rest is only tested. That includes the accuracy of the offsets and drifts (a least-squares fit
-in floating point), which entry gets the blame, looking up an entry's clip, the numbers in the
-export, which parts are called gaps, reading and saving files, and the screens. `test/large.py`
-compares the built program's export of 4,800 clips with their true positions.
+The offsets and drifts themselves come from a least-squares fit in floating point, which is only
+tested. So is reading the times and rates in `clips.csv`.
+
+**Highlights**
+- If two synchronized entries of a moment land further apart than your tolerance, at least one gets a
+  red ✗ or ?. This is checked on every call: entries are left out until it holds.
+- If the entries agree as you typed them, none gets a ✗ or a ?.
+- An entry gets a ✗ only if the entries that are kept agree without it, and wouldn't with it. It gets
+  a ? only if that's true of some choice of the other entries.
+
+"Agree" means under that fit. Which of the suspects is blamed, and which devices are called
+disputed, is only tested. The proof ends at the choice of each cell's mark and color.
+
+**Coverage**
+- The parts of the day leave nothing out, begin and end only where a clip does, and each lists
+  exactly the clips that run during it.
+- A part is a gap just when it has no clips, and lasts at least a timeline frame or at least 42 ms.
+
+**The export**
+- It has one row for each clip, with the status and drift of that clip's device. The status is
+  "unsynchronized" just when the device has no chain, and then the position is empty.
+- Otherwise the seconds are the clip's position exactly, and the frames are the nearest ones. The
+  timecode and the reference clock are made from that same start.
+
+The proof ends at the rows' cells. The header, writing them as CSV, and the spelling of a timecode,
+a date, a rate or a drift are only tested.
+
+**What you typed**
+- Each action leaves the table as it was, or keeps the old one for `u`, which brings it back exactly.
+  Loading the clip list again changes nothing that you typed.
+- An edit changes only the entry, moment or setting that it's for. A frame or a tolerance is kept as
+  the number that you typed, and what's refused stays in its dialog.
+- The table counts as saved only once a save of it has succeeded, and what's saved reads back the
+  same. Only a missing `moments.json` is taken for an empty table.
+- When the screen closes, the table is saved or else printed.
+
+Which key does what, saving after each change, the warning, the lock on the folder, and what
+survives a kill, a signal or a power cut are only tested, the last on a simulated machine.
+
+The drawing of every screen is only tested too. `test/large.py` compares the built program's export
+of 4,800 clips with their true positions.
