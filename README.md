@@ -71,7 +71,7 @@ These hold for every clip list and every table, whenever the calculation finishe
 finish, with no panic, is only tested.
 
 **Clocks and positions**
-- Each entry is read as the start of the frame that you typed, in the clip that you chose on that
+- Each entry is read as the start of the frame that you typed, in the clip that it names on its own
   device, to within a microsecond of the exact fraction however long the clip. It's ignored only if
   the clip list has no such frame. No device has two clips of one name.
 - A device is unsynchronized, and its clips have no position, just when no chain of shared moments
@@ -114,12 +114,13 @@ a date, a rate or a drift are only tested.
   Loading the clip list again changes nothing that you typed.
 - An edit changes only the entry, moment or setting that it's for. A frame or a tolerance is kept as
   the number that you typed, and what's refused stays in its dialog.
-- The table counts as saved only once a save of it has succeeded, and what's saved reads back the
-  same. Only a missing `moments.json` is taken for an empty table.
+- The table counts as saved only once a save of it has succeeded, and the saved text reads back as
+  the same table. Only a missing `moments.json` is taken for an empty table.
 - When the screen closes, the table is saved or else printed.
 
-Which key does what, saving after each change, the warning, the lock on the folder, and what
-survives a kill, a signal or a power cut are only tested, the last on a simulated machine.
+Which key does what, which clip a dialog picks, saving after each change, the warning when that
+fails and the lock on the folder are only tested. So is what survives a kill, a signal or a power
+cut, on a simulated machine.
 
 The drawing of every screen is only tested too. `test/large.py` compares the built program's export
 of 4,800 clips with their true positions.

@@ -136,6 +136,13 @@ fn look_of(timeline: Timeline, cell: Cell) -> (Str, Style) {
   claim (result.1 == styles.bad) == timeline.needs_checking(cell)
   claim (result.0 == "✗" or result.0 == "?" or result.0 == "!") == timeline.needs_checking(cell)
 
+  // Of those, a stale entry has a ! and a disputed one a ?, so a ✗ is one that's been left out.
+  claim if timeline.needs_checking(cell) {
+    (result.0 == "!") == not timeline.readings.has_entry(cell)
+      and (result.0 == "?")
+        == (timeline.readings.has_entry(cell) and timeline.sync.disputed.has(cell))
+  }
+
   look(timeline.state(cell))
 }
 
