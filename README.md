@@ -86,11 +86,11 @@ The offsets and drifts themselves come from a least-squares fit in floating poin
 tested. So is reading the times and rates in `clips.csv`.
 
 **Highlights**
-- If two synchronized entries of a moment land further apart than your tolerance, at least one gets a
-  red ✗ or ?. This is checked on every call: entries are left out until it holds.
+- If two synchronized entries of a moment land further apart than your tolerance, at least one gets
+  a red ✗ or ?. This is checked on every call: entries are left out until it holds.
 - If the entries agree as you typed them, none gets a ✗ or a ?.
-- An entry gets a ✗ only if the entries that are kept agree without it, and wouldn't with it. It gets
-  a ? only if that's true of some choice of the other entries.
+- An entry gets a ✗ only if the entries that are kept agree without it, and wouldn't with it. It
+  gets a ? only if that's true of some choice of the other entries.
 
 "Agree" means under that fit. Which of the suspects is blamed, and which devices are called
 disputed, is only tested. The proof ends at the choice of each cell's mark and color.
@@ -110,8 +110,8 @@ The proof ends at the rows' cells. The header, writing them as CSV, and the spel
 a date, a rate or a drift are only tested.
 
 **What you typed**
-- Each action leaves the table as it was, or keeps the old one for `u`, which brings it back exactly.
-  Loading the clip list again changes nothing that you typed.
+- Each action leaves the table as it was, or keeps the old one for `u`, which brings it back
+  exactly. Loading the clip list again changes nothing that you typed.
 - An edit changes only the entry, moment or setting that it's for. A frame or a tolerance is kept as
   the number that you typed, and what's refused stays in its dialog.
 - The table counts as saved only once a save of it has succeeded, and the saved text reads back as

@@ -146,7 +146,10 @@ test "whatever fails, what was shown with no warning is there after a power cut"
         scenarios.wait(1s)
         text = screen(program)
         is_accepted = text.contains(name) and not text.contains("New moment")
-        if is_accepted and not text.contains("NOT SAVED") { shown.push(name) }
+
+        // If it's stopped and still can't save, it prints the table, with a warning of its own.
+        is_warned = text.contains("NOT SAVED") or text.contains("can't save the table")
+        if is_accepted and not is_warned { shown.push(name) }
       }
     )
 
