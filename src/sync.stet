@@ -61,8 +61,9 @@ pub fn Sync.of(entered: Grid, reference: Size, tolerance: Size) -> Sync {
   }
 
   // While several wrong entries were in, a right one may have looked the worst.
-  var disputed = Set<Cell>()
-  for cell in copy trial.left_out {
+  var disputed = Set<Cell>(), has_changed = false
+  blamed = copy trial.left_out
+  for at, cell in blamed {
     // A second thought is only acted on if the trusted entries still agree.
     invariant question.is_about(trial) and question.is_settled_by(trial)
     invariant if agree_as_typed { trial.left_out.size == 0 and disputed.size == 0 }
@@ -70,16 +71,25 @@ pub fn Sync.of(entered: Grid, reference: Size, tolerance: Size) -> Sync {
     // An entry is only disputed once leaving it out has settled a disagreement.
     invariant every suspect in disputed { is_suspect(suspect, entered, reference, tolerance) }
 
+    // Until an entry goes back in, each one so far is known to disagree with the trusted ones.
+    invariant has_changed
+      or (trial.left_out == blamed and every done in blamed[..at] {
+        spoils(done, trial.trusted, entered, reference, tolerance)
+      })
+
     trial = question.reconsider(trial, cell, edit disputed)
+    if not trial.left_out.has(cell) { has_changed = true }
   }
 
   // A second thought may have cleared an entry that was reconsidered before it.
-  loop {
+  while has_changed {
+    invariant question.is_about(trial) and question.is_settled_by(trial)
     invariant if agree_as_typed { trial.left_out.size == 0 }
 
     trial = question.with_one_more(trial) else break
   }
 
+  prove every cell in trial.left_out { spoils(cell, trial.trusted, entered, reference, tolerance) }
   prove every cell: Cell {
     if entered.has_entry(cell) and not trial.trusted.has_entry(cell) { trial.left_out.has(cell) }
   }
@@ -247,6 +257,7 @@ fn Question.put_back(self, trial: Trial, cell: Cell) -> Trial {
   proved require @is_about(trial)
 
   claim @is_about(result) and trial.trusted.is_all_but([cell], result.trusted)
+  claim not result.left_out.has(cell)
 
   @without(trial.left_out.filter(other => other != cell))
     else panic("putting an entry back breaks no chain")
@@ -312,6 +323,12 @@ fn Question.reconsider(self, settled: Trial, cell: Cell, edit disputed: Set<Cell
   proved require @is_about(settled) and @is_settled_by(settled)
 
   claim @is_about(result) and @is_settled_by(result)
+  claim if result.left_out.has(cell) {
+    result.left_out == settled.left_out
+      and result.trusted == settled.trusted
+      and spoils(cell, settled.trusted, @entered, @reference, @tolerance)
+  }
+
   claim every suspect in disputed {
     (old disputed).has(suspect) or is_suspect(suspect, @entered, @reference, @tolerance)
   }
@@ -323,6 +340,8 @@ fn Question.reconsider(self, settled: Trial, cell: Cell, edit disputed: Set<Cell
   prove spoils(cell, settled.trusted, @entered, @reference, @tolerance)
   for rival in rivals(restored.fit, cell) {
     invariant every suspect in suspects { is_suspect(suspect.0, @entered, @reference, @tolerance) }
+    invariant not best.left_out.has(cell)
+      or (best.left_out == settled.left_out and best.trusted == settled.trusted)
 
     trial = @without([rival] + copy restored.left_out) else continue
     if @has_disagreement(trial) { continue }
@@ -339,6 +358,8 @@ fn Question.reconsider(self, settled: Trial, cell: Cell, edit disputed: Set<Cell
 
 // The other entries that explain at least half as much of the misfit as this one does.
 fn rivals(found: Fit, cell: Cell) -> List<Cell> {
+  claim not result.has(cell)
+
   own = found.strains.get(cell) else return []
   found.strains.filter_map((other, strain) => if other != cell and strain >= own / 2.0 {
     some(other)
