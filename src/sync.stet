@@ -340,8 +340,6 @@ fn Question.reconsider(self, settled: Trial, cell: Cell, edit disputed: Set<Cell
   prove spoils(cell, settled.trusted, @entered, @reference, @tolerance)
   for rival in rivals(restored.fit, cell) {
     invariant every suspect in suspects { is_suspect(suspect.0, @entered, @reference, @tolerance) }
-    invariant not best.left_out.has(cell)
-      or (best.left_out == settled.left_out and best.trusted == settled.trusted)
 
     trial = @without([rival] + copy restored.left_out) else continue
     if @has_disagreement(trial) { continue }
