@@ -19,6 +19,11 @@ test "two claps in a row are averaged, and give no drift" {
   expect estimates(["100 130", "102 132.04"]) == ["0.000", "30.020"]
 }
 
+test "a moment that leads only to a dead end isn't a second moment for drift" {
+  expect estimates(["0 0 -", "430 430.04 -"]) == ["0.000", "0.020", "unsynchronized"]
+  expect estimates(["0 0 -", "430 430.04 -", "- 5000 77"]) == ["0.000", "0.020", "-4922.980"]
+}
+
 test "two separate moments give a drift, which is positive for a fast clock" {
   expect estimates(["0 30 -5", "10000 10030.5 9994.8"]) == ["0.000", "30.000 50.0", "-5.000 -20.0"]
 }
