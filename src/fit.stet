@@ -25,8 +25,10 @@ pub fn Fit.of(grid: Grid, reference: Size) -> Fit {
 
   chain_lengths = grid.chain_lengths(reference)
   problem = Problem.of(grid, reference, chain_lengths)
-  may_drift =
-    List.filled_by(grid.devices, device => device != reference and grid.may_estimate_drift(device))
+  may_drift = List.filled_by(
+    grid.devices,
+    device => device != reference and grid.may_estimate_drift(reference, device),
+  )
   system = problem.solve_believably(may_drift)
 
   clocks: List<DeviceClock?> = List.filled_by(grid.devices, device => {
@@ -52,7 +54,7 @@ pub spec fn follows_the_rules(clocks: [DeviceClock?], grid: Grid, reference: Int
   clocks.size == grid.devices and every device in 0..grid.devices {
     (clocks[device] is not none) == grid.is_linked(reference, device)
       and (device != reference or clocks[device] == some(DeviceClock {}))
-      and (clocks[device]?.drift is none or grid.has_separate_moments(device))
+      and (clocks[device]?.drift is none or grid.has_separate_moments(reference, device))
   }
 }
 

@@ -22,16 +22,21 @@ pub spec fn Grid.shares(self, first: Int, other: Int) -> Bool {
     and any row in @rows { row[first] is not none and row[other] is not none }
 }
 
-// Whether a chain of exactly this many shared moments leads from the reference to the device.
-pub spec fn Grid.has_chain(self, reference: Int, device: Int, links: Int) -> Bool {
+// Whether a chain of exactly this many shared moments leads from the reference to the device, with
+// no link that leads to `avoided`.
+pub spec fn Grid.has_chain(self, reference: Int, device: Int, links: Int, avoided: Size?) -> Bool {
   if links <= 0 { return device == reference }
-  any via in 0..@devices {
-    @has_chain(reference, via, links - 1) and @shares(via, device)
+  avoided != device and any via in 0..@devices {
+    @has_chain(reference, via, links - 1, avoided) and @shares(via, device)
   }
 }
 
 pub spec fn Grid.is_linked(self, reference: Int, device: Int) -> Bool {
-  any links: Int { @has_chain(reference, device, links) }
+  @is_linked_avoiding(reference, device, none)
+}
+
+pub spec fn Grid.is_linked_avoiding(self, reference: Int, device: Int, avoided: Size?) -> Bool {
+  any links: Int { @has_chain(reference, device, links, avoided) }
 }
 
 // For each device, the length of its shortest chain to the reference, or none if it has no chain.
@@ -47,7 +52,7 @@ pub fn Grid.chain_lengths(self, reference: Size) -> List<Size?> {
   lengths[reference] = 0
   loop {
     invariant every device in 0..@devices {
-      if lengths[device] is some(links) { @has_chain(reference, device, links) }
+      if lengths[device] is some(links) { @has_chain(reference, device, links, none) }
     }
 
     (via, device) = @shortcut(lengths) else break
@@ -56,7 +61,7 @@ pub fn Grid.chain_lengths(self, reference: Size) -> List<Size?> {
 
   prove every device in 0..@devices {
     every links: Int {
-      if @has_chain(reference, device, links) { lengths[device] is not none }
+      if @has_chain(reference, device, links, none) { lengths[device] is not none }
     }
   } by {
     no_chain_is_missed(self, lengths, reference, device, links)
@@ -102,11 +107,11 @@ proof fn no_chain_is_missed(
   require 0 <= device < grid.devices
   decreases links
 
-  claim if grid.has_chain(reference, device, links) { lengths[device] is not none }
+  claim if grid.has_chain(reference, device, links, none) { lengths[device] is not none }
 
   if links > 0 {
     prove every via in 0..grid.devices {
-      if grid.has_chain(reference, via, links - 1) { lengths[via] is not none }
+      if grid.has_chain(reference, via, links - 1, none) { lengths[via] is not none }
     } by {
       no_chain_is_missed(grid, lengths, reference, via, links - 1)
     }
@@ -118,24 +123,38 @@ spec fn is_shared(row: [Reading?], device: Int) -> Bool {
   any other in 0..row.size { other != device and row[other] is not none }
 }
 
-spec fn are_separate(early: [Reading?], late: [Reading?], device: Int) -> Bool {
-  is_shared(early, device)
-    and is_shared(late, device)
+// Nor does a moment say anything about a device's clock if the others that caught it are only
+// linked through that very device.
+spec fn Grid.leads_to(self, reference: Int, row: [Reading?], device: Size) -> Bool {
+  any other in 0..row.size {
+    other != device and row[other] is not none and @is_linked_avoiding(reference, other, device)
+  }
+}
+
+spec fn Grid.are_separate(
+  self,
+  early: [Reading?],
+  late: [Reading?],
+  reference: Int,
+  device: Size,
+) -> Bool {
+  @leads_to(reference, early, device)
+    and @leads_to(reference, late, device)
     and early.get(device) is some(some(first))
     and late.get(device) is some(some(last))
     and last - first >= 600 * 1_000_000
 }
 
-pub spec fn Grid.has_separate_moments(self, device: Int) -> Bool {
+pub spec fn Grid.has_separate_moments(self, reference: Int, device: Size) -> Bool {
   any early in 0..@rows.size {
-    any late in 0..@rows.size { are_separate(@rows[early], @rows[late], device) }
+    any late in 0..@rows.size { @are_separate(@rows[early], @rows[late], reference, device) }
   }
 }
 
-pub fn Grid.may_estimate_drift(self, device: Size) -> Bool {
-  require device < @devices
+pub fn Grid.may_estimate_drift(self, reference: Size, device: Size) -> Bool {
+  require reference < @devices and device < @devices
 
-  claim result == @has_separate_moments(device)
+  claim result == @has_separate_moments(reference, device)
 
   readings = @shared_readings(device)
   readings.min() is some(first) and readings.max() is some(last) and last - first >= min_separation

@@ -11,9 +11,9 @@ test "two devices that only share moments with each other have no chain" {
 }
 
 test "drift needs two shared moments ten minutes apart, in any order" {
-  expect grid_of(["600 700", "0 100"]).may_estimate_drift(1)
-  expect not grid_of(["0 100"]).may_estimate_drift(1)
-  expect not grid_of(["0 100", "0 100"]).may_estimate_drift(1)
-  expect not grid_of(["0 100", "599.9 699.9"]).may_estimate_drift(1)
-  expect not grid_of(["0 100", "- 9000"]).may_estimate_drift(1)
+  expect grid_of(["600 700", "0 100"]).may_estimate_drift(0, 1)
+  expect not grid_of(["0 100"]).may_estimate_drift(0, 1)
+  expect not grid_of(["0 100", "0 100"]).may_estimate_drift(0, 1)
+  expect not grid_of(["0 100", "599.9 699.9"]).may_estimate_drift(0, 1)
+  expect not grid_of(["0 100", "- 9000"]).may_estimate_drift(0, 1)
 }

@@ -40,7 +40,9 @@ pub fn Sync.of(entered: Grid, reference: Size, tolerance: Size) -> Sync {
 
   // **Drift needs two separate moments.**
   claim every device in 0..entered.devices {
-    if result.clocks[device]?.drift is not none { entered.has_separate_moments(device) }
+    if result.clocks[device]?.drift is not none {
+      result.trusted.has_separate_moments(reference, device)
+    }
   }
 
   // **No disagreement goes without a highlight.**

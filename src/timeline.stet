@@ -292,7 +292,9 @@ pub fn Timeline.status(self, device: Size) -> Status {
   claim (result == :unsynchronized) == not @readings.is_linked(@reference, device)
 
   // No status says that a drift is known unless two separate moments stand behind it.
-  claim if result is :synchronized | :relative_drift { @sync.trusted.has_separate_moments(device) }
+  claim if result is :synchronized | :relative_drift {
+    @sync.trusted.has_separate_moments(@reference, device)
+  }
 
   clock = @sync.clocks[device] else return :unsynchronized
   if device == @reference { return :reference }
