@@ -77,8 +77,9 @@ finish, with no panic, is only tested.
 - A device is unsynchronized, and its clips have no position, just when no chain of shared moments
   leads to it from the reference. That no chain is broken by leaving an entry out is checked each
   time.
-- A device gets a drift only if it shares two moments that are ten minutes or more apart on its own
-  clock. Entries that were left out don't count.
+- A device gets a drift only if it caught two moments that are ten minutes or more apart on its own
+  clock, and that each lead to the reference through other devices. Entries that were left out don't
+  count.
 - Both ends of a clip are where its own device's clock puts them. The correction for drift is within
   a microsecond, and never reverses two times.
 

@@ -74,9 +74,9 @@ fn shift_of(device: Size) -> Size { 2 * device }
 fn gain_of(device: Size) -> Size { 2 * device + 1 }
 
 fn Problem.of(grid: Grid, reference: Size, chain_lengths: [Size?]) -> Problem {
-  // A device that shares no moment is in no equation, so any anchor will do for it.
+  // A device with no chain is in no equation, so any anchor will do for it.
   anchors: List<Reading> =
-    List.filled_by(grid.devices, device => grid.shared_readings(device).min() else 0)
+    List.filled_by(grid.devices, device => grid.first_shared_reading(device, chain_lengths) else 0)
 
   var equations = List<Equation>(), sources = List<(Cell, Size)>()
   for moment, row in grid.rows {

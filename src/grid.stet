@@ -40,46 +40,51 @@ pub spec fn Grid.is_linked_avoiding(self, reference: Int, device: Int, avoided: 
 }
 
 // For each device, the length of its shortest chain to the reference, or none if it has no chain.
-pub fn Grid.chain_lengths(self, reference: Size) -> List<Size?> {
+// No chain leads through `avoided`.
+pub fn Grid.chain_lengths(self, reference: Size, avoided: Size? = none) -> List<Size?> {
   require reference < @devices
 
   claim result.size == @devices and result[reference] is not none
   claim every device in 0..@devices {
-    (result[device] is not none) == @is_linked(reference, device)
+    (result[device] is not none) == @is_linked_avoiding(reference, device, avoided)
   }
 
   var lengths: List<Size?> = List.filled(@devices, none)
   lengths[reference] = 0
   loop {
     invariant every device in 0..@devices {
-      if lengths[device] is some(links) { @has_chain(reference, device, links, none) }
+      if lengths[device] is some(links) { @has_chain(reference, device, links, avoided) }
     }
 
-    (via, device) = @shortcut(lengths) else break
+    (via, device) = @shortcut(lengths, avoided) else break
     lengths[device] = (lengths[via] else panic("a shortcut starts at a linked device")) + 1
   }
 
   prove every device in 0..@devices {
     every links: Int {
-      if @has_chain(reference, device, links, none) { lengths[device] is not none }
+      if @has_chain(reference, device, links, avoided) { lengths[device] is not none }
     }
   } by {
-    no_chain_is_missed(self, lengths, reference, device, links)
+    no_chain_is_missed(self, lengths, reference, device, links, avoided)
   }
 
   lengths
 }
 
 // Finds two devices that share a moment, where the first gives the second a chain or a shorter one.
-fn Grid.shortcut(self, lengths: [Size?]) -> (Size, Size)? {
+fn Grid.shortcut(self, lengths: [Size?], avoided: Size?) -> (Size, Size)? {
   require lengths.size == @devices
 
-  claim if result is some((via, device)) { @shares(via, device) and lengths[via] is not none }
-  claim if result is none { @is_closed(lengths) }
+  claim if result is some((via, device)) {
+    @shares(via, device) and lengths[via] is not none and avoided != device
+  }
+
+  claim if result is none { @is_closed(lengths, avoided) }
 
   for via in 0..@devices {
     links = lengths[via] else continue
     for device in 0..@devices {
+      if avoided == device { continue }
       if lengths[device] is some(known) and known <= links + 1 { continue }
       if @rows.any(row => row[via] is not none and row[device] is not none) { return (via, device) }
     }
@@ -88,10 +93,12 @@ fn Grid.shortcut(self, lengths: [Size?]) -> (Size, Size)? {
   none
 }
 
-spec fn Grid.is_closed(self, lengths: [Size?]) -> Bool {
+spec fn Grid.is_closed(self, lengths: [Size?], avoided: Size?) -> Bool {
   lengths.size == @devices and every via in 0..@devices {
     every device in 0..@devices {
-      if lengths[via] is not none and @shares(via, device) { lengths[device] is not none }
+      if lengths[via] is not none and @shares(via, device) and avoided != device {
+        lengths[device] is not none
+      }
     }
   }
 }
@@ -102,28 +109,24 @@ proof fn no_chain_is_missed(
   reference: Size,
   device: Int,
   links: Int,
+  avoided: Size?,
 ) {
-  require grid.is_closed(lengths), reference < grid.devices, lengths[reference] is not none
+  require grid.is_closed(lengths, avoided), reference < grid.devices, lengths[reference] is not none
   require 0 <= device < grid.devices
   decreases links
 
-  claim if grid.has_chain(reference, device, links, none) { lengths[device] is not none }
+  claim if grid.has_chain(reference, device, links, avoided) { lengths[device] is not none }
 
   if links > 0 {
     prove every via in 0..grid.devices {
-      if grid.has_chain(reference, via, links - 1, none) { lengths[via] is not none }
+      if grid.has_chain(reference, via, links - 1, avoided) { lengths[via] is not none }
     } by {
-      no_chain_is_missed(grid, lengths, reference, via, links - 1)
+      no_chain_is_missed(grid, lengths, reference, via, links - 1, avoided)
     }
   }
 }
 
-// A moment that only one device caught says nothing about any clock.
-spec fn is_shared(row: [Reading?], device: Int) -> Bool {
-  any other in 0..row.size { other != device and row[other] is not none }
-}
-
-// Nor does a moment say anything about a device's clock if the others that caught it are only
+// A moment says nothing about a device's clock if no other caught it, or if those that did are only
 // linked through that very device.
 spec fn Grid.leads_to(self, reference: Int, row: [Reading?], device: Size) -> Bool {
   any other in 0..row.size {
@@ -156,24 +159,29 @@ pub fn Grid.may_estimate_drift(self, reference: Size, device: Size) -> Bool {
 
   claim result == @has_separate_moments(reference, device)
 
-  readings = @shared_readings(device)
+  others = @chain_lengths(reference, avoided: device)
+  readings = @rows.filter_map(row => shared_reading(row, device, others))
   readings.min() is some(first) and readings.max() is some(last) and last - first >= min_separation
 }
 
-// The device's readings at the moments that another device caught too.
-pub fn Grid.shared_readings(self, device: Size) -> List<Reading> {
-  require device < @devices
-
-  @rows.filter_map(row => shared_reading(row, device))
+// The device's earliest reading at a moment that another linked device caught too.
+pub fn Grid.first_shared_reading(self, device: Size, chain_lengths: [Size?]) -> Reading? {
+  @rows.filter_map(row => shared_reading(row, device, chain_lengths)).min()
 }
 
-fn shared_reading(row: Row, device: Size) -> Reading? {
-  require device < row.size
+fn shared_reading(row: Row, device: Size, chain_lengths: [Size?]) -> Reading? {
+  require device < row.size and chain_lengths.size == row.size
 
-  claim result == if is_shared(row, device) { row[device] } else { none }
+  spec is_shared = any other in 0..row.size {
+    other != device and row[other] is not none and chain_lengths[other] is not none
+  }
+
+  claim result == if is_shared { row[device] } else { none }
 
   for other, reading in row {
-    if other != device and reading is not none { return row[device] }
+    if other != device and reading is not none and chain_lengths[other] is not none {
+      return row[device]
+    }
   }
 
   none
