@@ -35,6 +35,11 @@ test "an entry agrees only if something checks it" {
   expect verdicts(grid_of(["0 30", "10000 10031"])) == "uu uu"
 }
 
+test "two claps in a row don't vouch for a moment that's hours away" {
+  // The last is nine seconds out, which passes for drift.
+  expect verdicts(grid_of(["0 0", "20 20", "5000 5009"])) == "aa aa uu"
+}
+
 test "a wrong entry is outvoted, even on the reference, and moves nothing" {
   entered = grid_of(["0 30 60", "13 40 70", "20 50 80"])
   expect verdicts(entered) == "aaa Xaa aaa"
