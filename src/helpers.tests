@@ -1,7 +1,8 @@
 // What the tests of several modules share.
 import random
 import ./clips { Clip }
-import ./grid { Grid }
+import ./grid { Cell, Grid }
+import ./rate { second }
 import ./sheet { Entry, SharedMoment, Sheet }
 import ./times { Reading, day, hour, millisecond }
 
@@ -45,6 +46,34 @@ pub fn Wedding.grid(self) -> Grid {
       )
     ),
   }
+}
+
+// A table as people fill it in: a few moments, some of them close together, that not every device
+// caught. One entry is out by anything from two seconds to most of an hour.
+pub data Mistyped { wedding: Wedding, entered: Grid, wrong: Cell }
+
+pub fn Mistyped.new(seed: u32) -> Mistyped {
+  var rng = random.new(~seed), wedding = Wedding.new(seed, moments: 2 + Int(seed) % 5)
+  for at in 1..wedding.moments.size {
+    if rng.below(3) == 0 {
+      wedding.moments[at] = wedding.moments[at - 1] + rng.below(hour / 6)
+    }
+  }
+
+  wrong = Cell { moment: rng.below(wedding.moments.size), device: rng.below(4) }
+  slip = (2 + rng.below(if rng.below(2) == 0 { 20 } else { 3000 })) * (2 * rng.below(2) - 1)
+  var rows = wedding.grid().rows
+  for moment, edit row in rows {
+    for device, edit entry in row {
+      if wrong == Cell { moment, device } {
+        entry = entry.map(reading => Reading(reading + slip * second))
+      } else if rng.below(10) < 4 {
+        entry = none
+      }
+    }
+  }
+
+  Mistyped { wedding, entered: Grid { devices: 4, rows }, wrong }
 }
 
 // Side's clock is about three hours ahead of Main's, and the recorder's was never set.

@@ -1,4 +1,4 @@
-import ./helpers { Wedding, grid_of }
+import ./helpers { Mistyped, Wedding, grid_of }
 import ./rate { second }
 import ./times { hour, millisecond, minute }
 
@@ -98,6 +98,17 @@ test "one slip of a second or more is the only entry highlighted" (
     rows[moment][device].map(reading => Reading(reading + if is_early { -slip } else { slip }))
   letters = verdicts(Grid { devices: 4, rows })
   expect letters.count("a") == 23 and letters[moment * 5 + device] == 'X'
+}
+
+// The tables that trip the search up are rare, so these tests go through many.
+const mistyped_tables = 20_000
+
+test "an entry that's seconds out never gets a tick" {
+  set_time_limit(120s)
+  for seed in 0..mistyped_tables {
+    table = Mistyped.new(u32(seed))
+    expect Sync.of(table.entered, 0, tolerance).verdict(table.wrong) != :agrees
+  }
 }
 
 test "however wild the entries, leaving some out never breaks a chain" (
