@@ -27,6 +27,8 @@
 - An offset is the device's clock minus the reference, at the device's first shared moment. A
   positive drift is a fast clock. A device's clock and its frames are taken to drift together.
 - A drift beyond 2,000 ppm isn't believed. The entries behind it are highlighted instead.
+- An entry gets a ✓ only if the others check it closely. One that's so far from the other moments
+  that a mistake of ten times the tolerance would pass for drift has no mark.
 - In a dispute, the positions follow the likeliest explanation, which is the one with the smallest
   errors and drifts. Every suspect is highlighted.
 - An unsynchronized device's entries land nowhere, so they aren't judged until it has a chain.

@@ -80,7 +80,7 @@ const help_text = """
   ✗  disagrees with them, and is left out
   ?  is one of several that can't all be right
   !  names a clip or a frame that isn't in the clip list
-     An entry with no mark has nothing to check it.
+     An entry with no mark has little or nothing to check it.
   """
 
 pub fn show_help(edit app: App) {

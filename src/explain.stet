@@ -54,7 +54,7 @@ pub fn cell(timeline: Timeline, at: Cell) -> Text {
     :empty => "No entry. {hint}"
     :stale => "The clip list has no such frame, so it's left out."
     :unlinked => "No synchronized device has an entry for this moment."
-    :judged(:unchecked) => "Nothing checks it yet, so a mistake wouldn't show."
+    :judged(:unchecked) => "Nothing checks it closely yet, so a mistake might not show."
     :judged(:agrees) => "It agrees with the others, within {timeline.sheet.tolerance_ms} ms."
     :judged(:outvoted) => "It's left out{error_text(timeline.error_of(at))}. {hint}"
     :judged(:disputed) =>

@@ -16,6 +16,8 @@ pub data Fit {
   misfit: F64,
   // How much the misfit would fall without each entry. An entry that no other can check is absent.
   strains: Map<Cell, F64>,
+  // The entries that the others check closely enough for a mistake to show.
+  checked: Set<Cell>,
 }
 
 pub fn Fit.of(grid: Grid, reference: Size) -> Fit {
@@ -41,10 +43,12 @@ pub fn Fit.of(grid: Grid, reference: Size) -> Fit {
     }
   })
 
+  (strains, checked) = problem.cross_checks(system)
   Fit {
     clocks,
     misfit: problem.equations.sum(equation => system.residual(equation).powi(2)),
-    strains: problem.strains(system),
+    strains,
+    checked,
   }
 }
 
@@ -185,15 +189,21 @@ fn Problem.drift(self, system: System, device: Size) -> Drift? {
 // An entry whose leverage is this close to 1 has nothing to check it.
 const min_freedom = 1e-6
 
-fn Problem.strains(self, system: System) -> Map<Cell, F64> {
-  var strains = Map<Cell, F64>()
+// A mistake in an entry with less freedom than this mostly passes for drift, and has to be over ten
+// times the tolerance to show.
+const min_checked_freedom = 0.01
+
+// Returns the entries' strains, and those that are checked.
+fn Problem.cross_checks(self, system: System) -> (Map<Cell, F64>, Set<Cell>) {
+  var strains = Map<Cell, F64>(), checked = Set<Cell>()
   for at, equation in @equations {
     (cell, entries) = @sources[at]
     freedom = 1.0 - 1.0 / F64(entries) - system.leverage(equation)
     if freedom > min_freedom { strains[cell] = system.residual(equation).powi(2) / freedom }
+    if freedom >= min_checked_freedom { checked.add(cell) }
   }
 
-  strains
+  (strains, checked)
 }
 
 pub fn seconds(time: Int) -> F64 { F64(time) / F64(second) }

@@ -8,7 +8,7 @@ import ./times { Reading }
 pub table Verdict | is_highlighted: Bool {
   // Other entries check it, and it passes.
   agrees          | false
-  // Nothing else checks it, so a mistake in it wouldn't show.
+  // Nothing else checks it closely, so a mistake in it might not show.
   unchecked       | false
   // It disagrees with the others, and is left out.
   outvoted        | true
@@ -99,7 +99,7 @@ pub fn Sync.of(entered: Grid, reference: Size, tolerance: Size) -> Sync {
   Sync {
     clocks: trial.fit.clocks,
     trusted: trial.trusted,
-    checked: Set.of(trial.fit.strains.keys()),
+    checked: trial.fit.checked,
     is_undisputed: undisputed_devices(trial.trusted, reference, disputed),
     disputed,
   }
