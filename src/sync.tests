@@ -60,6 +60,12 @@ test "of three moments, the one to blame is the one that would need a wild drift
   expect verdicts(grid_of(["0 0", "5000 5000.1", "10000 10004"])) == "uu uu ??"
 }
 
+test "drifts that real clocks have don't clear a suspect" {
+  // Either of the reference's two entries may be the one that's 50 minutes out.
+  rows = ["342.40 - 342.41 342.36", "1356.80 4340.39 4341.21 -", "- 7828.35 7829.85 7828.60"]
+  expect verdicts(grid_of(rows)) == "?-uu ?uu- -uuu"
+}
+
 test "an outvoted entry doesn't count as a second moment for drift" {
   entered = grid_of(["0 0 0", "5 5 5", "5000 5000 9000"])
   expect verdicts(entered) == "aaa aaa uuX"
