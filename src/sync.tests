@@ -117,6 +117,16 @@ test "an entry that's seconds out never gets a tick" {
   }
 }
 
+test "if one wrong entry causes any highlight, it's highlighted itself" {
+  set_time_limit(120s)
+  for seed in 0..mistyped_tables {
+    table = Mistyped.new(u32(seed))
+    found = Sync.of(table.entered, 0, tolerance)
+    highlighted = table.entered.filled_cells().filter(cell => found.verdict(cell).is_highlighted)
+    expect highlighted.is_empty() or highlighted.has(table.wrong)
+  }
+}
+
 test "however wild the entries, leaving some out never breaks a chain" (
   rows: List<[Reading?; 4]>,
   stretch: Bool,
