@@ -30,7 +30,8 @@
 - An entry gets a ✓ only if the others check it closely. One that's so far from the other moments
   that a mistake of ten times the tolerance would pass for drift has no mark.
 - In a dispute, the positions follow the likeliest explanation, which is the one with the smallest
-  errors and drifts. Every suspect is highlighted.
+  errors and drifts. Every suspect is highlighted, and none is cleared for needing a drift of up to
+  200 ppm, which a real clock may have.
 - An unsynchronized device's entries land nowhere, so they aren't judged until it has a chain.
 - An entry whose clip or frame has left the clip list is kept and highlighted, and links nothing.
 - A clip list with any mistake is refused whole, and so is a damaged `moments.json`. Clocks may show

@@ -10,6 +10,7 @@ pub const gain_scale = 1_000_000 * one_ppm
 // entry.
 pub type Gain = Int where -max_gain <= it <= max_gain
 pub const max_gain = 2000 * one_ppm
+pub const max_real_gain = max_gain / 10
 
 pub data Drift {
   gain: Gain,

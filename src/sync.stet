@@ -338,7 +338,7 @@ fn Question.reconsider(self, settled: Trial, cell: Cell, edit disputed: Set<Cell
   restored = @put_back(settled, cell)
   if not @has_disagreement(restored) { return restored }
 
-  var best = copy settled, suspects: List<(Cell, F64)> = [(cell, @unlikeliness(settled.fit))]
+  var best = copy settled, suspects: List<(Cell, F64)> = [(cell, @implausibility(settled.fit))]
   prove spoils(cell, settled.trusted, @entered, @reference, @tolerance)
   for rival in rivals(restored.fit, cell) {
     invariant every suspect in suspects { is_suspect(suspect.0, @entered, @reference, @tolerance) }
@@ -347,11 +347,11 @@ fn Question.reconsider(self, settled: Trial, cell: Cell, edit disputed: Set<Cell
     if @has_disagreement(trial) { continue }
     prove trial.trusted.is_all_but([rival], restored.trusted)
     prove spoils(rival, trial.trusted, @entered, @reference, @tolerance)
-    suspects.push((rival, @unlikeliness(trial.fit)))
+    suspects.push((rival, @implausibility(trial.fit)))
     if @unlikeliness(trial.fit) < @unlikeliness(best.fit) { best = trial }
   }
 
-  suspects.retain(((_, score)) => score <= @unlikeliness(best.fit) + close_call)
+  suspects.retain(((_, score)) => score <= @implausibility(best.fit) + close_call)
   if suspects.size > 1 { disputed.extend(suspects.map(suspect => suspect.0)) }
   best
 }
@@ -373,9 +373,20 @@ const usual_gain = F64(50 * device_clock.one_ppm)
 // Three standard deviations, squared.
 const close_call = 9.0
 
+// Chooses the explanation that the positions follow.
+fn Question.unlikeliness(self, found: Fit) -> F64 { @score(found, allowed_gain: 0) }
+
+// Decides whether a suspect is cleared. A drift that a real clock could have clears nobody: it may
+// only look large because of the clock that it happens to be measured against.
+fn Question.implausibility(self, found: Fit) -> F64 {
+  @score(found, allowed_gain: device_clock.max_real_gain)
+}
+
 // Scores a fit in squared standard deviations: of its entries, which are typically a quarter of the
-// tolerance out, and of the drifts that it calls for.
-fn Question.unlikeliness(self, found: Fit) -> F64 {
+// tolerance out, and of the drifts that it calls for, beyond what's allowed.
+fn Question.score(self, found: Fit, allowed_gain: Int) -> F64 {
   found.misfit / (fit.seconds(@tolerance) / 4.0).powi(2)
-    + found.clocks.filter_map(clock => clock).sum(clock => (F64(clock.gain()) / usual_gain).powi(2))
+    + found.clocks
+      .filter_map(clock => clock)
+      .sum(clock => (F64(max(clock.gain().abs() - allowed_gain, 0)) / usual_gain).powi(2))
 }

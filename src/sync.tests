@@ -73,8 +73,10 @@ test "an outvoted entry doesn't count as a second moment for drift" {
 }
 
 test "an entry that was left out goes back in if a later second thought clears it" {
-  expect verdicts(grid_of(["0 0 -", "3000.5 3000 3000.1", "6000 6000.5 6000", "9000 9000 9000"]))
-    == "aa- ??a a?a ??a"
+  entered = grid_of(["0 0 -", "3000.5 3000 3000.1", "6000 6000.5 6000", "9000 9000 9000"])
+  expect verdicts(entered) == "??- ??? ??? ??a"
+  expect Sync.of(entered, 0, tolerance).trusted
+    == grid_of(["0 0 -", "- 3000 3000.1", "6000 - 6000", "9000 9000 9000"])
 }
 
 test "entries exactly the tolerance apart still agree" {
