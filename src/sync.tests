@@ -66,6 +66,12 @@ test "drifts that real clocks have don't clear a suspect" {
   expect verdicts(grid_of(rows)) == "?-uu ?uu- -uuu"
 }
 
+test "a device whose drift comes from a disputed one is disputed, though its offset isn't" {
+  entered = grid_of(["0 0 0", "5000 5000 -", "10000 10004 -", "- 9004 9000"])
+  expect verdicts(entered) == "uuu ??- ??- -uu"
+  expect Sync.of(entered, 0, tolerance).is_undisputed == [true, false, false]
+}
+
 test "an outvoted entry doesn't count as a second moment for drift" {
   entered = grid_of(["0 0 0", "5 5 5", "5000 5000 9000"])
   expect verdicts(entered) == "aaa aaa uuX"
