@@ -135,6 +135,26 @@ test "if one wrong entry causes any highlight, it's highlighted itself" {
   }
 }
 
+test "a highlighted mistake doesn't move a device that's shown as synchronized" {
+  set_time_limit(120s)
+  for seed in 0..mistyped_tables {
+    table = Mistyped.new(u32(seed))
+    found = Sync.of(table.entered, 0, tolerance)
+    if not found.verdict(table.wrong).is_highlighted { continue }
+
+    mended = Fit.of(table.entered.without(Set.of([table.wrong])), 0)
+    for device in 1..4 {
+      (some(shown), some(right)) = (found.clocks[device], mended.clocks[device]) else continue
+      if found.is_undisputed[device] and shown.drift?.is_relative == false {
+        for time in table.wedding.moments {
+          reading = table.wedding.reading(device, time)
+          expect (shown.common_time(reading) - right.common_time(reading)).abs() < second
+        }
+      }
+    }
+  }
+}
+
 test "however wild the entries, leaving some out never breaks a chain" (
   rows: List<[Reading?; 4]>,
   stretch: Bool,
