@@ -32,6 +32,8 @@
 - In a dispute, the positions follow the likeliest explanation, which is the one with the smallest
   errors and drifts. Every suspect is highlighted, and none is cleared for needing a drift of up to
   200 ppm, which a real clock may have.
+- A device is disputed if one of its own entries is (the reference apart), if its only chains lead
+  through a dispute, or if it would lose its drift or move by over the tolerance without the ? entries.
 - An unsynchronized device's entries land nowhere, so they aren't judged until it has a chain.
 - An entry whose clip or frame has left the clip list is kept and highlighted, and links nothing.
 - A clip list with any mistake is refused whole, and so is a damaged `moments.json`. Clocks may show

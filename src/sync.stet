@@ -23,7 +23,7 @@ pub data Sync {
   trusted: Grid,
   checked: Set<Cell>,
   disputed: Set<Cell>,
-  // For each device, whether it has a chain that no dispute touches.
+  // For each device, whether its clock stands without the disputed entries.
   is_undisputed: List<Bool>,
 }
 
@@ -100,7 +100,7 @@ pub fn Sync.of(entered: Grid, reference: Size, tolerance: Size) -> Sync {
     clocks: trial.fit.clocks,
     trusted: trial.trusted,
     checked: trial.fit.checked,
-    is_undisputed: undisputed_devices(trial.trusted, reference, disputed),
+    is_undisputed: question.undisputed_devices(trial, disputed),
     disputed,
   }
 }
@@ -164,15 +164,31 @@ pub spec fn Sync.doubts(self, cell: Cell) -> Bool {
 }
 
 // A dispute puts a device's whole clock in doubt, and with it each clock that's only linked through
-// that device.
-fn undisputed_devices(trusted: Grid, reference: Size, disputed: Set<Cell>) -> List<Bool> {
+// that device, or that would be different without the disputed entries.
+fn Question.undisputed_devices(self, trial: Trial, disputed: Set<Cell>) -> List<Bool> {
+  trusted = trial.trusted
   var doubted = copy disputed
   for cell in disputed {
-    if cell.device == reference { continue }
+    if cell.device == @reference { continue }
     for moment in 0..trusted.rows.size { doubted.add(Cell { moment, device: cell.device }) }
   }
 
-  trusted.without(doubted).chain_lengths(reference).map(length => length is not none)
+  lengths = trusted.without(doubted).chain_lengths(@reference)
+  cautious = Fit.of(trusted.without(disputed), @reference)
+  List.filled_by(
+    trusted.devices,
+    device => lengths[device] is not none and @place_alike(trial.fit, cautious, device),
+  )
+}
+
+// Whether both fits give the device a drift or neither does, and they agree on where its entries
+// land.
+fn Question.place_alike(self, one: Fit, other: Fit, device: Size) -> Bool {
+  (some(a), some(b)) = (one.clocks[device], other.clocks[device]) else return false
+  (a.drift is none) == (b.drift is none)
+    and @entered.rows
+      .filter_map(row => row[device])
+      .all(reading => (a.common_time(reading) - b.common_time(reading)).abs() <= @tolerance)
 }
 
 // The verdict on a cell that has an entry.
