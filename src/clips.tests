@@ -43,3 +43,8 @@ test "a mistake is reported with its line" {
 test "a ten-hour clip at 29.97 ends on the exact microsecond" {
   expect parse(header + "A,1,9:00:00,1080000,29.97")[0].end() == 19 * times.hour + 36 * second
 }
+
+test "a recorder's timecode is refused, since its rate doesn't say how long a frame is" {
+  expect problem_in(header + "A,1,10:00:00:24,480000,48000")
+    == "2: a sound clip's start must be like 14:03:22.5 or 2026-06-20 14:03:22, and not a timecode"
+}
