@@ -60,6 +60,15 @@ test "a frame's timecode reads back as that frame's time" (frame: u16, hours: u8
   expect parse(timecode(count, rate), rate) == Int(rate.time_of(count))
 }
 
+test "a device's timecode is read as the time that it stands for, or else refused" (frame: u16) {
+  // A camera's timecode counts its own frames. A recorder's counts those of some camera.
+  counted = Rate.parse(each("23.976", "25", "29.97", "50")) else panic("it's a rate")
+  own = each(counted, Rate { frames: Term(each(8000, 44_100, 48_000, 192_000)), seconds: 1 })
+  if parse(timecode(frame, counted), own) is some(reading) {
+    expect reading == Int(counted.time_of(frame))
+  }
+}
+
 test "anything else is refused" {
   expect parse(each("", "14:03", "14:60:00", "14:03:22.", "14:03:22:25", "-1:00:00"), pal) is none
 }
