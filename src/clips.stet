@@ -98,13 +98,20 @@ fn read_clip(reader: csv.Reader) -> Clip {
     else fail bad_row(reader, "frames must be a whole number above 0")
   rate = Rate.parse(cell(reader, "rate"))
     else fail bad_row(reader, "rate must be like 25, 29.97 or 30000/1001")
-  start = times.parse(cell(reader, "start"), rate)
-    else fail bad_row(reader, "start must be like 14:03:22.5, 2026-06-20 14:03:22 or 14:03:22:12")
+  start = times.parse(cell(reader, "start"), rate) else fail bad_row(reader, advice_on_start(rate))
   if not ends_in_range(start, frames, rate) {
     fail bad_row(reader, "the clip ends centuries from now")
   }
 
   Clip { device, name, start, frames, rate }
+}
+
+fn advice_on_start(rate: Rate) -> Str {
+  if rate.is_sound() {
+    "a sound clip's start must be like 14:03:22.5 or 2026-06-20 14:03:22, and not a timecode"
+  } else {
+    "start must be like 14:03:22.5, 2026-06-20 14:03:22 or 14:03:22:12"
+  }
 }
 
 fn parse_count(text: Str) -> Size? {

@@ -46,6 +46,9 @@ fn parse_seconds(text: Str, hour_limit: Int) -> Int? {
 // Drop-frame timecode, which has a semicolon, catches up by skipping the first numbers of each
 // minute but every tenth.
 fn parse_timecode(text: Str, rate: Rate) -> Int? {
+  // A recorder's timecode counts a camera's frames, and nothing here says how long those are.
+  if rate.is_sound() { return none }
+
   is_drop_frame = text.contains(";")
   (whole, last) = text.cut_last(if is_drop_frame { ';' } else { ':' })
   base = timecode_base(rate)
