@@ -62,3 +62,9 @@ test "a clip that a chain of wrong dates puts before the year 0 still gets its r
   exported = rows(Timeline.of(clips_of(text), chain))
   expect exported.size == 8 and exported[6][10] == "-18408168:00:00.000"
 }
+
+test "a phone's 30.02 frames a second are counted in a timecode of 30" {
+  phone =
+    clips_of("device,clip,start,frames,rate\nMain,A,10:00:00,9,30.02\nMain,B,11:00:00,9,30.02")
+  expect rows(Timeline.of(phone, sheet_of([])))[1][6..9] == ["108072", "108081", "01:00:02:12"]
+}
