@@ -63,7 +63,16 @@ fn parse_timecode(text: Str, rate: Rate) -> Int? {
 }
 
 // How many frames a timecode counts as one second.
-fn timecode_base(rate: Rate) -> Int { rate.frames.ceil_div(rate.seconds) }
+fn timecode_base(rate: Rate) -> Int {
+  // No other count would keep the timecode closer to the clock.
+  claim result >= 1 and every other: Int {
+    if other >= 1 {
+      (result * rate.seconds - rate.frames).abs() <= (other * rate.seconds - rate.frames).abs()
+    }
+  }
+
+  rate.frames.ceil_div(rate.seconds)
+}
 
 fn below(digits: Str, limit: Int) -> Int? {
   number = try Int.of(try digits.to_u64())

@@ -61,9 +61,11 @@ test "a frame's timecode reads back as that frame's time" (frame: u16, hours: u8
 }
 
 test "a device's timecode is read as the time that it stands for, or else refused" (frame: u16) {
-  // A camera's timecode counts its own frames. A recorder's counts those of some camera.
+  // A camera's timecode counts its own frames. That of a recorder, a time-lapse or a phone whose
+  // rate wanders counts those of some camera.
   counted = Rate.parse(each("23.976", "25", "29.97", "50")) else panic("it's a rate")
-  own = each(counted, Rate { frames: Term(each(8000, 44_100, 48_000, 192_000)), seconds: 1 })
+  other = each("8000", "44100", "48000", "192000", "1/60", "25.02", "29.98", "30.02")
+  own = each(counted, Rate.parse(other) else panic("it's a rate"))
   if parse(timecode(frame, counted), own) is some(reading) {
     expect reading == Int(counted.time_of(frame))
   }
