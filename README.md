@@ -38,8 +38,8 @@ Recorder,ZOOM0001.WAV,00:07:54.8,27380000,48000
 ```
 
 - `start` is what the device's own clock showed at the first frame. It's a time, a date and time, or
-  for a camera, a free-running timecode (with `;` for drop-frame). With no date, write 24:30:00
-  after midnight.
+  for video at a whole or NTSC rate, a free-running timecode (with `;` for drop-frame). With no
+  date, write 24:30:00 after midnight.
 - `rate` is a number or a fraction. 23.976 (or 23.98), 29.97, 47.952 (or 47.95), 59.94, 119.88 and
   239.76 mean their exact fractions, such as 30000/1001. Any other decimal means just what it says.
   For a sound recorder, frames are samples.

@@ -107,10 +107,10 @@ fn read_clip(reader: csv.Reader) -> Clip {
 }
 
 fn advice_on_start(rate: Rate) -> Str {
-  if rate.is_sound() {
-    "a sound clip's start must be like 14:03:22.5 or 2026-06-20 14:03:22, and not a timecode"
-  } else {
+  if rate.has_timecode() {
     "start must be like 14:03:22.5, 2026-06-20 14:03:22 or 14:03:22:12"
+  } else {
+    "at this rate, start must be like 14:03:22.5 or 2026-06-20 14:03:22, and not a timecode"
   }
 }
 

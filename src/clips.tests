@@ -46,5 +46,5 @@ test "a ten-hour clip at 29.97 ends on the exact microsecond" {
 
 test "a recorder's timecode is refused, since its rate doesn't say how long a frame is" {
   expect problem_in(header + "A,1,10:00:00:24,480000,48000")
-    == "2: a sound clip's start must be like 14:03:22.5 or 2026-06-20 14:03:22, and not a timecode"
+    == "2: at this rate, start must be like 14:03:22.5 or 2026-06-20 14:03:22, and not a timecode"
 }

@@ -47,6 +47,10 @@ pub fn Rate.text(self) -> Text {
 // No sound is recorded at a lower rate than this, and no wedding is filmed at one so high.
 pub fn Rate.is_sound(self) -> Bool { @frames >= 8000 * @seconds }
 
+// Timecodes count at whole and NTSC rates. That of a recorder, a time-lapse or a phone whose rate
+// wanders counts some other frames than the clip's own, and nothing says how long those are.
+pub fn Rate.has_timecode(self) -> Bool { not @is_sound() and @seconds is 1 | 1001 }
+
 // The microseconds that `count` frames take, which is also when frame number `count` begins.
 pub fn Rate.time_of(self, count: Size) -> i128 {
   // However many frames there are, this is less than a microsecond short of the exact time.

@@ -46,8 +46,7 @@ fn parse_seconds(text: Str, hour_limit: Int) -> Int? {
 // Drop-frame timecode, which has a semicolon, catches up by skipping the first numbers of each
 // minute but every tenth.
 fn parse_timecode(text: Str, rate: Rate) -> Int? {
-  // A recorder's timecode counts a camera's frames, and nothing here says how long those are.
-  if rate.is_sound() { return none }
+  if not rate.has_timecode() { return none }
 
   is_drop_frame = text.contains(";")
   (whole, last) = text.cut_last(if is_drop_frame { ';' } else { ':' })
@@ -71,7 +70,7 @@ fn timecode_base(rate: Rate) -> Int {
     }
   }
 
-  rate.frames.ceil_div(rate.seconds)
+  max((2 * rate.frames + rate.seconds) / (2 * rate.seconds), 1)
 }
 
 fn below(digits: Str, limit: Int) -> Int? {
