@@ -11,6 +11,11 @@ test "an NTSC decimal stands for its exact fraction" {
   expect Rate.parse(each("23.976", "23.98")) == Rate { frames: 24_000, seconds: 1001 }
 }
 
+test "an NTSC decimal is exact when it's cut short or written out in full" {
+  expect Rate.parse(each("23.97", "23.976023976023978")) == Rate { frames: 24_000, seconds: 1001 }
+  expect Rate.parse("95.904") == Rate { frames: 96_000, seconds: 1001 }
+}
+
 // Each decimal that people write for an NTSC rate, and the whole rate that it's 1000/1001 of.
 const ntsc_decimals: List<(Text, Int)> = [
   ("23.976", 24),
