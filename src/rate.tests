@@ -34,6 +34,18 @@ test "every NTSC rate is 1000/1001 of a whole one" {
     == Rate { frames: Term(whole * 1000), seconds: 1001 }
 }
 
+test "an NTSC rate is exact however many places it's rounded or cut to" {
+  whole = each(24, 30) * each(1..=10)
+  (places, exact) = (each(2..=15), F64(whole) / 1.001)
+  typed = each(exact.to_fixed(places), cut_to(exact, places))
+  expect Rate.parse(typed) is some(rate) and rate.frames * 1001 == whole * 1000 * rate.seconds
+}
+
+fn cut_to(number: F64, places: Size) -> Text {
+  (whole, fraction) = number.to_fixed(20).cut('.')
+  "{whole}.{(fraction else "").first_bytes(places)}"
+}
+
 test "up to 250, no decimal is read as another rate, and only the NTSC ones are changed at all" {
   for thousandths in 1..=250_000 {
     typed = "{thousandths / 1000}.{(thousandths % 1000).zero_pad(3)}"
