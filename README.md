@@ -40,9 +40,10 @@ Recorder,ZOOM0001.WAV,00:07:54.8,27380000,48000
 - `start` is what the device's own clock showed at the first frame. It's a time, a date and time, or
   for video at a whole or NTSC rate, a free-running timecode (with `;` for drop-frame). With no
   date, write 24:30:00 after midnight.
-- `rate` is a number or a fraction. 23.976 (or 23.98), 29.97, 47.952 (or 47.95), 59.94, 119.88 and
-  239.76 mean their exact fractions, such as 30000/1001. Any other decimal means just what it says.
-  For a sound recorder, frames are samples.
+- `rate` is a number or a fraction. An NTSC rate, which is 1000/1001 of a multiple of 24 or 30,
+  means its exact fraction if it's rounded or cut to two places or more: 23.97, 23.98 and 23.976 are
+  all 24000/1001. Any other decimal means just what it says. For a sound recorder, frames are
+  samples.
 - If a clock was reset during the day, give the device another name from then on.
 
 Press `a` to add a moment, and type a frame, counted from 0, under each device that caught it. One

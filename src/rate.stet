@@ -9,29 +9,31 @@ pub type Term = Int where 1 <= it < 1 << 32
 // So many frames in so many seconds. A sound recorder's frames are its samples.
 pub data Rate { frames: Term, seconds: Term }
 
-// People write the NTSC rates as decimals that are slightly off.
-table ntsc_frames(decimal: Str) -> Term? {
-  "23.976" or "23.98" => 24_000
-  "29.97"             => 30_000
-  "47.952" or "47.95" => 48_000
-  "59.94"             => 60_000
-  "119.88"            => 120_000
-  "239.76"            => 240_000
-  else                => none
-}
-
 // Reads "25", "30000/1001", "12.5" or "29.97", which means 30000/1001.
 pub fn Rate.parse(text: Str) -> Rate? {
   if text.cut('/') is (frames, some(seconds)) {
     return in_lowest_terms(try frames.to_int(), try seconds.to_int())
   }
 
-  decimal = text.without_trailing_zeros()
-  if ntsc_frames(decimal) is some(frames) { return Rate { frames, seconds: 1001 } }
-
-  (whole, fraction) = decimal.cut('.')
+  (whole, fraction) = text.without_trailing_zeros().cut('.')
   places = fraction else ""
-  in_lowest_terms(try "{whole}{places}".to_int(), try 10.checked_pow(places.size))
+  if not places.bytes.all(byte => byte.is_digit()) { return none }
+  ntsc_rate(whole, places)
+    else in_lowest_terms(try "{whole}{places}".to_int(), try 10.checked_pow(places.size))
+}
+
+// An NTSC rate is 1000/1001 of a multiple of 24 or 30. People write it as a decimal that's rounded
+// or cut short, after two places or more.
+fn ntsc_rate(whole: Str, places: Str) -> Rate? {
+  nominal = Int(try u16.of(try whole.to_int())) + 1
+  if nominal % 24 != 0 and nominal % 30 != 0 { return none }
+
+  // Beyond six places, a script may have printed its own rounding errors.
+  compared = places.first_bytes(6).pad_end(2, '0')
+  typed = try "{whole}{compared}".to_int()
+  scaled = nominal * 1000 * 10.pow(compared.size)
+  if typed != scaled / 1001 and typed != (scaled + 500) / 1001 { return none }
+  in_lowest_terms(nominal * 1000, 1001)
 }
 
 fn in_lowest_terms(frames: Int, seconds: Int) -> Rate? {

@@ -47,12 +47,22 @@ fn cut_to(number: F64, places: Size) -> Text {
 }
 
 test "up to 250, no decimal is read as another rate, and only the NTSC ones are changed at all" {
+  var spellings = Set<Text>()
+  for whole in 1..=250 {
+    if whole % 24 != 0 and whole % 30 != 0 { continue }
+    exact = F64(whole) / 1.001
+    for places in 2..=3 {
+      spellings.add(exact.to_fixed(places).without_trailing_zeros())
+      spellings.add(cut_to(exact, places).without_trailing_zeros())
+    }
+  }
+
   for thousandths in 1..=250_000 {
     typed = "{thousandths / 1000}.{(thousandths % 1000).zero_pad(3)}"
     rate = Rate.parse(typed) else panic("{typed} is a rate")
     error = (rate.frames * 1000 - thousandths * rate.seconds).abs()
-    expect error < 5 * rate.seconds
-    expect error == 0 or ntsc_decimals.any(((decimal, _)) => typed.trim_suffix("0") == decimal)
+    expect error < 10 * rate.seconds
+    expect error == 0 or spellings.has(typed.without_trailing_zeros())
   }
 }
 
