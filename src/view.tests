@@ -198,6 +198,14 @@ test "the clips screen gives each clip its place, or says that it's unsynchroniz
   expect screen.contains("Drone D1 30000/1001 unsynchronized")
 }
 
+test "the clips screen shows the whole of a time that's before the reference's midnight" {
+  var app = App.new(
+    clips_of(clip_csv.replace("10:00:00", "0:07:00")),
+    sheet_of(["Clap, Main A1 0, Side B2 0"]),
+  )
+  expect app.press("\t\t").contains("Side B1 50 -01:53:00.000 -00:53:00.000 offset only")
+}
+
 test "a reload that removes the selected rows and the reference's clips leaves a working screen" {
   (tabs, expected) = each(
     ("", "Clap 0 45000 !"),
