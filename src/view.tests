@@ -364,5 +364,11 @@ test "however odd the clips and the entries, every screen is drawn and every cli
 
   _ = app.press("{right}{down}\r{escape}{right}{down}{right}{down}\tg{down}\t")
   expect app.screen == :clips
+
+  clips_screen = app.press("")
+  for span in app.timeline.spans.filter_map(span => span) {
+    expect clips_screen.contains(" {times.clock_text(span.start)} {times.clock_text(span.end)} ")
+  }
+
   expect export.to_csv(app.timeline.value).lines().size == app.timeline.clips.size + 1
 }
