@@ -9,8 +9,8 @@ const columns = [
   ui.TableColumn { title: "Device" },
   ui.TableColumn { title: "Clip" },
   ui.TableColumn { title: "Rate", width: :fixed(11) },
-  ui.TableColumn { title: "Starts", width: :fixed(12) },
-  ui.TableColumn { title: "Ends", width: :fixed(12) },
+  ui.TableColumn { title: "Starts", width: :fixed(13) },
+  ui.TableColumn { title: "Ends", width: :fixed(13) },
   ui.TableColumn { title: "Clock", width: :fixed(14) },
 ]
 
