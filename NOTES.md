@@ -7,14 +7,29 @@
   which starts at 80 ms (two frames at 25 fps) and which the user can change.
 - **Where do the clip times come from?** From a CSV file. The program doesn't open video files.
 - **Are there always four devices?** Any number is accepted. Four fit on an 80-column screen.
+- **Should entries of unsynchronized devices be checked against each other?** They aren't, even if
+  they're 40 seconds apart, until the devices have a chain or `r` makes one of them the reference.
+  Each such group could be fitted and highlighted by itself.
+- **Is `timeline.csv` for a spreadsheet or for a program?** It's written for a spreadsheet, so a
+  name or a negative `reference_clock` that could be taken for a formula gets a leading `'`. A
+  program would want it without. It has no byte-order mark, which Excel needs to show accented
+  names.
+- **Should a list be refused if a clock seems to have wrapped or been reset?** It's believed. With
+  no date, a clip at 00:10:00 goes before one at 23:50:00, and clips of one device may overlap.
+  Refusing would catch both, but also a recorder that writes a file for each track.
+- **What does a timecode count at 50 frames a second or more?** Taken as every frame. Some cameras
+  count 25 or 30 to the second there, which is read up to a second early. Telling them apart would
+  take another column.
+- **Should ten minutes grow with the tolerance?** It doesn't. With start times in whole seconds, two
+  moments ten minutes apart can give a drift of 1,600 ppm that's only rounding.
 
 ## Rules that must always hold
 1. A device with no chain of shared moments to the reference clock is always marked as
    unsynchronized, and its clips are given no position. A device with a chain always gets one.
 2. Drift is estimated only from at least two separate moments.
 3. Frame counts use exact fractional rates, so rounding never builds up over a long clip.
-4. Two entries of one moment never disagree without a highlight, and no entry is marked as
-   disagreeing without a disagreement behind it.
+4. Two synchronized entries of one moment never disagree without a highlight, and no entry is marked
+   as disagreeing without a disagreement behind it.
 5. Each part of the day lists exactly the clips that cover it, so no gap is hidden or invented.
 6. The export has every clip, once.
 7. What I typed is never lost without my being told.
@@ -26,20 +41,22 @@
   device until the user chooses another, even if the list changes.
 - An offset is the device's clock minus the reference, at the device's first shared moment. A
   positive drift is a fast clock. A device's clock and its frames are taken to drift together.
-- A drift beyond 2,000 ppm isn't believed. The entries behind it are highlighted instead.
+- A drift beyond 2,000 ppm isn't believed. The entries behind it are highlighted instead, unless
+  they agree without it.
 - An entry gets a ✓ only if the others check it closely. One that's so far from the other moments
   that a mistake of ten times the tolerance would pass for drift has no mark.
 - In a dispute, the positions follow the likeliest explanation, which is the one with the smallest
   errors and drifts. Every suspect is highlighted, and none is cleared for needing a drift of up to
   200 ppm, which a real clock may have.
 - A device is disputed if one of its own entries is (the reference apart), if its only chains lead
-  through a dispute, or if it would lose its drift or move by over the tolerance without the ? entries.
-- An unsynchronized device's entries land nowhere, so they aren't judged until it has a chain.
+  through a dispute, or if without the ? entries it would lose its drift or move by over the
+  tolerance.
 - An entry whose clip or frame has left the clip list is kept and highlighted, and links nothing.
 - A clip list with any mistake is refused whole, and so is a damaged `moments.json`. Clocks may show
   any date within 300 years of 1970. A position outside the years 0 to 9999 is written in hours
   from 1970.
 - A rate of 8,000 or more is sound. A part with sound and no picture is shown as such, not as a gap.
+- The export's timecode counts the whole rate that's nearest to the timeline's.
 - A part shorter than a timeline frame, and than 42 ms, is listed but isn't counted as a gap.
 - Only one copy of the program can have a folder open. It overwrites edits that are made by hand to
   `moments.json` while it's open, and each export replaces `timeline.csv`.

@@ -95,8 +95,9 @@ tested. So is reading the times and rates in `clips.csv`.
 - An entry gets a ✗ only if the entries that are kept agree without it, and wouldn't with it. It
   gets a ? only if that's true of some choice of the other entries.
 
-"Agree" means under that fit. Which of the suspects is blamed, and which devices are called
-disputed, is only tested. The proof ends at the choice of each cell's mark and color.
+"Agree" means under that fit. The proof ends at the choice of each cell's mark and color. Which
+entries get a ✓, which of the suspects is blamed and which devices are called disputed are only
+tested, on made-up tables with one wrong entry and clocks within 100 ppm of the reference.
 
 **Coverage**
 - The parts of the day leave nothing out, begin and end only where a clip does, and each lists
