@@ -15,6 +15,12 @@ const escape = "\x1b"
 
 fn app_with(moments: [Str]) -> App { App.new(clips_of(clip_csv), sheet_of(moments)) }
 
+// The clip list has these rows, and its first device is the reference.
+fn app_of(rows: [Str], moments: [Str], tolerance_ms: Tolerance = 80) -> App {
+  list = clips_of("device,clip,start,frames,rate\n" + rows.join("\n"))
+  App.new(list, Sheet { ..sheet_of(moments), reference: list[0].device, tolerance_ms })
+}
+
 fn render(edit session: ui.Session, edit app: App) -> tui.Frame {
   session.render((edit provider) => with ui.View = edit provider { show(edit app) })
 }
@@ -135,6 +141,44 @@ test "a wider tolerance settles a small dispute" {
   var app = app_with([clap, "Again, Main A1 45100, Side B1 220"])
   expect app.press("").contains("4 entries to check")
   expect not app.press("t0\r").contains("to check")
+}
+
+test "start times in whole seconds don't pass for drift" {
+  var app = app_of(
+    [
+      "A,A1,10:00:00,900000,25", "B,B1,10:00:00,1500,25", "B,B2,10:10:01,1500,25",
+      "B,B3,19:00:00,1500,25",
+    ],
+    ["Clap, A A1 24, B B1 0", "Kiss, A A1 15025, B B2 0"],
+    tolerance_ms: 1000,
+  )
+  screen = app.press(right)
+  expect screen.contains("Clock reference offset only") and screen.contains("Drift - unknown")
+  expect screen.contains("two moments, 125 minutes apart") and not screen.contains("to check")
+  expect app.press("\t\t").contains("B B3 25 19:00:00.480")
+}
+
+const long_takes: List<Str> = ["A,A1,10:00:00,900000,25", "B,B1,10:00:00,900000,25"]
+
+test "changing the tolerance, or undoing that, changes at once which moments give a drift" {
+  var app = app_of(
+    long_takes,
+    ["Clap, A A1 0, B B1 0", "Kiss, A A1 187500, B B1 187500"],
+    tolerance_ms: 1000,
+  )
+  expect app.press(right).contains("Clock reference synchronized")
+
+  screen = app.press("t{backspace}1\r")
+  expect screen.contains("Clock reference offset only") and screen.contains("126 minutes apart")
+  expect app.press("u").contains("Clock reference synchronized")
+}
+
+test "up to a tolerance of 80 ms, a drift needs ten minutes" {
+  (frame, expected) =
+    each((14_999, "two moments, 10 minutes apart"), (15_000, "Clock reference synchronized"))
+  later = "Kiss, A A1 {frame}, B B1 {frame}"
+  var app = app_of(long_takes, ["Clap, A A1 0, B B1 0", later], tolerance_ms: each(1, 40, 80))
+  expect app.press(right).contains(expected)
 }
 
 test "each change can be undone" {
