@@ -64,7 +64,12 @@ spec fn is_clock_of(timeline: Timeline, device: Size, status: Str, drift: Str) -
     // **A device with no chain is marked as unsynchronized,** and no other is.
     and (status == "unsynchronized") == not timeline.readings.is_linked(timeline.reference, device)
     // **Drift needs two separate moments.**
-    and (drift == "" or timeline.sync.trusted.has_separate_moments(timeline.reference, device))
+    and (drift == ""
+      or timeline.sync.trusted.has_separate_moments(
+        timeline.reference,
+        device,
+        timeline.sheet.tolerance_ms * 1000,
+      ))
     and match timeline.sync.clocks[device]?.drift {
       some(known) => drift == known.ppm().to_fixed(3)
       none => drift == ""

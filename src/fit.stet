@@ -58,7 +58,8 @@ pub spec fn follows_the_rules(clocks: [DeviceClock?], grid: Grid, reference: Int
   clocks.size == grid.devices and every device in 0..grid.devices {
     (clocks[device] is not none) == grid.is_linked(reference, device)
       and (device != reference or clocks[device] == some(DeviceClock {}))
-      and (clocks[device]?.drift is none or grid.has_separate_moments(reference, device))
+      and (clocks[device]?.drift is none
+        or grid.has_separate_moments(reference, device, tolerance: 0))
   }
 }
 

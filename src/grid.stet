@@ -140,24 +140,28 @@ spec fn Grid.are_separate(
   late: [Reading?],
   reference: Int,
   device: Size,
+  tolerance: Int,
 ) -> Bool {
   @leads_to(reference, early, device)
     and @leads_to(reference, late, device)
     and early.get(device) is some(some(first))
     and late.get(device) is some(some(last))
     and last - first >= 600 * 1_000_000
+    and last - first >= 7500 * tolerance
 }
 
-pub spec fn Grid.has_separate_moments(self, reference: Int, device: Size) -> Bool {
+pub spec fn Grid.has_separate_moments(self, reference: Int, device: Size, tolerance: Int) -> Bool {
   any early in 0..@rows.size {
-    any late in 0..@rows.size { @are_separate(@rows[early], @rows[late], reference, device) }
+    any late in 0..@rows.size {
+      @are_separate(@rows[early], @rows[late], reference, device, tolerance)
+    }
   }
 }
 
 pub fn Grid.may_estimate_drift(self, reference: Size, device: Size) -> Bool {
   require reference < @devices and device < @devices
 
-  claim result == @has_separate_moments(reference, device)
+  claim result == @has_separate_moments(reference, device, tolerance: 0)
 
   others = @chain_lengths(reference, avoided: device)
   readings = @rows.filter_map(row => shared_reading(row, device, others))

@@ -38,10 +38,10 @@ pub fn Sync.of(entered: Grid, reference: Size, tolerance: Size) -> Sync {
     (result.clocks[device] is not none) == entered.is_linked(reference, device)
   }
 
-  // **Drift needs two separate moments.**
+  // **Drift needs two moments that are separate at this tolerance.**
   claim every device in 0..entered.devices {
     if result.clocks[device]?.drift is not none {
-      result.trusted.has_separate_moments(reference, device)
+      result.trusted.has_separate_moments(reference, device, tolerance)
     }
   }
 

@@ -1,3 +1,4 @@
+import random
 import ./helpers { Mistyped, Wedding, grid_of }
 import ./rate { second }
 import ./times { hour, millisecond, minute }
@@ -151,6 +152,25 @@ test "a highlighted mistake doesn't move a device that's shown as synchronized" 
           expect (shown.common_time(reading) - right.common_time(reading)).abs() < second
         }
       }
+    }
+  }
+}
+
+test "at any tolerance, rounding doesn't give a perfect clock a large drift" {
+  set_time_limit(120s)
+  for seed in 0..5000 {
+    var rng = random.new(u32(seed))
+    step = (1 + rng.below(3000)) * millisecond
+    rows: List<Row> = Mistyped.new(u32(seed)).wedding.moments
+      .map(time => List.filled_by(4, _ => if rng.below(2) == 0 {
+        Reading.of(time - rng.below(step))
+      } else {
+        none
+      }))
+
+    // Two steps in 7,500 are 267 ppm, and a chain has up to three links.
+    for found in Sync.of(Grid { devices: 4, rows }, 0, tolerance: step).clocks {
+      if found is some(clock) { expect clock.gain().abs() <= 800 * device_clock.one_ppm }
     }
   }
 }

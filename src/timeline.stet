@@ -293,7 +293,7 @@ pub fn Timeline.status(self, device: Size) -> Status {
 
   // No status says that a drift is known unless two separate moments stand behind it.
   claim if result is :synchronized | :relative_drift {
-    @sync.trusted.has_separate_moments(@reference, device)
+    @sync.trusted.has_separate_moments(@reference, device, @sheet.tolerance_ms * 1000)
   }
 
   clock = @sync.clocks[device] else return :unsynchronized
