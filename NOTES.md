@@ -1,8 +1,6 @@
 # Notes
 
 ## Open questions about the spec
-- **How far apart are "two separate moments"?** Taken as ten minutes. Over less, being one frame out
-  looks like more drift than a real clock has, and would move the day's other clips by seconds.
 - **When do entries "disagree"?** When two entries of a moment land further apart than a tolerance,
   which starts at 80 ms (two frames at 25 fps) and which the user can change.
 - **Where do the clip times come from?** From a CSV file. The program doesn't open video files.
@@ -20,13 +18,12 @@
 - **What does a timecode count at 50 frames a second or more?** Taken as every frame. Some cameras
   count 25 or 30 to the second there, which is read up to a second early. Telling them apart would
   take another column.
-- **Should ten minutes grow with the tolerance?** It doesn't. With start times in whole seconds, two
-  moments ten minutes apart can give a drift of 1,600 ppm that's only rounding.
 
 ## Rules that must always hold
 1. A device with no chain of shared moments to the reference clock is always marked as
    unsynchronized, and its clips are given no position. A device with a chain always gets one.
-2. Drift is estimated only from at least two separate moments.
+2. Drift is estimated only from at least two moments that are separate at the present tolerance:
+   ten minutes or more apart, and at least 7,500 times the tolerance.
 3. Frame counts use exact fractional rates, so rounding never builds up over a long clip.
 4. Two synchronized entries of one moment never disagree without a highlight, and no entry is marked
    as disagreeing without a disagreement behind it.

@@ -49,7 +49,9 @@ Recorder,ZOOM0001.WAV,00:07:54.8,27380000,48000
 Press `a` to add a moment, and type a frame, counted from 0, under each device that caught it. One
 shared moment gives a device its offset. Two that are ten minutes or more apart give its drift, and
 the further apart the better. More moments check each other. If your start times are only whole
-seconds, press `t` and raise the tolerance to 1000 ms or so.
+seconds, press `t` and raise the tolerance from 80 ms to 1000 ms or so. The two moments must also be
+at least 7,500 times the tolerance apart, which is then 2 hours 5 minutes, so that rounding doesn't
+pass for drift.
 
 Each change is saved at once in the folder's `moments.json`, and `u` undoes it.
 
@@ -79,9 +81,10 @@ finish, with no panic, is only tested.
 - A device is unsynchronized, and its clips have no position, just when no chain of shared moments
   leads to it from the reference. That no chain is broken by leaving an entry out is checked each
   time.
-- A device gets a drift only if it caught two moments that are ten minutes or more apart on its own
-  clock, and that each lead to the reference through other devices. Entries that were left out don't
-  count.
+- A device gets a drift only if it caught two moments that each lead to the reference through other
+  devices, and that on its own clock are apart by at least ten minutes and at least 7,500 times your
+  present tolerance. Entries that were left out don't count. How much each moment weighs in the
+  drift isn't proved.
 - Both ends of a clip are where its own device's clock puts them. The correction for drift is within
   a microsecond, and never reverses two times.
 

@@ -1,9 +1,9 @@
 // Puts the table's findings into words.
 import ./device_clock { Drift }
 import ./grid { Cell }
-import ./sheet { Entry }
+import ./sheet { Entry, Tolerance }
 import ./timeline { Timeline }
-import ./times { day, minute }
+import ./times { day, millisecond, minute }
 
 // A device's offset, short enough for its column.
 pub fn offset(timeline: Timeline, column: Size) -> Text {
@@ -36,12 +36,14 @@ pub fn device(timeline: Timeline, column: Size) -> Text {
   days = if size < day { "" } else { "{(size / day).with_noun("day", "days")} " }
   side = if clock.offset < 0 { "behind" } else { "ahead" }
   when = times.minute_text(clock.common_time(clock.anchor))
-  "{name} was {days}{times.length_text(size % day)} {side} at {when}. {pace(clock.drift)}"
+  "{name} was {days}{times.length_text(size % day)} {side} at {when}. "
+    + pace(clock.drift, timeline.sheet.tolerance_ms)
 }
 
-fn pace(estimate: Drift?) -> Text {
+fn pace(estimate: Drift?, tolerance_ms: Tolerance) -> Text {
+  minutes = grid.min_separation(tolerance_ms * millisecond).ceil_div(minute)
   found = estimate
-    else return "Its drift needs two moments, {grid.min_separation / minute} minutes apart, that each lead to the reference."
+    else return "Its drift needs two moments, {minutes} minutes apart, that each lead to the reference."
   verb = if found.gain < 0 { "loses" } else { "gains" }
   against = if found.is_relative { " on a device whose own drift is unknown" } else { "" }
   "It {verb} {(found.ppm().abs() * 3.6).to_fixed(0)} ms an hour{against}."

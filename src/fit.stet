@@ -20,18 +20,18 @@ pub data Fit {
   checked: Set<Cell>,
 }
 
-pub fn Fit.of(grid: Grid, reference: Size) -> Fit {
+pub fn Fit.of(grid: Grid, reference: Size, tolerance: Size) -> Fit {
   require reference < grid.devices
 
-  claim follows_the_rules(result.clocks, grid, reference)
+  claim follows_the_rules(result.clocks, grid, reference, tolerance)
 
   chain_lengths = grid.chain_lengths(reference)
   problem = Problem.of(grid, reference, chain_lengths)
   may_drift = List.filled_by(
     grid.devices,
-    device => device != reference and grid.may_estimate_drift(reference, device),
+    device => device != reference and grid.may_estimate_drift(reference, device, tolerance),
   )
-  system = problem.solve_believably(may_drift)
+  system = problem.solve_believably(may_drift, tolerance)
 
   clocks: List<DeviceClock?> = List.filled_by(grid.devices, device => {
     if device == reference { return DeviceClock {} }
@@ -54,12 +54,16 @@ pub fn Fit.of(grid: Grid, reference: Size) -> Fit {
 
 // The reference isn't corrected, just the devices with a chain to it have a clock, and only a
 // device with two separate moments has a drift.
-pub spec fn follows_the_rules(clocks: [DeviceClock?], grid: Grid, reference: Int) -> Bool {
+pub spec fn follows_the_rules(
+  clocks: [DeviceClock?],
+  grid: Grid,
+  reference: Int,
+  tolerance: Int,
+) -> Bool {
   clocks.size == grid.devices and every device in 0..grid.devices {
     (clocks[device] is not none) == grid.is_linked(reference, device)
       and (device != reference or clocks[device] == some(DeviceClock {}))
-      and (clocks[device]?.drift is none
-        or grid.has_separate_moments(reference, device, tolerance: 0))
+      and (clocks[device]?.drift is none or grid.has_separate_moments(reference, device, tolerance))
   }
 }
 
@@ -115,10 +119,10 @@ fn equation_for(entry: (Size, F64), entries: [(Size, F64)], devices: Size) -> Eq
 
 // A drift that no clock could have comes from a wrong entry. Holding it at zero leaves that entry
 // disagreeing with the others, where it will be noticed.
-fn Problem.solve_believably(self, may_drift: [Bool]) -> System {
+fn Problem.solve_believably(self, may_drift: [Bool], tolerance: Size) -> System {
   var drifting = @linked_devices().filter(device => may_drift[device])
   loop {
-    system = @solve(drifting)
+    system = @solve(drifting, tolerance)
     wild =
       drifting.filter(device => system.solved.has(gain_of(device)) and gain(system, device) is none)
     worst = wild.max_by(device => system.value(gain_of(device)).abs()) else return system
@@ -127,18 +131,18 @@ fn Problem.solve_believably(self, may_drift: [Bool]) -> System {
 }
 
 // Two moments that are just far enough apart, shared with the reference, give twice this.
-const min_information = seconds(grid.min_separation) * seconds(grid.min_separation) / 8.0
+fn min_information(tolerance: Size) -> F64 { seconds(grid.min_separation(tolerance)).powi(2) / 8.0 }
 
 // Solves for every offset, and then for as many of these devices' drifts as the entries determine.
 // Where only the difference between two drifts is known, it goes to the device with the longer
 // chain.
-fn Problem.solve(self, drifting: [Size]) -> System {
+fn Problem.solve(self, drifting: [Size], tolerance: Size) -> System {
   var system = System.new(2 * @anchors.size, @equations)
 
   // Less than a billionth of what there was to begin with may be nothing but rounding.
   needed = List.filled_by(
     @anchors.size,
-    device => max(min_information, system.information(gain_of(device)) * 1e-9),
+    device => max(min_information(tolerance), system.information(gain_of(device)) * 1e-9),
   )
   for device in @linked_devices() { system.solve_for(shift_of(device)) }
 

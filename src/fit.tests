@@ -1,9 +1,9 @@
-import ./helpers { Wedding, grid_of }
+import ./helpers { Wedding, grid_of, tolerance }
 import ./times { millisecond }
 
 // Each clock's offset in seconds and its drift in ppm, with a ~ if that's relative.
 fn estimates(rows: [Str]) -> List<Text> {
-  Fit.of(grid_of(rows), 0).clocks.map(found => {
+  Fit.of(grid_of(rows), 0, tolerance).clocks.map(found => {
     clock = found else return "unsynchronized"
     offset = seconds(clock.offset).to_fixed(3)
     drift = clock.drift else return offset
@@ -47,6 +47,12 @@ test "in a ring, the device with the longest stretch takes the drift" {
   expect estimates(["0 0 -", "- 20001 20000", "21000 - 21000"]) == ["0.000", "0.000 50.0", "0.000"]
 }
 
+test "in a ring, a far moment doesn't let a drift rest on a pair that's too close" {
+  ring = grid_of(["0.96 0 -", "601 601 -", "- 20000 20000", "0 - 0"])
+  expect Fit.of(ring, 0, tolerance).clocks[1]?.drift is not none
+  expect Fit.of(ring, 0, tolerance: second).clocks[1]?.drift is none
+}
+
 test "a drift that no clock could have isn't believed" {
   expect estimates(["0 0", "1000 1100"]) == ["0.000", "50.000"]
 }
@@ -59,14 +65,14 @@ test "a drift is believed up to 2,000 ppm, either way" {
 }
 
 test "an entry has a strain only if others can check it" {
-  strains = Fit.of(grid_of(["0 0 0", "10 11 -", "20 - -"]), 0).strains
+  strains = Fit.of(grid_of(["0 0 0", "10 11 -", "20 - -"]), 0, tolerance).strains
   expect strains.keys().map(cell => (cell.moment, cell.device)) == [(0, 0), (0, 1), (1, 0), (1, 1)]
   expect strains.values().all(strain => strain.to_fixed(3) == "0.250")
 }
 
 test "entries that are rounded to frames give clocks within a frame and a half" (seed: u32) {
   wedding = Wedding.new(seed, moments: 6)
-  for device, found in Fit.of(wedding.grid(), 0).clocks {
+  for device, found in Fit.of(wedding.grid(), 0, tolerance).clocks {
     clock = found else panic("every device is linked")
     for time in wedding.moments {
       expect (clock.common_time(wedding.reading(device, time)) - time).abs() < 60 * millisecond

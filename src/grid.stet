@@ -9,8 +9,9 @@ pub data Grid { devices: Size, rows: List<Row> } where rows.all(row => row.size 
 
 pub data Cell { moment: Size, device: Size }
 
-// Over a shorter time than this, being one frame out looks like more drift than a real clock has.
-pub const min_separation = 10 * minute
+// Over a shorter time than this, being out by a frame, or by the tolerance, looks like more drift
+// than a real clock has.
+pub fn min_separation(tolerance: Size) -> Int { max(10 * minute, 7500 * tolerance) }
 
 pub spec fn Grid.has_entry(self, cell: Cell) -> Bool {
   @rows.get(cell.moment) is some(row) and row.get(cell.device) is some(some(_))
@@ -158,14 +159,16 @@ pub spec fn Grid.has_separate_moments(self, reference: Int, device: Size, tolera
   }
 }
 
-pub fn Grid.may_estimate_drift(self, reference: Size, device: Size) -> Bool {
+pub fn Grid.may_estimate_drift(self, reference: Size, device: Size, tolerance: Size) -> Bool {
   require reference < @devices and device < @devices
 
-  claim result == @has_separate_moments(reference, device, tolerance: 0)
+  claim result == @has_separate_moments(reference, device, tolerance)
 
   others = @chain_lengths(reference, avoided: device)
   readings = @rows.filter_map(row => shared_reading(row, device, others))
-  readings.min() is some(first) and readings.max() is some(last) and last - first >= min_separation
+  readings.min() is some(first)
+    and readings.max() is some(last)
+    and last - first >= min_separation(tolerance)
 }
 
 // The device's earliest reading at a moment that another linked device caught too.

@@ -1,4 +1,4 @@
-import ./helpers { grid_of }
+import ./helpers { grid_of, tolerance }
 
 test "devices are linked through each other, by the shortest chain" {
   expect grid_of(["- - 5 6", "- 3 4 -", "1 2 - -"]).chain_lengths(0) == [0, 1, 2, 3]
@@ -11,9 +11,9 @@ test "two devices that only share moments with each other have no chain" {
 }
 
 test "drift needs two shared moments ten minutes apart, in any order" {
-  expect grid_of(["600 700", "0 100"]).may_estimate_drift(0, 1)
-  expect not grid_of(["0 100"]).may_estimate_drift(0, 1)
-  expect not grid_of(["0 100", "0 100"]).may_estimate_drift(0, 1)
-  expect not grid_of(["0 100", "599.9 699.9"]).may_estimate_drift(0, 1)
-  expect not grid_of(["0 100", "- 9000"]).may_estimate_drift(0, 1)
+  expect grid_of(["600 700", "0 100"]).may_estimate_drift(0, 1, tolerance)
+  expect not grid_of(["0 100"]).may_estimate_drift(0, 1, tolerance)
+  expect not grid_of(["0 100", "0 100"]).may_estimate_drift(0, 1, tolerance)
+  expect not grid_of(["0 100", "599.9 699.9"]).may_estimate_drift(0, 1, tolerance)
+  expect not grid_of(["0 100", "- 9000"]).may_estimate_drift(0, 1, tolerance)
 }

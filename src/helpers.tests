@@ -6,6 +6,8 @@ import ./rate { second }
 import ./sheet { Entry, SharedMoment, Sheet }
 import ./times { Reading, day, hour, millisecond }
 
+pub const tolerance = 80 * millisecond
+
 // Builds a grid from rows such as "10.5 - 30", in seconds, where a dash is an empty cell.
 pub fn grid_of(rows: [Str]) -> Grid {
   Grid { devices: rows[0].words().count(), rows: rows.map(row => row.words().map(reading_of)) }

@@ -31,7 +31,7 @@ pub fn Sync.of(entered: Grid, reference: Size, tolerance: Size) -> Sync {
   require reference < entered.devices
 
   claim result.trusted.is_part_of(entered)
-  claim fit.follows_the_rules(result.clocks, result.trusted, reference)
+  claim fit.follows_the_rules(result.clocks, result.trusted, reference, tolerance)
 
   // **A device has a clock just when it has a chain.**
   claim every device in 0..entered.devices {
@@ -53,7 +53,7 @@ pub fn Sync.of(entered: Grid, reference: Size, tolerance: Size) -> Sync {
 
   question = Question { entered, reference, tolerance }
   spec agree_as_typed = not disagree(entered, reference, tolerance)
-  var trial = Trial { left_out: [], trusted: entered, fit: Fit.of(entered, reference) }
+  var trial = Trial { left_out: [], trusted: entered, fit: Fit.of(entered, reference, tolerance) }
   while question.has_disagreement(trial) {
     // Whichever entries are left out, the rules on chains and drift still hold.
     invariant question.is_about(trial)
@@ -121,7 +121,7 @@ pub spec fn Sync.highlights_only_suspects(
   self,
   entered: Grid,
   reference: Size,
-  tolerance: Int,
+  tolerance: Size,
 ) -> Bool {
   (every cell in @disputed { is_suspect(cell, entered, reference, tolerance) })
     and every cell: Cell {
@@ -135,14 +135,14 @@ pub spec fn Sync.highlights_only_suspects(
 }
 
 // Whether the clocks that best fit these entries leave two of one moment too far apart.
-spec fn disagree(entries: Grid, reference: Size, tolerance: Int) -> Bool {
+spec fn disagree(entries: Grid, reference: Size, tolerance: Size) -> Bool {
   reference < entries.devices and not every row in entries.rows {
-    all_land_together(row, Fit.of(entries, reference).clocks, tolerance)
+    all_land_together(row, Fit.of(entries, reference, tolerance).clocks, tolerance)
   }
 }
 
 // Whether `others` agree, but don't once the entry that was typed in `cell` joins them.
-spec fn spoils(cell: Cell, others: Grid, entered: Grid, reference: Size, tolerance: Int) -> Bool {
+spec fn spoils(cell: Cell, others: Grid, entered: Grid, reference: Size, tolerance: Size) -> Bool {
   opaque
 
   not disagree(others, reference, tolerance) and any joined: Grid {
@@ -152,7 +152,7 @@ spec fn spoils(cell: Cell, others: Grid, entered: Grid, reference: Size, toleran
   }
 }
 
-spec fn is_suspect(cell: Cell, entered: Grid, reference: Size, tolerance: Int) -> Bool {
+spec fn is_suspect(cell: Cell, entered: Grid, reference: Size, tolerance: Size) -> Bool {
   opaque
 
   any others: Grid { spoils(cell, others, entered, reference, tolerance) }
@@ -174,7 +174,7 @@ fn Question.undisputed_devices(self, trial: Trial, disputed: Set<Cell>) -> List<
   }
 
   lengths = trusted.without(doubted).chain_lengths(@reference)
-  cautious = Fit.of(trusted.without(disputed), @reference)
+  cautious = Fit.of(trusted.without(disputed), @reference, @tolerance)
   List.filled_by(
     trusted.devices,
     device => lengths[device] is not none and @place_alike(trial.fit, cautious, device),
@@ -240,8 +240,8 @@ data Trial { left_out: List<Cell>, trusted: Grid, fit: Fit }
 spec fn Question.is_about(self, trial: Trial) -> Bool {
   trial.trusted.is_part_of(@entered)
     and trial.trusted.is_all_but(trial.left_out, @entered)
-    and trial.fit.clocks == Fit.of(trial.trusted, @reference).clocks
-    and fit.follows_the_rules(trial.fit.clocks, trial.trusted, @reference)
+    and trial.fit.clocks == Fit.of(trial.trusted, @reference, @tolerance).clocks
+    and fit.follows_the_rules(trial.fit.clocks, trial.trusted, @reference, @tolerance)
     and every device in 0..@entered.devices {
       (trial.fit.clocks[device] is not none) == @entered.is_linked(@reference, device)
     }
@@ -262,7 +262,7 @@ fn Question.without(self, left_out: [Cell]) -> Trial? {
   claim if result is some(trial) { @is_about(trial) and trial.left_out == left_out }
 
   trusted = @entered.without(Set.of(left_out))
-  found = Fit.of(trusted, @reference)
+  found = Fit.of(trusted, @reference, @tolerance)
   for device, length in @entered.chain_lengths(@reference) {
     if (length is none) != (found.clocks[device] is none) { return none }
   }

@@ -1,9 +1,7 @@
 import random
-import ./helpers { Mistyped, Wedding, grid_of }
+import ./helpers { Mistyped, Wedding, grid_of, tolerance }
 import ./rate { second }
 import ./times { hour, millisecond, minute }
-
-const tolerance = 80 * millisecond
 
 table letter(verdict: Verdict) -> Str {
   :agrees    => "a"
@@ -143,7 +141,7 @@ test "a highlighted mistake doesn't move a device that's shown as synchronized" 
     found = Sync.of(table.entered, 0, tolerance)
     if not found.verdict(table.wrong).is_highlighted { continue }
 
-    mended = Fit.of(table.entered.without(Set.of([table.wrong])), 0)
+    mended = Fit.of(table.entered.without(Set.of([table.wrong])), 0, tolerance)
     for device in 1..4 {
       (some(shown), some(right)) = (found.clocks[device], mended.clocks[device]) else continue
       if found.is_undisputed[device] and shown.drift?.is_relative == false {

@@ -35,7 +35,7 @@ pub type Timeline {
 
   // The clocks that are shown follow the rules for the entries that are shown.
   claim @sync.trusted.is_part_of(@readings)
-  claim fit.follows_the_rules(@sync.clocks, @sync.trusted, @reference)
+  claim fit.follows_the_rules(@sync.clocks, @sync.trusted, @reference, @sheet.tolerance_ms * 1000)
 
   // **A device has a clock just when a chain of shared moments leads to it from the reference.**
   claim every device in 0..@devices.size {
