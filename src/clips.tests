@@ -48,3 +48,19 @@ test "a recorder's timecode is refused, since its rate doesn't say how long a fr
   expect problem_in(header + "A,1,10:00:00:24,480000,48000")
     == "2: at this rate, start must be like 14:03:22.5 or 2026-06-20 14:03:22, and not a timecode"
 }
+
+// How these starts are read, as those of one device's clips in this order.
+fn starts_read(written: Str) -> Text {
+  var text = "{header}"
+  for at, start in written.split_text(", ").list() { text.add("A,{at},{start},1500,25\n") }
+  parse(text).map(clip => times.full_text(clip.start)).join(", ")
+}
+
+test starts_read {
+  "22:00:00, 10:00:00"                       => "22:00:00.000, 10:00:00.000"
+  "22:00:00, 09:59:59"                       => "22:00:00.000, 33:59:59.000"
+  "24:30:00, 09:00:00"                       => "24:30:00.000, 09:00:00.000"
+  "23:50:00, 00:10:00, 23:55:00"             => "23:50:00.000, 24:10:00.000, 23:55:00.000"
+  "23:50:00, 00:10:00, 24:00:00"             => "23:50:00.000, 00:10:00.000, 24:00:00.000"
+  "2026-06-20 23:50:00, 2026-06-20 00:10:00" => "2026-06-20 23:50:00.000, 2026-06-20 00:10:00.000"
+}

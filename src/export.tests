@@ -22,6 +22,17 @@ test "clips that follow each other at 29.97 still meet on the same frame after t
     == ["1078920 1078927 09:59:24:00 30000/1001", "0 1078920 00:00:00:00 30000/1001"]
 }
 
+test "clips that follow each other at 29.97 meet on the same frame at midnight" {
+  (mark, frames) = each((":", 18_000), (";", 17_982))
+  reel = clips_of("""
+    device,clip,start,frames,rate
+    Main,A1,23:50:00{mark}00,{frames},29.97
+    Main,A2,00:00:00{mark}00,{frames},29.97
+    """)
+  expect rows(Timeline.of(reel, sheet_of([]))).map(row => row[6..8].join(" "))
+    == ["0 {frames}", "{frames} {2 * frames}"]
+}
+
 test "a name can't add a column or run as a formula" {
   odd = clips_of("device,clip,start,frames,rate\nMain,\"=1,2\",1:00:00,1,25")
   expect to_csv(Timeline.of(odd, sheet_of([]))).contains(`"Main","'=1,2","reference"`)

@@ -236,6 +236,23 @@ test "a seam is listed, but g finds no gap in it" {
   expect screen.contains("0 gaps 00:00:00.000") and screen.contains("There are no gaps.")
 }
 
+test "a party that runs past midnight has its clips in order, and its entries agree" {
+  var app = app_of(
+    [
+      "A,A1,23:50:00:00,15000,25", "B,B1,20:00:00,60000,25", "A,A2,00:10:00:00,15000,25",
+      "A,A3,00:25:00:00,1500,25",
+    ],
+    ["Dance, A A1 0, B B1 0", "Exit, A A2 0, B B1 30000"],
+  )
+  screen = app.press("")
+  expect screen.contains("Clock reference synchronized") and not screen.contains("to check")
+  expect app.press("\t").contains(" 0 gaps ")
+  expect export.to_csv(app.timeline.value).lines()[3..] == [
+    "A,A2,reference,,1200.000000,1800.000000,30000,45000,00:20:00:00,25,24:10:00.000",
+    "A,A3,reference,,2100.000000,2160.000000,52500,54000,00:35:00:00,25,24:25:00.000",
+  ]
+}
+
 test "the clips screen gives each clip its place, or says that it's unsynchronized" {
   screen = screen_after([clap, kiss], "\t\t")
   expect screen.contains("Side B2 50 12:29:59.640 13:29:59.460 synchronized")
