@@ -12,9 +12,8 @@
   name or a negative `reference_clock` that could be taken for a formula gets a leading `'`. A
   program would want it without. It has no byte-order mark, which Excel needs to show accented
   names.
-- **Should a list be refused if a clock seems to have wrapped or been reset?** It's believed. With
-  no date, a clip at 00:10:00 goes before one at 23:50:00, and clips of one device may overlap.
-  Refusing would catch both, but also a recorder that writes a file for each track.
+- **Should a list be refused if a clock seems to have been reset?** It's believed, so clips of one
+  device may overlap.
 - **What does a timecode count at 50 frames a second or more?** Taken as every frame. Some cameras
   count 25 or 30 to the second there, which is read up to a second early. Telling them apart would
   take another column.
@@ -30,6 +29,8 @@
 5. Each part of the day lists exactly the clips that cover it, so no gap is hidden or invented.
 6. The export has every clip, once.
 7. What I typed is never lost without my being told.
+8. A list that's read across midnight gives just the answers that it would with 24 added to those
+   hours by hand.
 
 ## Other rules
 - A moment is taken to happen at the start of its frame, so a camera may sit up to a frame from a
@@ -52,6 +53,8 @@
 - A clip list with any mistake is refused whole, and so is a damaged `moments.json`. Clocks may show
   any date within 300 years of 1970. A position outside the years 0 to 9999 is written in hours
   from 1970.
+- The 12 hours of the midnight rule are between the times that the starts stand for. At an NTSC rate,
+  12 hours of non-drop timecode are 43 seconds more than that.
 - A rate of 8,000 or more is sound. A part with sound and no picture is shown as such, not as a gap.
 - The export's timecode counts the whole rate that's nearest to the timeline's.
 - A part shorter than a timeline frame, and than 42 ms, is listed but isn't counted as a gap.

@@ -38,8 +38,11 @@ Recorder,ZOOM0001.WAV,00:07:54.8,27380000,48000
 ```
 
 - `start` is what the device's own clock showed at the first frame. It's a time, a date and time, or
-  for video at a whole or NTSC rate, a free-running timecode (with `;` for drop-frame). With no
-  date, write 24:30:00 after midnight.
+  for video at a whole or NTSC rate, a free-running timecode (with `;` for drop-frame).
+- If a device has no dates, and all of its hours are below 24, a start that's more than 12 hours
+  before its previous one is read with 24 added to its hours, so 00:10:00 after 23:50:00 is
+  24:10:00. This covers one midnight, with clips listed in the order shot and under 12 hours between
+  the starts on either side of it. Any other list needs dates, or hours from 24 up.
 - `rate` is a number or a fraction. An NTSC rate, which is 1000/1001 of a multiple of 24 or 30,
   means its exact fraction if it's rounded or cut to two places or more: 23.97, 23.98 and 23.976 are
   all 24000/1001. Any other decimal means just what it says. For a sound recorder, frames are
@@ -89,7 +92,7 @@ finish, with no panic, is only tested.
   a microsecond, and never reverses two times.
 
 The offsets and drifts themselves come from a least-squares fit in floating point, which is only
-tested. So is reading the times and rates in `clips.csv`.
+tested. So is reading the times and rates in `clips.csv`, and reading them across midnight.
 
 **Highlights**
 - If two synchronized entries of a moment land further apart than your tolerance, at least one gets

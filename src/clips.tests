@@ -40,6 +40,7 @@ test "a mistake is reported with its line" {
   expect problem_in(header + "A,1,9:00:00,5,25\nA,2,2026-06-20 9:00:00,5,25")
     == "3: give a date for all of A's clips, or for none"
   expect problem_in(header + "A,1").starts_with("2: ")
+  expect problem_in(header + "A,1,noon,5,25\nA,2").starts_with("2: start must be like")
 }
 
 test "a ten-hour clip at 29.97 ends on the exact microsecond" {

@@ -29,6 +29,16 @@ pub fn parse(text: Str, rate: Rate) -> Reading? {
 
 pub fn has_date(text: Str) -> Bool { text.contains("-") }
 
+// Whether a clock that wraps at midnight could show this: it has no date, and its hours are below
+// 24. That goes by the text, since at 29.97 a timecode's 24 hours take over a day.
+pub fn is_time_of_day(text: Str) -> Bool { below(text.cut(':').0, 24) is not none }
+
+// Reads a time of day as if 24 had been added to its hours.
+pub fn parse_as_next_day(text: Str, rate: Rate) -> Reading? {
+  (hours, rest) = text.cut(':')
+  parse("{(try below(hours, 24)) + 24}:{try rest}", rate)
+}
+
 fn parse_time(text: Str, hour_limit: Int) -> Int? {
   (whole, fraction) = text.cut('.')
   digits = fraction else "0"
