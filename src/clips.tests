@@ -110,3 +110,19 @@ test "in any order, a list is read as if 24 had been added to just the rule's ho
 
   expect parse(text) == by_hand
 }
+
+test "a camera's clips may overlap by two seconds and no more, and sound by any amount" {
+  pair = header + "A,A1,10:00:00,1550,25\nA,A2,10:01:00,1500,25\n"
+  expect problem_in(pair) == "none"
+  expect problem_in(pair + "R,Tr1,10:00:00,28800000,48000\nR,Tr2,10:00:00,28800000,48000") == "none"
+  expect problem_in(pair + "A,Tr1,10:00:00,28800000,48000") == "none"
+  expect problem_in(pair.replace("1550", "1551"))
+    .starts_with("3: A films A1 and A2 at once for 00:00:02.040.")
+}
+
+test "an overlap is judged after the midnight rule" {
+  expect problem_in(header + "A,A1,23:59:00,3000,25\nA,A2,00:00:00,1500,25")
+    .starts_with("3: A films A1 and A2 at once")
+  expect problem_in(header + "A,A1,09:00:00,1500,25\nA,A2,22:00:00,1500,25\nA,A3,09:00:00,1500,25")
+    == "none"
+}

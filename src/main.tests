@@ -4,6 +4,8 @@ import extra/tui
 import server/scenarios {
   CommandResult, HostProcess, becomes_true, read_file, run_command, start_command, write_file,
 }
+import ./helpers { sheet_of }
+import ./sheet { Sheet }
 
 const clip_list =
   "device,clip,start,frames,rate\nMain,A1,10:00:00,90000,25\nSide,B1,13:00:00,90000,25\n"
@@ -94,6 +96,33 @@ test "l loads the clip list again, unless it has a mistake" with scenarios {
     press(program, "l", "Not loaded: clips.csv, line 3")
     expect screen(program).contains("+04:00:01.000")
     expect read_file("day/moments.json") == saved
+  })
+}
+
+test "a list with a reset clock is refused, at the start and on l" with scenarios {
+  reset = """
+    device,clip,start,frames,rate
+    A,A1,10:00:00,450000,25
+    B,B1,00:01:00,45000,25
+    B,B2,02:00:00,1500,25
+    B,B3,00:02:00,45000,25
+    """
+  moments = sheet_of(["Clap, A A1 0, B B1 0", "Kiss, A A1 30000, B B1 30000"]).moments
+  has_moments = each(false, true)
+  with_wedding(() => {
+    if has_moments {
+      write_file("day/moments.json", Sheet { reference: "A", moments }.to_json())
+    }
+
+    program = start()
+    write_file("day/clips.csv", reset)
+    press(program, "l", "Not loaded: clips.csv, line 5: B films B1 and B3 at once")
+    expect screen(program).contains("after a reset") and screen(program).contains("Side")
+    program.type_text("q")
+    expect program.wait_for_exit(5s) == 0
+    expect run_command("day") == refusal(
+      "clips.csv, line 5: B films B1 and B3 at once for 00:29:00.000. Check their starts and rates, or give the device another name after a reset"
+    )
   })
 }
 
