@@ -36,7 +36,7 @@ const columns: List<Text> = ["device", "clip", "start", "frames", "rate"]
 
 // Reads the whole list, or fails at the first line that's wrong. Other columns are ignored.
 pub fn parse(text: Str) -> List<Clip> {
-  claim if succeeds { have_own_names(result) }
+  claim if succeeds { have_own_names(result) and are_filmed_in_turn(result) }
 
   read_rows(text) catch csv.ParseError(e) {
     fail BadList { line: e.line, problem: "{e.kind.message()}" }
@@ -52,8 +52,22 @@ spec fn have_own_names(clips: [Clip]) -> Bool {
   }
 }
 
+// **No device films two clips at once for more than two seconds.**
+spec fn are_filmed_in_turn(clips: [Clip]) -> Bool {
+  every later in 0..clips.size {
+    every earlier in 0..later { not are_filmed_at_once(clips[earlier], clips[later]) }
+  }
+}
+
+spec fn are_filmed_at_once(one: Clip, other: Clip) -> Bool {
+  one.device == other.device
+    and not one.rate.is_sound()
+    and not other.rate.is_sound()
+    and min(one.end(), other.end()) - max(one.start, other.start) > 2_000_000
+}
+
 fn read_rows(text: Str) -> List<Clip> {
-  claim if succeeds { have_own_names(result) }
+  claim if succeeds { have_own_names(result) and are_filmed_in_turn(result) }
 
   var reader = csv.named_reader(text, csv.guess_separator(text))
   reader.rename_columns(name => name.trim().lower_ascii())

@@ -126,3 +126,41 @@ test "an overlap is judged after the midnight rule" {
   expect problem_in(header + "A,A1,09:00:00,1500,25\nA,A2,22:00:00,1500,25\nA,A3,09:00:00,1500,25")
     == "none"
 }
+
+data Shot { device: Int, first_second: Int, seconds: Int, rate: Int }
+
+fn Shot.is_filming(self, at: Int) -> Bool { @rate < 8000 and 0 <= at - @first_second < @seconds }
+
+test "a list is refused just when a device films two clips at once, and those are named" (
+  seed: u32,
+) {
+  var rng = random.new(seed), text = "{header}", problems = List<Text>()
+  shots = List.filled_by(2 + rng.below(8), _ => Shot {
+    device: rng.below(2),
+    first_second: rng.below(20),
+    seconds: 1 + rng.below(8),
+    rate: [25, 50, 48_000][rng.below(3)],
+  })
+
+  for later, shot in shots {
+    text.add(
+      "D{shot.device},C{later},9:00:{shot.first_second},{shot.seconds * shot.rate},{shot.rate}\n"
+    )
+    for earlier, other in shots[..later] {
+      together =
+        List.filled_by(60, at => at).count(at => shot.is_filming(at) and other.is_filming(at))
+      if shot.device == other.device and together > 2 {
+        problems.push(
+          "{later + 2}: D{shot.device} films C{earlier} and C{later} at once for 00:00:0{together}.000"
+        )
+      }
+    }
+  }
+
+  problem = problem_in(text)
+  expect if problems.is_empty() {
+    problem == "none"
+  } else {
+    problems.any(known => problem.starts_with(known))
+  }
+}
