@@ -12,8 +12,6 @@
   name or a negative `reference_clock` that could be taken for a formula gets a leading `'`. A
   program would want it without. It has no byte-order mark, which Excel needs to show accented
   names.
-- **Should a list be refused if a clock seems to have been reset?** It's believed, so clips of one
-  device may overlap.
 - **What does a timecode count at 50 frames a second or more?** Taken as every frame. Some cameras
   count 25 or 30 to the second there, which is read up to a second early. Telling them apart would
   take another column.
@@ -31,6 +29,7 @@
 7. What I typed is never lost without my being told.
 8. A list that's read across midnight gives just the answers that it would with 24 added to those
    hours by hand.
+9. In an accepted list, no device films two clips at once for more than two seconds.
 
 ## Other rules
 - A moment is taken to happen at the start of its frame, so a camera may sit up to a frame from a

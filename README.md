@@ -47,7 +47,9 @@ Recorder,ZOOM0001.WAV,00:07:54.8,27380000,48000
   means its exact fraction if it's rounded or cut to two places or more: 23.97, 23.98 and 23.976 are
   all 24000/1001. Any other decimal means just what it says. For a sound recorder, frames are
   samples.
-- If a clock was reset during the day, give the device another name from then on.
+- If a clock was reset during the day, give the device another name from then on. The list is
+  refused if two video clips of one device run together for more than two seconds on its own clock.
+  A reset that causes no overlap isn't detected. A sound clip may overlap anything.
 
 Press `a` to add a moment, and type a frame, counted from 0, under each device that caught it. One
 shared moment gives a device its offset. Two that are ten minutes or more apart give its drift, and
@@ -81,6 +83,8 @@ finish, with no panic, is only tested.
 - Each entry is read as the start of the frame that you typed, in the clip that it names on its own
   device, to within a microsecond of the exact fraction however long the clip. It's ignored only if
   the clip list has no such frame. No device has two clips of one name.
+- In a list that's accepted, no two video clips of one device run together for more than two
+  seconds, counted in whole microseconds. That a list with no mistake is accepted is only tested.
 - A device is unsynchronized, and its clips have no position, just when no chain of shared moments
   leads to it from the reference. That no chain is broken by leaving an entry out is checked each
   time.

@@ -34,7 +34,8 @@ pub data BadList { line: Int, problem: Text }
 
 const columns: List<Text> = ["device", "clip", "start", "frames", "rate"]
 
-// Reads the whole list, or fails at the first line that's wrong. Other columns are ignored.
+// Reads the whole list, or fails at the first line that's wrong. Overlaps are looked for last.
+// Other columns are ignored.
 pub fn parse(text: Str) -> List<Clip> {
   claim if succeeds { have_own_names(result) and are_filmed_in_turn(result) }
 
@@ -76,7 +77,7 @@ fn read_rows(text: Str) -> List<Clip> {
   }
 
   never_wrap = devices_that_count_days(copy reader)
-  var previous_starts = Map<Text, Reading>()
+  var previous_starts = Map<Text, Reading>(), lines = List<Size>()
   var clips = List<Clip>(), seen = Set<(Text, Text)>(), uses_dates = Map<Text, Bool>()
   while reader.next() {
     invariant have_own_names(clips)
@@ -96,13 +97,76 @@ fn read_rows(text: Str) -> List<Clip> {
     if not never_wrap.has(clip.device) { previous_starts[clip.device] = clip.start }
     seen.add((clip.device, clip.name))
     clips.push(clip)
+    lines.push(reader.line)
   }
 
   if clips.is_empty() {
     fail BadList { line: 1, problem: "there are no clips below the header" }
   }
 
+  if find_overlap(clips) is some((upper, lower)) {
+    fail BadList { line: lines[lower], problem: advice_on_overlap(clips[upper], clips[lower]) }
+  }
+
   clips
+}
+
+// Starts are rounded, so clips that follow each other may seem to overlap by this much.
+const max_overlap = 2 * second
+
+// The positions of two clips that one device filmed at once, in the list's order.
+fn find_overlap(clips: [Clip]) -> (Size, Size)? {
+  claim if result is some((upper, lower)) {
+    upper < lower < clips.size and are_filmed_at_once(clips[upper], clips[lower])
+  } else {
+    are_filmed_in_turn(clips)
+  }
+
+  // Of a device's clips that are long enough to overlap, it's enough to compare neighbors in time.
+  in_order = List.filled_by(clips.size, at => at).sorted_by(at => clips[at].start)
+  var latest = Map<Text, Size>()
+  for step, at in in_order {
+    invariant every device, last in latest {
+      in_order[..step].has(last) and clips[last].device == device and is_long_video(clips[last])
+    }
+
+    // Until there's an overlap, a device's latest clip is also its last to end.
+    invariant every done in in_order[..step] {
+      if is_long_video(clips[done]) {
+        latest.get(clips[done].device) is some(last) and clips[done].end() <= clips[last].end()
+      }
+    }
+
+    invariant every one in in_order[..step] {
+      every other in in_order[..step] {
+        one == other or not are_filmed_at_once(clips[one], clips[other])
+      }
+    }
+
+    clip = clips[at]
+    if not is_long_video(clip) { continue }
+    if latest.get(clip.device) is some(before) and overlap(clips[before], clip) > max_overlap {
+      return (min(before, at), max(before, at))
+    }
+
+    latest[clip.device] = at
+  }
+
+  none
+}
+
+fn is_long_video(clip: Clip) -> Bool {
+  not clip.rate.is_sound() and clip.end() - clip.start > max_overlap
+}
+
+fn overlap(one: Clip, other: Clip) -> Int {
+  min(one.end(), other.end()) - max(one.start, other.start)
+}
+
+fn advice_on_overlap(one: Clip, other: Clip) -> Text {
+  length = times.length_text(overlap(one, other))
+  "{one.device} films {one.name} and {other.name} at once for {length}. "
+    + "Check their starts and rates, or give the device another name after a reset"
 }
 
 // Looks ahead for the devices that have a date, or hours from 24 up, in any of their rows.
