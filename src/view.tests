@@ -267,6 +267,24 @@ test "the clips screen shows the whole of a time that's before the reference's m
   expect app.press("\t\t").contains("Side B1 50 -01:53:00.000 -00:53:00.000 offset only")
 }
 
+test "long names lose the beginning that they share, and the selected one is shown whole" {
+  (first, second) = ("DJI_20260620101500_0001_D.MP4", "DJI_20260620111500_0002_D.MP4")
+  var app = app_of(["A,{first},10:15:00,1500,25", "A,{second},11:15:00,1500,25"], [])
+  screen = app.press("\t\t")
+  expect screen.contains("A …01500_0001… 25") and screen.contains("A …11500_0002… 25")
+  expect screen.contains(first) and app.press(down).contains(second)
+}
+
+test "so do those in the frame dialog" {
+  (first, second) =
+    ("Wedding_of_Ana_and_Ben_20260620_0001.MP4", "Wedding_of_Ana_and_Ben_20260620_0002.MP4")
+  var app = app_of(["A,{first},10:15:00,1500,25", "A,{second},11:15:00,1500,25"], ["Clap"])
+  screen = app.press("\r")
+  expect screen.contains(" …nd_Ben_20260620_0001.MP4 10:15")
+    and screen.contains(" …nd_Ben_20260620_0002.MP4 11:15")
+  expect screen.contains(first) and app.press(down).contains(second)
+}
+
 test "a reload that removes the selected rows and the reference's clips leaves a working screen" {
   (tabs, expected) = each(
     ("", "Clap 0 45000 !"),
