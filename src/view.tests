@@ -1,4 +1,5 @@
 // A Session runs the view with no terminal.
+import random
 import ./clips { Clip }
 import ./export
 import ./helpers { bells, clap, clip_csv, clips_of, kiss, sheet_of }
@@ -283,6 +284,45 @@ test "so do those in the frame dialog" {
   expect screen.contains(" …nd_Ben_20260620_0001.MP4 10:15")
     and screen.contains(" …nd_Ben_20260620_0002.MP4 11:15")
   expect screen.contains(first) and app.press(down).contains(second)
+}
+
+// Up to so many columns of letters, of which some are wide or have a separate accent.
+fn filler(edit rng: random.Rng, columns: Int) -> Text {
+  letters = ["a", "b", "_", "e\u{301}", "婚", " "]
+  var text = ""
+  kinds = 1 + rng.below(letters.size)
+  loop {
+    longer = text + letters[rng.below(kinds)]
+    if tui.display_width(longer) > columns { return text }
+    text = longer
+  }
+}
+
+test "a clip's row shows where its name differs, and up to 100 columns can be read whole" (
+  seed: u32,
+) {
+  set_time_limit(120s)
+  var rng = random.new(seed)
+  beginning = filler(edit rng, rng.below(100))
+  room = 99 - tui.display_width(beginning)
+  ending = filler(edit rng, min(rng.below(2 * room + 1), room))
+  marks = "αβγδεζηθικλμνξοπρστυφχψω".char_list()
+  names = marks[..2 + rng.below(23)].map(mark => "{beginning}{mark}{ending}")
+  rows = List.filled_by(names.size, at => "A,{names[at]},10:{at}:00,25,25")
+  selected = rng.below(names.size)
+
+  // A refused frame adds the most to the dialog.
+  is_dialog = each(false, true)
+  var app = app_of([rows.join("\n"), "B,Other,10:00:00,25,25"], ["Clap"])
+  var session = ui.Session.new((80, 24))
+  session.send_keys((if is_dialog { "99\r" } else { "\t\t" }) + down.repeat(selected))
+  frame = render(edit session, edit app)
+  expect ui.highlighted_text(frame).contains("{marks[selected]}")
+
+  lines = frame.text()
+    .lines()
+    .map(line => "{if is_dialog { line.split_text("│").get(1) else "" } else { line }}")
+  expect lines.join("").replace(" ", "").contains(names[selected].replace(" ", ""))
 }
 
 test "a reload that removes the selected rows and the reference's clips leaves a working screen" {
