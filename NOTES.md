@@ -57,6 +57,7 @@
 - A rate of 8,000 or more is sound. A part with sound and no picture is shown as such, not as a gap.
 - The export's timecode counts the whole rate that's nearest to the timeline's.
 - A part shorter than a timeline frame, and than 42 ms, is listed but isn't counted as a gap.
+- A device's only clip shares its whole name, so if that doesn't fit, it keeps its end.
 - Only one copy of the program can have a folder open. It overwrites edits that are made by hand to
   `moments.json` while it's open, and each export replaces `timeline.csv`.
 - A save that fails is shown and tried again. If it still fails at the end, the table is printed.

@@ -60,6 +60,10 @@ pass for drift.
 
 Each change is saved at once in the folder's `moments.json`, and `u` undoes it.
 
+On the Clips screen and in the frame dialog, a name that doesn't fit first loses the beginning that
+all of its device's names share, as far as it must, and then its end. Each cut shows "…". The
+selected clip's whole name is below the list, with room for 100 columns on an 80 by 24 screen.
+
 | A clock is | when |
 |-|-|
 | reference | the timeline keeps its time. `r` chooses another |

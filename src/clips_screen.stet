@@ -1,6 +1,7 @@
 // Every clip, with its place on the reference clock.
 import extra/term_ui as ui
 import ./app { App }
+import ./clip_name
 import ./styles
 import ./timeline { Timeline }
 import ./times
@@ -22,6 +23,8 @@ pub fn show(edit app: App) {
     app.clip_row,
     (row, column) => cell(app.timeline.value, row, column),
   )
+  ui.separator()
+  clip_name.show_whole(app.timeline.clips[app.clip_row])
 }
 
 fn cell(timeline: Timeline, row: Size, column: Size) {
@@ -29,7 +32,7 @@ fn cell(timeline: Timeline, row: Size, column: Size) {
   status = timeline.status(timeline.device_of(clip))
   match column {
     0 => ui.label(clip.device)
-    1 => ui.label(clip.name)
+    1 => clip_name.show(timeline, clip)
     2 => ui.label(clip.rate.text())
     3 => ui.label(timeline.spans[row].map(span => times.clock_text(span.start)) else "")
     4 => ui.label(timeline.spans[row].map(span => times.clock_text(span.end)) else "")

@@ -1,6 +1,7 @@
 // The dialogs in which the user types a name, a frame or the tolerance, and the help.
 import extra/term_ui as ui
 import ./app { App, Form }
+import ./clip_name
 import ./explain
 import ./styles
 import ./times
@@ -50,7 +51,7 @@ fn clip_list(app: App, edit form: Form) {
     at => {
       clip = app.timeline.clips[choices[at]]
       ui.row(gap: 1, () => {
-        ui.label(clip.name, width: :fill)
+        clip_name.show(app.timeline.value, clip)
         ui.label(times.clock_text(clip.start))
         ui.label(clip.frames.with_noun("frame", "frames"), align: :right, width: :fixed(20))
       })
@@ -58,6 +59,7 @@ fn clip_list(app: App, edit form: Form) {
   )
 
   ui.separator()
+  clip_name.show_whole(app.timeline.clips[choices[form.clip]])
   if app.timeline.state(app.cursor) is :empty | :judged(:outvoted)
       and app.timeline.expected_entry(app.cursor) is some(expected) {
     ui.text("The others put it near {explain.place(expected)}.", style: styles.muted)

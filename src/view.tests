@@ -286,6 +286,15 @@ test "so do those in the frame dialog" {
   expect screen.contains(first) and app.press(down).contains(second)
 }
 
+test "the fullest frame dialog still has the selected name, though its words break badly" {
+  beginning = "Ana {"x".repeat(58)} {"y".repeat(35)}"
+  rows = List.filled_by(30, at => "B,{beginning}{at + 10},10:{at}:00,1500,25").join("\n")
+  var app = app_of(["A,A1,10:00:00,90000,25", rows], ["Clap, A A1 50", "Kiss, A A1 0"])
+  screen = app.press("{right}{down}0\r{up}9999\r{down.repeat(12)}")
+  expect screen.contains("has frames 0 to 1499.") and screen.contains("Frame: 9999")
+  expect screen.contains("─ │ │ Ana │ │ {"x".repeat(58)} │ │ {"y".repeat(35)}22 │ │ The others")
+}
+
 // Up to so many columns of letters, of which some are wide or have a separate accent.
 fn filler(edit rng: random.Rng, columns: Int) -> Text {
   letters = ["a", "b", "_", "e\u{301}", "婚", " "]
