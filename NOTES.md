@@ -1,20 +1,7 @@
 # Notes
 
 ## Open questions about the spec
-- **When do entries "disagree"?** When two entries of a moment land further apart than a tolerance,
-  which starts at 80 ms (two frames at 25 fps) and which the user can change.
-- **Where do the clip times come from?** From a CSV file. The program doesn't open video files.
-- **Are there always four devices?** Any number is accepted. Four fit on an 80-column screen.
-- **Should entries of unsynchronized devices be checked against each other?** They aren't, even if
-  they're 40 seconds apart, until the devices have a chain or `r` makes one of them the reference.
-  Each such group could be fitted and highlighted by itself.
-- **Is `timeline.csv` for a spreadsheet or for a program?** It's written for a spreadsheet, so a
-  name or a negative `reference_clock` that could be taken for a formula gets a leading `'`. A
-  program would want it without. It has no byte-order mark, which Excel needs to show accented
-  names.
-- **What does a timecode count at 50 frames a second or more?** Taken as every frame. Some cameras
-  count 25 or 30 to the second there, which is read up to a second early. Telling them apart would
-  take another column.
+None.
 
 ## Rules that must always hold
 1. A device with no chain of shared moments to the reference clock is always marked as
@@ -40,6 +27,7 @@
   positive drift is a fast clock. A device's clock and its frames are taken to drift together.
 - A drift beyond 2,000 ppm isn't believed. The entries behind it are highlighted instead, unless
   they agree without it.
+- The entries of unsynchronized devices aren't checked against each other until they have a chain.
 - An entry gets a ✓ only if the others check it closely. One that's so far from the other moments
   that a mistake of ten times the tolerance would pass for drift has no mark.
 - In a dispute, the positions follow the likeliest explanation, which is the one with the smallest
@@ -55,6 +43,8 @@
 - The 12 hours of the midnight rule are between the times that the starts stand for. At an NTSC rate,
   12 hours of non-drop timecode are 43 seconds more than that.
 - A rate of 8,000 or more is sound. A part with sound and no picture is shown as such, not as a gap.
+- `timeline.csv` is for a spreadsheet, so a name or a negative `reference_clock` that could be taken
+  for a formula gets a leading `'`. It has no byte-order mark.
 - The export's timecode counts the whole rate that's nearest to the timeline's.
 - A part shorter than a timeline frame, and than 42 ms, is listed but isn't counted as a gap.
 - A device's only clip shares its whole name, so if that doesn't fit, it keeps its end.

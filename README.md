@@ -28,7 +28,8 @@ through its gaps, `x` exports, `?` lists every key and mark, and `q` quits.
 
 ## Your own wedding
 
-Make a folder with a `clips.csv` in it, and run the program on that folder.
+Make a folder with a `clips.csv` in it, and run the program on that folder. It may list any number
+of devices.
 
 ```csv
 device,clip,start,frames,rate
@@ -39,6 +40,8 @@ Recorder,ZOOM0001.WAV,00:07:54.8,27380000,48000
 
 - `start` is what the device's own clock showed at the first frame. It's a time, a date and time, or
   for video at a whole or NTSC rate, a free-running timecode (with `;` for drop-frame).
+- A timecode at 50 frames a second or more counts every frame, so at 50 its last field runs to 49.
+  If your camera counts otherwise, write the start as a time.
 - If a device has no dates, and all of its hours are below 24, a start that's more than 12 hours
   before its previous one is read with 24 added to its hours, so 00:10:00 after 23:50:00 is
   24:10:00. This covers one midnight, with clips listed in the order shot and under 12 hours between

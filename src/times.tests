@@ -25,6 +25,7 @@ test "a time with no date carries on past midnight, both ways" {
 test "a timecode counts frames at the exact rate" {
   expect parse("10:00:00:12", pal) == 10 * hour + 480 * millisecond
   expect parse("10:00:00:00", ntsc) == 10 * hour + 36 * second
+  expect parse("10:00:00:49", Rate { frames: 50, seconds: 1 }) == 10 * hour + 980 * millisecond
 }
 
 test "drop-frame timecode skips two numbers in nine minutes out of ten" {
