@@ -75,10 +75,11 @@ spec fn are_filmed_in_turn(clips: [Clip]) -> Bool {
   }
 }
 
+// A rate of 8,000 or more is sound, which may overlap anything.
 spec fn are_filmed_at_once(one: Clip, other: Clip) -> Bool {
   one.device == other.device
-    and not one.rate.is_sound()
-    and not other.rate.is_sound()
+    and one.rate.frames < 8000 * one.rate.seconds
+    and other.rate.frames < 8000 * other.rate.seconds
     and min(one.end(), other.end()) - max(one.start, other.start) > 2_000_000
 }
 
