@@ -98,7 +98,7 @@ finish, with no panic, is only tested.
 - A device gets a drift only if it caught two moments that each lead to the reference through other
   devices, and that on its own clock are apart by at least ten minutes and at least 7,500 times your
   present tolerance. Entries that were left out don't count. How much each moment weighs in the
-  drift isn't proved.
+  drift isn't proved, and in a ring of devices it can rest on a somewhat closer pair.
 - Both ends of a clip are where its own device's clock puts them. The correction for drift is within
   a microsecond, and never reverses two times.
 
