@@ -17,6 +17,10 @@ None.
 8. A list that's read across midnight gives just the answers that it would with 24 added to those
    hours by hand.
 9. In an accepted list, no device films two clips at once for more than two seconds.
+10. Every clip is either in the sequence, with its picture and each channel once at its
+    `start_frame`, or in the bin once. An unsynchronized clip is never in the sequence.
+11. Nothing on a track overlaps anything else on it, and nothing is moved or cut to make that so.
+12. No exported file is left half written, and one that can't be written doesn't stop the other.
 
 ## Other rules
 - A moment is taken to happen at the start of its frame, so a camera may sit up to a frame from a
@@ -46,9 +50,17 @@ None.
 - `timeline.csv` is for a spreadsheet, so a name or a negative `reference_clock` that could be taken
   for a formula gets a leading `'`. It has no byte-order mark.
 - The export's timecode counts the whole rate that's nearest to the timeline's.
+- In the sequence, a rate is NTSC only if it's exactly 1000/1001 of a multiple of 24 or 30, so
+  25000/1001 isn't.
+- `channels` is written in digits alone. Like every cell, it and `path` lose the spaces around them.
+- A `path` is absolute if it begins with `/`, and any `.`, `..` or `~` in it stays as written.
+  DEVICE/CLIP always counts from the wedding's folder, even if the device's name begins with `/`.
+- In an address, the wedding's folder has its symbolic links resolved.
+- A clip in the bin has its file's rate and duration. A sequence with no tracks of a kind still has
+  its `<video>` and its `<audio>`.
 - A part shorter than a timeline frame, and than 42 ms, is listed but isn't counted as a gap.
 - A device's only clip shares its whole name, so if that doesn't fit, it keeps its end.
 - Only one copy of the program can have a folder open. It overwrites edits that are made by hand to
-  `moments.json` while it's open, and each export replaces `timeline.csv`.
+  `moments.json` while it's open, and each export replaces `timeline.csv` and `sequence.xml`.
 - A save that fails is shown and tried again. If it still fails at the end, the table is printed.
 - Undo goes back to when the program started.
