@@ -4,9 +4,21 @@ import unicode
 import ./rate { Rate, second }
 import ./times { Reading }
 
-// `start` is what the device's clock showed at frame 0.
-pub data Clip { device: Text, name: Text, start: Reading, frames: Size, rate: Rate }
-  where frames > 0 and ends_in_range(start, frames, rate)
+pub const max_channels = 16
+pub type Channels = Int where 0 <= it <= max_channels
+const default_channels = 2
+
+pub data Clip {
+  device: Text,
+  name: Text,
+  // What the device's clock showed at frame 0.
+  start: Reading,
+  frames: Size,
+  rate: Rate,
+  // The clip's file, if the list names it.
+  path: Text? = none,
+  channels: Channels = default_channels,
+} where frames > 0 and ends_in_range(start, frames, rate) and (channels > 0 or not rate.is_sound())
 
 fn ends_in_range(start: Reading, frames: Size, rate: Rate) -> Bool {
   start + rate.time_of(frames) <= times.max_reading
@@ -214,7 +226,18 @@ fn read_clip(reader: csv.Reader, previous_starts: Map<Text, Reading>) -> Clip {
     fail bad_row(reader, "the clip ends centuries from now")
   }
 
-  Clip { device, name, start, frames, rate }
+  channels = parse_channels(optional_cell(reader, "channels"))
+    else fail bad_row(reader, "channels must be a whole number from 0 to {max_channels}")
+  if channels == 0 and rate.is_sound() {
+    fail bad_row(reader, "channels must be at least 1 for a sound clip")
+  }
+
+  Clip { device, name, start, frames, rate, path: optional_cell(reader, "path"), channels }
+}
+
+fn parse_channels(text: Text?) -> Channels? {
+  digits = text else return default_channels
+  Channels.of(try digits.to_u64())
 }
 
 fn parse_start(text: Str, rate: Rate, previous: Reading?) -> Reading? {
@@ -238,6 +261,12 @@ fn parse_count(text: Str) -> Size? {
 
 fn cell(reader: csv.Reader, column: Str) -> Text {
   unicode.trim(reader.get(column) else panic("the header was checked"))
+}
+
+// Returns none if the cell is blank, or the list has no such column.
+fn optional_cell(reader: csv.Reader, column: Str) -> Text? {
+  text = unicode.trim(try reader.get(column))
+  if text.is_empty() { none } else { text }
 }
 
 fn bad_row(reader: csv.Reader, problem: Str) -> BadList { BadList { line: reader.line, problem } }

@@ -171,3 +171,25 @@ test "each device has the beginning that all of its own names share, in whole le
   expect shared_beginnings(each(list, list.reversed()))
     == Map.of_pairs([("A", "Vows"), ("B", "Caf"), ("C", "Alone")])
 }
+
+test "a clip has two channels and no path, unless the list gives them" {
+  given = parse("""
+    device,clip,start,frames,rate, Path ,CHANNELS
+    A,A1,10:00:00,1500,25, card 2/A1.MP4 ,16
+    A,A2,10:01:00,1500,25,/A2.MP4, 0
+    A,A3,10:02:00,1500,25, ,
+    R,R1,10:00:00,48000,48000,,1
+    """)
+  expect given.map(clip => clip.path) == ["card 2/A1.MP4", "/A2.MP4", none, none]
+  expect given.map(clip => clip.channels) == [16, 0, 2, 1]
+  expect parse(header + "A,A1,10:00:00,1500,25")[0] is Clip { path: none, channels: 2, .. }
+}
+
+test "a wrong count of channels is reported with its line" {
+  top = "device,clip,start,frames,rate,channels\n"
+  wrong = each("17", "-1", "stereo", "1.5", "99999999999999999999")
+  expect problem_in(top + "A,A1,10:00:00,1500,25,{wrong}")
+    == "2: channels must be a whole number from 0 to 16"
+  expect problem_in(top + "R,R1,10:00:00,48000,48000,0")
+    == "2: channels must be at least 1 for a sound clip"
+}

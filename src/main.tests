@@ -126,6 +126,25 @@ test "a list with a reset clock is refused, at the start and on l" with scenario
   })
 }
 
+test "a list with a wrong count of channels is refused, at the start and on l" with scenarios {
+  row = each(
+    "A,A1,10:00:00,1500,25,17",
+    "A,A1,10:00:00,1500,25,-1",
+    "A,A1,10:00:00,1500,25,stereo",
+    "R,R1,10:00:00,48000,48000,0",
+  )
+  with_wedding(() => {
+    program = start()
+    write_file("day/clips.csv", "device,clip,start,frames,rate,channels\n{row}")
+    press(program, "l", "Not loaded: clips.csv, line 2: channels must be")
+    program.type_text("q")
+    expect program.wait_for_exit(5s) == 0
+    refused = run_command("day")
+    expect refused.exit_code == 1
+    expect refused.stderr.starts_with("clocktable: clips.csv, line 2: channels must be")
+  })
+}
+
 fn set_free_space(bytes: Size) {
   scenarios.main_host().edit_disk(disk => disk.free_bytes = bytes)
 }
