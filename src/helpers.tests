@@ -4,6 +4,7 @@ import ./clips { Clip }
 import ./grid { Cell, Grid }
 import ./rate { second }
 import ./sheet { Entry, SharedMoment, Sheet }
+import ./timeline { Timeline }
 import ./times { Reading, day, hour, millisecond }
 
 pub const tolerance = 80 * millisecond
@@ -108,6 +109,12 @@ pub fn sheet_of(moments: [Str]) -> Sheet {
   }
 
   sheet
+}
+
+// The clip list has these rows, and its first device is the reference.
+pub fn timeline_of(rows: [Str], moments: [Str], more_columns: Str = ",channels") -> Timeline {
+  list = clips_of("device,clip,start,frames,rate{more_columns}\n" + rows.join("\n"))
+  Timeline.of(list, Sheet { ..sheet_of(moments), reference: list[0].device })
 }
 
 // At 10:30, Side is exactly three hours ahead. By 12:30, it has gained 360 ms.

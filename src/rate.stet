@@ -26,7 +26,7 @@ pub fn Rate.parse(text: Str) -> Rate? {
 // or cut short, after two places or more.
 fn ntsc_rate(whole: Str, places: Str) -> Rate? {
   nominal = Int(try u16.of(try whole.to_int())) + 1
-  if nominal % 24 != 0 and nominal % 30 != 0 { return none }
+  if not has_ntsc_rate(nominal) { return none }
 
   // Beyond six places, a script may have printed its own rounding errors.
   compared = places.first_bytes(6).pad_end(2, '0')
@@ -35,6 +35,8 @@ fn ntsc_rate(whole: Str, places: Str) -> Rate? {
   if typed != scaled / 1001 and typed != (scaled + 500) / 1001 { return none }
   in_lowest_terms(nominal * 1000, 1001)
 }
+
+fn has_ntsc_rate(nominal: Int) -> Bool { nominal % 24 == 0 or nominal % 30 == 0 }
 
 fn in_lowest_terms(frames: Int, seconds: Int) -> Rate? {
   if frames < 1 or seconds < 1 { return none }
@@ -52,6 +54,27 @@ pub fn Rate.is_sound(self) -> Bool { @frames >= 8000 * @seconds }
 // Timecodes count at whole and NTSC rates. That of a recorder, a time-lapse or a phone whose rate
 // wanders counts some other frames than the clip's own, and nothing says how long those are.
 pub fn Rate.has_timecode(self) -> Bool { not @is_sound() and @seconds is 1 | 1001 }
+
+// A rate as an editing program states it: so many frames a second, or if it's NTSC, 1000/1001 of
+// that.
+pub data Timebase { frames: Int, is_ntsc: Bool }
+
+// Returns none unless this is video, at a whole or NTSC rate.
+pub fn Rate.timebase(self) -> Timebase? {
+  if @is_sound() { return none }
+  if @frames % @seconds == 0 {
+    return Timebase { frames: @frames / @seconds, is_ntsc: false }
+  }
+
+  nominal = @frames * 1001 / (@seconds * 1000)
+  if nominal * @seconds * 1000 != @frames * 1001 or not has_ntsc_rate(nominal) { return none }
+  Timebase { frames: nominal, is_ntsc: true }
+}
+
+// How many whole frames at this rate fit in the time that `count` frames take at the other.
+pub fn Rate.frames_within(self, count: Size, other: Rate) -> i128 {
+  i128(count) * other.seconds * @frames / (i128(other.frames) * @seconds)
+}
 
 // The microseconds that `count` frames take, which is also when frame number `count` begins.
 pub fn Rate.time_of(self, count: Size) -> i128 {

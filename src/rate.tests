@@ -92,3 +92,25 @@ test "ten hours of frames end on the exact microsecond" {
 test "a frame's time leads back to that frame" (frame: u32) {
   expect ntsc.nearest_frame(Int(ntsc.time_of(frame))) == frame
 }
+
+fn timebase_of(text: Str) -> (Int, Bool)? {
+  timebase = try (Rate.parse(text) else panic("it's a rate")).timebase()
+  (timebase.frames, timebase.is_ntsc)
+}
+
+test timebase_of {
+  "1"           => (1, false)
+  "25"          => (25, false)
+  "3000"        => (3000, false)
+  "7999"        => (7999, false)
+  "23.976"      => (24, true)
+  "29.97"       => (30, true)
+  "119.88"      => (120, true)
+  "168000/1001" => (168, true)
+  "25000/1001"  => none
+  "30001/1001"  => none
+  "2997/100"    => none
+  "12.5"        => none
+  "1/2"         => none
+  "8000"        => none
+}

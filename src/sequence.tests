@@ -1,0 +1,85 @@
+import ./helpers { timeline_of }
+import ./sheet { Sheet }
+
+fn sequence_of(timeline: Timeline) -> Sequence {
+  Sequence.of(timeline) else panic("its first video clip has a usual rate")
+}
+
+// A line for each track, and then one for each clip in the bin.
+fn outline(timeline: Timeline) -> List<Text> {
+  sequence = sequence_of(timeline)
+  tracks = sequence.tracks.map(track => {
+    items = track.items.map(item => "{timeline.clips[item.clip].name} {item.start}-{item.end}")
+    kind = if track.source is :channel(number) { "channel {number}" } else { "picture" }
+    "{kind}: {items.join(", ")}"
+  })
+
+  tracks + sequence.bin.map(at => "bin: {timeline.clips[at].name}")
+}
+
+test "a clip's length is counted in the sequence's frames, and rounded down" {
+  timeline = timeline_of(
+    [
+      "A,A1,10:00:00,108000,29.97,", "B,B1,12:00:00,86400,23.976,0",
+      "R,R1,00:00:00,172800000,48000,1",
+    ],
+    ["Clap, A A1 300, B B1 0, R R1 0"],
+  )
+  expect sequence_of(timeline).duration() == 108_300
+  expect outline(timeline) == [
+    "picture: A1 0-108000",
+    "channel 1: A1 0-108000",
+    "channel 2: A1 0-108000",
+    "picture: B1 300-108300",
+    "channel 1: R1 300-108192",
+  ]
+}
+
+test "each lane has just the tracks that its clips need, and a clip of no length is in the bin" {
+  timeline = timeline_of(
+    [
+      "A,A3,10:01:02,25,25,1", "A,A1,10:00:00,1550,25,2", "A,A2,10:01:00,1500,25,0",
+      "R,Tr1,00:00:00,2880000,48000,1", "R,Tr2,00:00:00,2880000,48000,2",
+      "R,Blip,00:00:10,1919,48000,1",
+    ],
+    ["Clap, A A1 0, R Tr1 0"],
+  )
+  expect outline(timeline) == [
+    "picture: A1 0-1550, A3 1550-1575",
+    "channel 1: A1 0-1550, A3 1550-1575",
+    "channel 2: A1 0-1550",
+    "picture: A2 1500-3000",
+    "channel 1: Tr1 0-1500",
+    "channel 1: Tr2 0-1500",
+    "channel 2: Tr2 0-1500",
+    "bin: Blip",
+  ]
+}
+
+test "clips that start on one frame keep the list's order, whichever began first" {
+  timeline = timeline_of(["A,Late,10:00:00.010,50,25,0", "A,Early,10:00:00,1920,48000,1"], [])
+  expect outline(timeline) == ["picture: Late 0-50", "channel 1: Early 0-1"]
+}
+
+test "devices share no lane, and keep the table's order whichever is the reference" {
+  typed = timeline_of(
+    ["A,A1,10:00:00,50,25,0", "B,B1,10:00:00,50,25,0", "B,B2,10:01:00,50,25,0"],
+    ["Clap, A A1 0, B B1 25"],
+  )
+  expect outline(Timeline.of(typed.clips, Sheet { ..typed.sheet, reference: "B" }))
+    == ["picture: A1 25-75", "picture: B1 0-50, B2 1500-1550"]
+}
+
+test "if the reference has left the list, every clip is in the bin, in the list's order" {
+  list = timeline_of(["A,A2,11:00:00,5,25,", "B,B1,9:00:00,5,25,", "A,A1,10:00:00,5,25,"], []).clips
+  timeline = Timeline.of(list, Sheet { reference: "Gone" })
+  expect sequence_of(timeline) is Sequence { tracks: [], bin: [0, 1, 2], .. }
+  expect sequence_of(timeline).duration() == 0
+}
+
+test "there's no sequence unless the first video clip has a whole or NTSC rate" {
+  (usual, slow, sound) = ("A,1,9:00:00,5,25,", "A,2,9:01:00,5,12.5,", "A,3,9:02:00,5,48000,")
+  expect Sequence.of(timeline_of([sound], [])) is none
+  expect Sequence.of(timeline_of([slow, usual], [])) is none
+  expect Sequence.of(timeline_of([sound, usual, slow], []))?.timebase.frames == 25
+}
