@@ -69,3 +69,21 @@ fn tracks_of(lane: Lane, clip_list: [Clip]) -> List<Track> {
 pub fn Sequence.duration(self) -> Size {
   @tracks.filter_map(track => track.items.last()?.end).max() else 0
 }
+
+// A clip's name, followed by its warnings.
+pub fn title(timeline: Timeline, at: Size) -> Text {
+  clip = timeline.clips[at]
+  var text = clip.name
+  status = timeline.status(timeline.device_of(clip))
+  if status is not :reference | :synchronized { text.add(" [{status.text}]") }
+  if overrun(timeline, at) is some(frames) and frames.abs() > 1 {
+    text.add(" [ends {frames.abs()} frames {if frames > 0 { "late" } else { "early" }}]")
+  }
+
+  text
+}
+
+// How many frames after its `end_frame` a placed clip ends.
+fn overrun(timeline: Timeline, at: Size) -> i128? {
+  (try place(timeline, at)).end - timeline.frame_at((try timeline.spans[at]).end)
+}

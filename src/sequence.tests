@@ -9,12 +9,12 @@ fn sequence_of(timeline: Timeline) -> Sequence {
 fn outline(timeline: Timeline) -> List<Text> {
   sequence = sequence_of(timeline)
   tracks = sequence.tracks.map(track => {
-    items = track.items.map(item => "{timeline.clips[item.clip].name} {item.start}-{item.end}")
+    items = track.items.map(item => "{title(timeline, item.clip)} {item.start}-{item.end}")
     kind = if track.source is :channel(number) { "channel {number}" } else { "picture" }
     "{kind}: {items.join(", ")}"
   })
 
-  tracks + sequence.bin.map(at => "bin: {timeline.clips[at].name}")
+  tracks + sequence.bin.map(at => "bin: {title(timeline, at)}")
 }
 
 test "a clip's length is counted in the sequence's frames, and rounded down" {
@@ -30,8 +30,8 @@ test "a clip's length is counted in the sequence's frames, and rounded down" {
     "picture: A1 0-108000",
     "channel 1: A1 0-108000",
     "channel 2: A1 0-108000",
-    "picture: B1 300-108300",
-    "channel 1: R1 300-108192",
+    "picture: B1 [offset only] 300-108300",
+    "channel 1: R1 [offset only] 300-108192",
   ]
 }
 
@@ -49,10 +49,10 @@ test "each lane has just the tracks that its clips need, and a clip of no length
     "channel 1: A1 0-1550, A3 1550-1575",
     "channel 2: A1 0-1550",
     "picture: A2 1500-3000",
-    "channel 1: Tr1 0-1500",
-    "channel 1: Tr2 0-1500",
-    "channel 2: Tr2 0-1500",
-    "bin: Blip",
+    "channel 1: Tr1 [offset only] 0-1500",
+    "channel 1: Tr2 [offset only] 0-1500",
+    "channel 2: Tr2 [offset only] 0-1500",
+    "bin: Blip [offset only]",
   ]
 }
 
@@ -67,7 +67,7 @@ test "devices share no lane, and keep the table's order whichever is the referen
     ["Clap, A A1 0, B B1 25"],
   )
   expect outline(Timeline.of(typed.clips, Sheet { ..typed.sheet, reference: "B" }))
-    == ["picture: A1 25-75", "picture: B1 0-50, B2 1500-1550"]
+    == ["picture: A1 [offset only] 25-75", "picture: B1 0-50, B2 1500-1550"]
 }
 
 test "if the reference has left the list, every clip is in the bin, in the list's order" {
@@ -82,4 +82,42 @@ test "there's no sequence unless the first video clip has a whole or NTSC rate" 
   expect Sequence.of(timeline_of([sound], [])) is none
   expect Sequence.of(timeline_of([slow, usual], [])) is none
   expect Sequence.of(timeline_of([sound, usual, slow], []))?.timebase.frames == 25
+}
+
+// B counts so many frames in an hour of A's, and then starts another clip.
+fn with_drift(frames: Int, next_start: Str) -> List<Text> {
+  outline(
+    timeline_of(
+      ["A,A1,10:00:00,200000,25,0", "B,B1,10:00:00,{frames},25,0", "B,B2,{next_start},1500,25,0"],
+      ["Clap, A A1 0, B B1 0", "Kiss, A A1 90000, B B2 0"],
+    )
+  )
+}
+
+test "a clip that drifts says how far, and isn't cut to fit" {
+  expect with_drift(90_009, "11:00:00.360") == [
+    "picture: A1 0-200000",
+    "picture: B1 [ends 9 frames late] 0-90009",
+    "picture: B2 90000-91500",
+  ]
+  expect with_drift(89_991, "10:59:59.640")
+    == ["picture: A1 0-200000", "picture: B1 [ends 9 frames early] 0-89991, B2 90000-91500"]
+}
+
+test "two frames of drift get a warning, and one doesn't" {
+  expect with_drift(90_002, "11:00:00.080")[1] == "picture: B1 [ends 2 frames late] 0-90002"
+  expect with_drift(90_001, "11:00:00.040")[1] == "picture: B1 0-90001"
+  expect with_drift(89_999, "10:59:59.960")[1] == "picture: B1 0-89999, B2 90000-91500"
+}
+
+test "a clip's status comes before its drift" {
+  timeline = timeline_of(
+    [
+      "A,A1,10:00:00,25,25,0", "B,B1,10:00:00,200000,25,0", "C,C1,10:00:00,90010,25,0",
+      "D,D1,10:00:00,25,25,0",
+    ],
+    ["Clap, A A1 0, B B1 0, C C1 0", "Kiss, B B1 90000, C C1 90009"],
+  )
+  expect List.filled_by(4, at => title(timeline, at))
+    == ["A1", "B1 [offset only]", "C1 [relative drift] [ends 9 frames late]", "D1 [unsynchronized]"]
 }
