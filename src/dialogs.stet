@@ -67,7 +67,7 @@ fn clip_list(app: App, edit form: Form) {
 }
 
 const help_text = """
-  Tab      next screen            x  export timeline.csv
+  Tab      next screen            x  export timeline and sequence
   Arrows   move                   l  load clips.csv again
   g        next gap, in Coverage  q  quit (all is saved as you go)
 

@@ -1,7 +1,11 @@
 // The files in a wedding's folder.
 import io
+import system
 import ./clips { Clip }
+import ./sequence { Sequence }
+import ./sequence_xml { Document }
 import ./sheet { Sheet }
+import ./timeline { Timeline }
 
 // What went wrong, in words for the user.
 pub data Trouble { message: Text }
@@ -49,4 +53,10 @@ pub fn save_sheet(folder: Path, sheet: Sheet) {
 
 pub fn save_export(folder: Path, text: Str) {
   io.save("{folder}/timeline.csv", text) catch e { fail trouble(e) }
+}
+
+pub fn save_sequence(folder: Path, timeline: Timeline, sequence: Sequence) {
+  absolute = system.raw_name_bytes(io.real_path(folder)) catch e { fail trouble(e) }
+  document = Document { timeline, sequence, folder: absolute }
+  io.save_with("{folder}/sequence.xml", add => document.write(add)) catch e { fail trouble(e) }
 }

@@ -210,13 +210,90 @@ test "whatever fails, what was shown with no warning is there after a power cut"
 test "x writes the timeline, or says why it can't" with scenarios {
   with_wedding(() => {
     program = start()
-    press(program, "x", "Wrote 2 clips to timeline.csv, 1 of them unsynchronized.")
-    press(program, "aClap\r25\r\x1b[C50\rx", "Wrote 2 clips to timeline.csv.")
+    press(program, "x", "Wrote 2 clips to timeline.csv and sequence.xml, 1 of them unsynchronized.")
+    press(program, "aClap\r25\r\x1b[C50\rx", "Wrote 2 clips to timeline.csv and sequence.xml.")
     set_free_space(0)
     press(program, "x", "Not exported")
     expect read_file("day/timeline.csv") is some(text)
       and text.contains(
         "Side,B1,offset only,,0.000000,3600.000000,0,90000,00:00:00:00,25,09:59:59.000"
       )
+  })
+}
+
+// Whether the screen has these words, on one line or several.
+fn says(program: HostProcess, words: Str) -> Bool {
+  screen(program).words().list().join(" ").contains(words)
+}
+
+const out_of_date = "wasn't written, and any earlier copy is out of date:"
+
+test "at a rate that no sequence can have, x writes only the timeline" with scenarios {
+  row = each("A,A1,10:00:00,1000,12.5,0", "A,A1,10:00:00,48000,48000,1")
+  with_wedding(() => {
+    write_file("day/clips.csv", "device,clip,start,frames,rate,channels\n{row}")
+    write_file("day/sequence.xml", "earlier")
+    program = start_command("day", has_terminal: true)
+    press(program, "", "reference")
+    press(program, "x", "Wrote 1 clip to timeline.csv.")
+    expect says(program, "sequence.xml {out_of_date}")
+    expect says(program, "whole or NTSC rate, so list such a video clip first.")
+    expect read_file("day/timeline.csv")?.contains("A,A1,reference") == true
+    expect read_file("day/sequence.xml") == "earlier"
+  })
+}
+
+test "if either file can't be written, the other still is, on any screen" with scenarios {
+  (blocked, other) = each(("timeline.csv", "sequence.xml"), ("sequence.xml", "timeline.csv"))
+  tabs = "\t".repeat(each(0..3))
+  with_wedding(() => {
+    write_file(
+      "day/clips.csv",
+      """
+        device,clip,start,frames,rate,channels
+        A,A1.MP4,10:00:00,1500,25,1
+        D,D1.MP4,09:00:00,600,59.94,0
+        """,
+    )
+    write_file("day/{blocked}/inside", "")
+    program = start_command("day", has_terminal: true)
+    press(program, "", "reference")
+    press(program, "{tabs}x", "Wrote 2 clips to {other}, 1 of them unsynchronized.")
+    expect says(program, "{blocked} {out_of_date} day/{blocked}: it's a folder.")
+    expect read_file("day/{other}")?.contains("D1.MP4") == true
+  })
+}
+
+test "if the disk fills partway through the sequence, the earlier one stays" with scenarios {
+  with_wedding(() => {
+    write_file("day/sequence.xml", "earlier")
+    program = start()
+    set_free_space(1000)
+    press(program, "x", "Wrote 2 clips to timeline.csv, 1 of them unsynchronized.")
+    set_free_space(0)
+    press(program, "x", "Not exported: 2 clips, 1 of them unsynchronized.")
+    expect says(program, "timeline.csv {out_of_date}")
+      and says(program, "sequence.xml {out_of_date}")
+    expect read_file("day/sequence.xml") == "earlier"
+  })
+}
+
+test "whatever fails during an export, each file is the old one or the new" with scenarios {
+  with_wedding(() => {
+    files = ["day/timeline.csv", "day/sequence.xml"]
+    program = start()
+    press(program, "x", "Wrote 2 clips to timeline.csv and sequence.xml")
+    whole = files.map(file => read_file(file))
+    expect whole[1]?.contains("<pathurl>file:///here/day/Main/A1</pathurl>") == true
+    press(program, "aClap\r25\r\x1b[C50\rx", "Wrote 2 clips to timeline.csv and sequence.xml.")
+    earlier = files.map(file => read_file(file))
+    press(program, "uuu", "Press a to add a moment")
+    simulate(() => {
+      program.type_text("x")
+      scenarios.wait(1s)
+    })
+
+    scenarios.main_host().power_loss()
+    for at, file in files { expect [earlier[at], whole[at]].has(read_file(file)) }
   })
 }

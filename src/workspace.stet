@@ -2,9 +2,11 @@
 import extra/term_ui as ui
 import ./app { App }
 import ./export
-import ./folder
+import ./folder { Trouble }
+import ./sequence { Sequence }
 import ./sheet { Sheet }
 import ./styles
+import ./timeline { Timeline }
 import ./view
 
 const retry_interval = 2s
@@ -43,9 +45,7 @@ pub fn Workspace.show(edit self, path: Path) {
     @reload(path) catch e { @app.notice = "Not loaded: {e.message}" }
   }
 
-  if ui.is_pressed(:char('x'), help: "export") {
-    @export(path) catch e { @app.notice = "Not exported: {e.message}" }
-  }
+  if ui.is_pressed(:char('x'), help: "export") { @export(path) }
 
   // Each change is saved at once. After a failure the work goes on, under a warning.
   if @saved is not none or ui.every("retry", retry_interval) {
@@ -57,10 +57,43 @@ pub fn Workspace.show(edit self, path: Path) {
 
 fn Workspace.reload(edit self, path: Path) { @app.replace_clips(folder.read_clips(path)) }
 
+// Each file is tried, whatever becomes of the other.
 fn Workspace.export(edit self, path: Path) {
   timeline = @app.timeline.value
-  folder.save_export(path, export.to_csv(timeline))
+  var written = List<Text>(), problems = ""
+  {
+    folder.save_export(path, export.to_csv(timeline))
+    written.push("timeline.csv")
+  } catch e {
+    problems.add(not_written("timeline.csv", e))
+  }
+
+  {
+    export_sequence(path, timeline)
+    written.push("sequence.xml")
+  } catch e {
+    problems.add(not_written("sequence.xml", e))
+  }
+
+  @app.notice = export_summary(timeline, written) + problems
+}
+
+fn export_sequence(path: Path, timeline: Timeline) {
+  sequence = Sequence.of(timeline) else fail Trouble {
+    message: "it needs video at a whole or NTSC rate, so list such a video clip first",
+  }
+
+  folder.save_sequence(path, timeline, sequence)
+}
+
+fn export_summary(timeline: Timeline, written: [Text]) -> Text {
+  count = timeline.clips.size.with_noun("clip", "clips")
   unplaced = timeline.spans.count(span => span is none)
   warning = if unplaced > 0 { ", {unplaced} of them unsynchronized" } else { "" }
-  @app.notice = "Wrote {timeline.clips.size.with_noun("clip", "clips")} to timeline.csv{warning}."
+  if written.is_empty() { return "Not exported: {count}{warning}." }
+  "Wrote {count} to {written.join(" and ")}{warning}."
+}
+
+fn not_written(file: Str, trouble: Trouble) -> Text {
+  "\n{file} wasn't written, and any earlier copy is out of date: {trouble.message}."
 }
