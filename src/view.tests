@@ -4,6 +4,8 @@ import ./clips { Clip }
 import ./export
 import ./helpers { bells, clap, clip_csv, clips_of, kiss, sheet_of }
 import ./rate { Rate }
+import ./sequence { Sequence }
+import ./sequence_xml { Document }
 import ./sheet { Entry, SharedMoment, Sheet, Tolerance }
 import ./times { Reading }
 
@@ -499,4 +501,9 @@ test "however odd the clips and the entries, every screen is drawn and every cli
   }
 
   expect export.to_csv(app.timeline.value).lines().size == app.timeline.clips.size + 1
+
+  sequence = Sequence.of(app.timeline.value) else panic("the first clip's rate is 25")
+  var xml = List<u8>()
+  Document { timeline: app.timeline.value, sequence, folder: "/" }.write(piece => xml.extend(piece))
+  expect xml.utf8()?.count("<pathurl>") == app.timeline.clips.size
 }

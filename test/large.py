@@ -2,15 +2,14 @@
 """Runs the built program on a made-up day that's far larger than a wedding, with some entries
 mistyped, and compares its export with the true positions, which are kept as exact fractions."""
 import csv
-import fcntl
 import json
 import os
-import pty
 import random
 import signal
-import struct
-import termios
 from fractions import Fraction
+
+from driver import export
+from sequence_model import check_sequence
 
 RATES = [Fraction(rate) for rate in "30000/1001 25 24000/1001 48000 50 60000/1001".split()]
 CLIPS_EACH = 800
@@ -65,26 +64,6 @@ def write_folder(devices):
         json.dump({"reference": devices[0].name, "moments": moments}, file)
 
 
-def export():
-    """Presses x and q once the table is drawn, and returns all that the program wrote."""
-    child, terminal = pty.fork()
-    if child == 0:
-        fcntl.ioctl(0, termios.TIOCSWINSZ, struct.pack("4H", 24, 80, 0, 0))
-        os.execv(os.environ["PROGRAM"], ["clocktable", "day"])
-
-    output = b""
-    while b"quit" not in output:
-        output += os.read(terminal, 65536)
-    os.write(terminal, b"xq")
-    try:
-        while chunk := os.read(terminal, 65536):
-            output += chunk
-    except OSError:
-        pass  # This is how Linux reports that the program has closed its terminal.
-    assert os.waitpid(child, 0)[1] == 0, output
-    return output.decode()
-
-
 def check_export(devices):
     origin = min(device.true_span(0)[0] for device in devices)
     clips = [(device, slot) for device in devices for slot in range(CLIPS_EACH)]
@@ -105,9 +84,10 @@ def main():
     signal.alarm(60)
     devices = [Device(number) for number in range(len(RATES))]
     write_folder(devices)
-    screen = export()
+    screen = export("day")
     assert f"{len(range(0, MOMENTS, TYPO_EVERY))} entries to check" in screen, screen
     check_export(devices)
+    check_sequence("day")
 
 
 main()
