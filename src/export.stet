@@ -80,12 +80,15 @@ spec fn is_clock_of(timeline: Timeline, device: Size, status: Str, drift: Str) -
 fn position(timeline: Timeline, span: Span) -> List<Text> {
   claim is_position_of(timeline, span, result)
 
-  start_frame = timeline.frame_at(span.start)
+  // There's no day only if every clip is shorter than a microsecond.
+  origin = timeline.whole_day()?.start else span.start
+  (start, end) = (span.start - origin, span.end - origin)
+  start_frame = timeline.rate.nearest_frame(start)
   [
-    times.decimal_seconds(timeline.time_into_day(span.start), 6),
-    times.decimal_seconds(timeline.time_into_day(span.end), 6),
+    times.decimal_seconds(start, 6),
+    times.decimal_seconds(end, 6),
     "{start_frame}",
-    "{timeline.frame_at(span.end)}",
+    "{timeline.rate.nearest_frame(end)}",
     times.timecode(start_frame, timeline.rate),
     timeline.rate.text(),
     times.full_text(span.start),
@@ -100,6 +103,8 @@ spec fn is_position_of(timeline: Timeline, span: Span, cells: [Text]) -> Bool {
     and cells[1] == times.exact_seconds(span.end - origin)
     and is_frame_at(timeline.rate, span.start - origin, cells[2])
     and is_frame_at(timeline.rate, span.end - origin, cells[3])
+    // The sequence's clips start at this same frame.
+    and cells[2] == signed_decimal(timeline.frame_at(span.start))
     and is_timecode_of(timeline.rate, cells[2], cells[4])
     and cells[5] == timeline.rate.text()
     and cells[6] == times.full_text(span.start)

@@ -61,6 +61,11 @@ pub data Timebase { frames: Int, is_ntsc: Bool }
 
 // Returns none unless this is video, at a whole or NTSC rate.
 pub fn Rate.timebase(self) -> Timebase? {
+  // The rate that's stated is exactly this one.
+  claim if result is some(stated) {
+    stated.frames * 1000 * @seconds == @frames * if stated.is_ntsc { 1001 } else { 1000 }
+  }
+
   if @is_sound() { return none }
   if @frames % @seconds == 0 {
     return Timebase { frames: @frames / @seconds, is_ntsc: false }
@@ -73,7 +78,16 @@ pub fn Rate.timebase(self) -> Timebase? {
 
 // How many whole frames at this rate fit in the time that `count` frames take at the other.
 pub fn Rate.frames_within(self, count: Size, other: Rate) -> i128 {
+  claim @is_length_of(result, count, other)
+
   i128(count) * other.seconds * @frames / (i128(other.frames) * @seconds)
+}
+
+// However many frames there are, `length` is less than one frame short of their exact time.
+pub spec fn Rate.is_length_of(self, length: Int, count: Int, other: Rate) -> Bool {
+  length * other.frames * @seconds
+    <= count * other.seconds * @frames
+    < (length + 1) * other.frames * @seconds
 }
 
 // The microseconds that `count` frames take, which is also when frame number `count` begins.

@@ -312,11 +312,8 @@ pub fn Timeline.whole_day(self) -> Span? {
 }
 
 // The timeline's nearest frame to a time, where frame 0 begins the day. Halves round up.
-pub fn Timeline.frame_at(self, time: Int) -> i128 { @rate.nearest_frame(@time_into_day(time)) }
-
-pub fn Timeline.time_into_day(self, time: Int) -> Int {
-  // There's no day only if every clip is shorter than a microsecond.
-  time - (@whole_day()?.start else time)
+pub fn Timeline.frame_at(self, time: Int) -> i128 {
+  @rate.nearest_frame(time - (@whole_day()?.start else time))
 }
 
 // From best to worst. A seam has no picture, but is too short to have held a frame. Rounded start

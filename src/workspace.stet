@@ -57,8 +57,10 @@ pub fn Workspace.show(edit self, path: Path) {
 
 fn Workspace.reload(edit self, path: Path) { @app.replace_clips(folder.read_clips(path)) }
 
-// Each file is tried, whatever becomes of the other.
 fn Workspace.export(edit self, path: Path) {
+  // Each file is tried, whatever becomes of the other.
+  claim folder.save_export called and export_sequence called
+
   timeline = @app.timeline.value
   var written = List<Text>(), problems = ""
   {
