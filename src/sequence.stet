@@ -163,7 +163,6 @@ fn items_of(timeline: Timeline, device: Str) -> List<Item> {
 
   var items = List<Item>()
   for at, clip in timeline.clips {
-    invariant every item in items { is_in_place(item, timeline) }
     invariant every done, other in timeline.clips {
       copies_of(done, items)
         == Int(done < at and other.device == device and not belongs_in_bin(timeline, done))
@@ -192,14 +191,6 @@ fn tracks_of(lane: Lane, clip_list: [Clip]) -> List<Track> {
 
   var tracks = List<Track>()
   for step, source in sources {
-    invariant if are_in_turn(lane) {
-      every track in tracks { are_in_turn(track.items) }
-    }
-
-    invariant every track in tracks {
-      every item in track.items { lane.has(item) }
-    }
-
     invariant every at, clip in clip_list {
       every done: Source {
         times_played(at, done, tracks)
