@@ -3,7 +3,7 @@
 A full-screen terminal program for clips from devices whose clocks disagree. You type the frame at
 which each device caught a shared moment, such as a clap. It works out each clock's offset and
 drift, highlights entries that disagree, shows the gaps in the day's coverage, and exports every
-clip's position on one common timeline.
+clip's position on one common timeline, as a table and as a sequence for an editing program.
 
 ```
  Moments   Coverage   Clips                   1 entry to check  1 unsynchronized
@@ -53,6 +53,10 @@ Recorder,ZOOM0001.WAV,00:07:54.8,27380000,48000
 - If a clock was reset during the day, give the device another name from then on. The list is
   refused if two video clips of one device run together for more than two seconds on its own clock.
   A reset that causes no overlap isn't detected. A sound clip may overlap anything.
+- `path` is an optional column for the clip's file, absolute or from the wedding's folder. Blank or
+  absent means DEVICE/CLIP. The file is never opened, and needn't exist.
+- `channels` is an optional column that counts the clip's sound channels, from 0 to 16, and at least
+  1 for a sound clip. Blank or absent means 2, and anything else is a mistake in the list.
 
 Press `a` to add a moment, and type a frame, counted from 0, under each device that caught it. One
 shared moment gives a device its offset. Two that are ten minutes or more apart give its drift, and
@@ -81,6 +85,40 @@ in seconds and in frames, and its start as a non-drop timecode and on the refere
 timeline begins with the first synchronized clip, and has the rate of the list's first video clip.
 `end_frame` is the first frame after the clip.
 
+## The sequence
+
+`x` also writes `sequence.xml`, in Final Cut Pro 7 XML, for you to import into an editing program.
+
+- **Clips.** The sequence has the timeline's rate. A clip begins at its `start_frame` and plays
+  whole, at its own speed, so its length is its frames over its rate, counted in the sequence's
+  frames and rounded down. A clip that's unsynchronized, or whose length is 0, goes in the bin "Not
+  placed", in the list's order.
+- **Tracks.** Each device has its own lanes, in the table's order. Its clips are taken by
+  `start_frame`, with ties in the list's order, and each goes in the first lane where it overlaps
+  nothing. Touching is fine. A lane has a video track if it holds any video, and an audio track for
+  each channel of its clip with the most, with channel 1 on the first. A clip's picture and channels
+  are linked.
+- **Warnings** follow a clip's name in brackets. First comes its status, unless that's reference or
+  synchronized. Then, if it ends more than one frame from its `end_frame`, a note such as "[ends 9
+  frames late]" or "[ends 9 frames early]" says how far to stretch it.
+- **Markers.** Each moment that has a time gets a marker with its name, followed by "[check]" if any
+  of its entries is highlighted. Each gap that Coverage counts gets one named "Gap", from its start
+  to its end. Markers are at the nearest frames, with halves rounded up, and in order of their first
+  frame. Ties keep the table's order, with gaps last.
+- **Names** read back as you wrote them, except that a character which XML can't hold becomes
+  U+FFFD. A file's address is `file://` and its absolute path, percent-encoded, so export again if
+  you move the folder.
+
+A sequence needs a timeline whose rate is that of video, and is whole or NTSC. Otherwise `x` writes
+only `timeline.csv`, and tells you to list such a video clip first. If either file can't be written,
+the other still is. The message says which were written, and for one that wasn't, it says why, and
+that any earlier copy is out of date. No file is left half written.
+
+The sequence has these limits:
+- Drift within a clip is reported and not corrected.
+- The picture size is always 1920 by 1080.
+- No editing program has been tried on the file.
+
 ## What's proved
 
 These hold for every clip list and every table, whenever the calculation finishes. That it does
@@ -103,7 +141,7 @@ finish, with no panic, is only tested.
   a microsecond, and never reverses two times.
 
 The offsets and drifts themselves come from a least-squares fit in floating point, which is only
-tested. So is reading the times and rates in `clips.csv`, and reading them across midnight.
+tested. So is reading the cells of `clips.csv`, and reading its times across midnight.
 
 **Highlights**
 - If two synchronized entries of a moment land further apart than your tolerance, at least one gets
@@ -121,7 +159,7 @@ tested, on made-up tables with one wrong entry and clocks within 100 ppm of the 
   exactly the clips that run during it.
 - A part is a gap just when it has no clips, and lasts at least a timeline frame or at least 42 ms.
 
-**The export**
+**`timeline.csv`**
 - It has one row for each clip, with the status and drift of that clip's device. The status is
   "unsynchronized" just when the device has no chain, and then the position is empty.
 - Otherwise the seconds are the clip's position exactly, and the frames are the nearest ones. The
@@ -129,6 +167,21 @@ tested, on made-up tables with one wrong entry and clocks within 100 ppm of the 
 
 The proof ends at the rows' cells. The header, writing them as CSV, and the spelling of a timecode,
 a date, a rate or a drift are only tested.
+
+**The sequence**
+- A clip that's unsynchronized, or shorter than a frame of the sequence, is in the bin once and on
+  no track. Any other clip isn't in the bin, and has its picture, if it's video, and each of its
+  channels on a track once.
+- Everything on a track begins at its clip's `start_frame` in `timeline.csv`, has the clip's whole
+  length, rounded down to a frame, and overlaps nothing else on that track.
+- The sequence has exactly the timeline's rate.
+- `x` tries each of the two files, even if the other can't be written.
+
+The proof ends at the tracks and the bin. Writing them as XML, with their links, names and
+addresses, is only tested. So are which rates get a sequence, which lane a clip takes, the order of
+the tracks and the bin, the warnings, the markers, the message, and that no file is half written.
+`test/sequence.py` reads the built program's files with an XML reader, and compares them with a
+plain version of the rules.
 
 **What you typed**
 - Each action leaves the table as it was, or keeps the old one for `u`, which brings it back
