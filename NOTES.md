@@ -1,7 +1,10 @@
 # Notes
 
 ## Open questions about the spec
-None.
+- What should `m` do if an entry's new cell already has a different entry, or if different entries
+  would land in the same empty cell? Moving them all would overwrite one that was typed, against
+  rule 7. For now they stay where they are, with their `!`, and a second line of the message counts
+  them. So `m` can't swap two devices' entries in a moment that both caught.
 
 ## Rules that must always hold
 1. A device with no chain of shared moments to the reference clock is always marked as
@@ -21,6 +24,9 @@ None.
     `start_frame`, or in the bin once. An unsynchronized clip is never in the sequence.
 11. Nothing on a track overlaps anything else on it, and nothing is moved or cut to make that so.
 12. No exported file is left half written, and one that can't be written doesn't stop the other.
+13. After a move, the table and both exports give just the answers that they would if I had typed
+    those entries under that device in the first place.
+14. Opening the folder or loading the list never moves an entry.
 
 ## Other rules
 - A moment is taken to happen at the start of its frame, so a camera may sit up to a frame from a
@@ -41,6 +47,8 @@ None.
   through a dispute, or if without the ? entries it would lose its drift or move by over the
   tolerance.
 - An entry whose clip or frame has left the clip list is kept and highlighted, and links nothing.
+- Entries with the same clip and frame become one when `m` brings them to the same cell, and each
+  that leaves its old cell counts as moved.
 - A clip list with any mistake is refused whole, and so is a damaged `moments.json`. Clocks may show
   any date within 300 years of 1970. A position outside the years 0 to 9999 is written in hours
   from 1970.
