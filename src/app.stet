@@ -2,6 +2,7 @@
 import unicode
 import ./clips { Clip }
 import ./grid { Cell }
+import ./moves { Move }
 import ./sheet { Entry, SharedMoment, Sheet, Tolerance }
 import ./timeline { Timeline }
 
@@ -223,6 +224,24 @@ pub fn App.delete_moment(edit self) {
   deleted = sheet.moments.remove(@cursor.moment)
   @change(sheet)
   @notice = "Deleted {deleted.name}. Press u to bring it back."
+}
+
+pub fn App.move_entries(edit self) {
+  move = moves.to_device(@device(), @sheet(), @timeline.clips)
+  @notice = move_summary(move, @device())
+  @change(move.sheet)
+}
+
+fn move_summary(move: Move, device: Str) -> Text {
+  summary = if move.moved == 0 {
+    "No entries to move to {device}."
+  } else {
+    "Moved {move.moved.with_noun("entry", "entries")} to {device}."
+  }
+
+  if move.held_back == 0 { return summary }
+  left = move.held_back.with_noun("entry", "entries")
+  "{summary}\nLeft {left} in place, since {device} can have only one for each moment."
 }
 
 pub fn App.undo(edit self) {

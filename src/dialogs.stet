@@ -76,7 +76,7 @@ const help_text = """
   Enter    change a frame         n  rename the moment
   Delete   erase a frame          d  delete the moment
   t        set the tolerance      r  make this device the reference
-  u        undo
+  u        undo                   m  move entries to this device
 
   ✓  agrees with the other entries
   ✗  disagrees with them, and is left out

@@ -126,6 +126,41 @@ test "a list with a reset clock is refused, at the start and on l" with scenario
   })
 }
 
+test "only m moves an entry, and the move is saved at once" with scenarios {
+  list = """
+    device,clip,start,frames,rate
+    Ana,A1,10:00:00,90000,25
+    Ben,B1,11:00:00,1500,25
+    Ben2,B2,00:00:00,1500,25
+    """
+  clap = "Clap, Ana A1 250, Ben B1 0"
+  before = Sheet { ..sheet_of([clap, "Kiss, Ana A1 45000, Ben B2 100"]), reference: "Ana" }
+  after = Sheet { ..sheet_of([clap, "Kiss, Ana A1 45000, Ben2 B2 100"]), reference: "Ana" }
+  is_killed = each(false, true)
+  with_wedding(() => {
+    write_file("day/clips.csv", list)
+    write_file("day/moments.json", before.to_json())
+    first = start_command("day", has_terminal: true)
+    press(first, "", "100 !")
+    press(first, "l", "Loaded 3 clips.")
+    expect says(first, "100 !") and read_file("day/moments.json") == before.to_json()
+
+    press(first, "\x1b[C\x1b[Cm", "Moved 1 entry to Ben2.")
+    expect read_file("day/moments.json") == after.to_json()
+    if is_killed { first.signal(:kill) } else { first.type_text("q") }
+    _ = first.wait_for_exit(10s)
+
+    second = start_command("day", has_terminal: true)
+    press(second, "", "-10:29:56.000")
+    press(second, "x", "Wrote 3 clips to timeline.csv and sequence.xml.")
+    expect says(second, "45000 · 100") and not says(second, "to check")
+    expect read_file("day/timeline.csv") is some(text)
+      and text.contains("Ben,B1,offset only,,10.000000,70.000000,250,")
+      and text.contains("Ben2,B2,offset only,,1796.000000,1856.000000,44900,")
+    expect read_file("day/sequence.xml")?.contains("Not placed") == false
+  })
+}
+
 test "a list with a wrong count of channels is refused, at the start and on l" with scenarios {
   row = each(
     "A,A1,10:00:00,1500,25,17",

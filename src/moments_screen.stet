@@ -30,6 +30,7 @@ pub fn show(edit app: App) {
   if ui.is_pressed(:page_up) { app.move(-page, 0) }
   if ui.is_pressed(:page_down) { app.move(page, 0) }
   if ui.is_pressed(:char('r')) { app.make_reference() }
+  if ui.is_pressed(:char('m')) { app.move_entries() }
   if ui.is_pressed(:char('t')) { app.ask_for_tolerance() }
   if ui.is_pressed(:char('a'), help: "add") { app.ask_for_new_moment() }
   if not app.sheet().moments.is_empty() { row_keys(edit app) }

@@ -367,6 +367,124 @@ test "? opens the help, and Esc closes it" {
   expect not screen_after([], "?" + escape).contains("Keys and marks")
 }
 
+// Ben's clock was reset, so his second clip is now listed under Ben2.
+fn app_after_reset(moments: [Str]) -> App {
+  app_of(
+    ["Ana,A1,10:00:00,90000,25", "Ben,B1,11:00:00,1500,25", "Ben2,B2,00:00:00,1500,25"],
+    moments,
+  )
+}
+
+const before_reset: List<Str> = ["Clap, Ana A1 250, Ben B1 0", "Kiss, Ana A1 45000, Ben B2 100"]
+
+// Each clip's `start_frame` in the export.
+fn App.start_frames(self) -> List<Text> {
+  export.to_csv(@timeline.value).lines()[1..].map(row => Text(row.split(',').list()[6]))
+}
+
+test "m moves an entry to the cursor's device, from any row" {
+  var app = app_after_reset(before_reset)
+  expect app.press(right + right + each("", down)).contains("45000 100 ! ·")
+
+  screen = app.press("m")
+  expect screen.contains("Moved 1 entry to Ben2.") and screen.contains("45000 · 100")
+  expect not screen.contains("to check") and not screen.contains("in place")
+  expect screen.contains("Clock reference offset only offset only")
+  expect screen.contains("-10:29:56.000")
+  expect app.start_frames() == ["0", "250", "44900"]
+  expect Sequence.of(app.timeline.value)?.bin.is_empty() == true
+}
+
+test "a move of no entries leaves nothing to undo" {
+  var app = app_after_reset(before_reset)
+  expect app.press("m").contains("No entries to move to Ana.")
+  expect app.press("u").contains("There's nothing to undo.")
+  expect app.press("{right}{right}mm").contains("No entries to move to Ben2.")
+  expect app.press("u").contains("45000 100 ! ·")
+
+  var empty = app_after_reset([])
+  expect empty.press("m").contains("No entries to move to Ana.")
+}
+
+test "m does nothing on the other screens, or over the help" {
+  var app = app_after_reset(before_reset)
+  before = app.press(right + right + each("\t", "\t\t", "?"))
+  expect app.press("m") == before and app.timeline.highlighted().size == 1
+}
+
+test "in a moment's name, m is just a letter" {
+  var app = app_after_reset(before_reset)
+  _ = app.press("{right}{right}nm\r")
+  expect app.sheet().moments == sheet_of(["Clapm, Ana A1 250, Ben B1 0", before_reset[1]]).moments
+}
+
+test "a corrected name takes all of the old one's entries, and one u brings its column back" {
+  var app = app_of(
+    [
+      "Ana,A1,10:00:00,200000,25", "Benjamin,B1,10:00:00,90009,25",
+      "Benjamin,B2,11:00:00.360,1500,25",
+    ],
+    ["Clap, Ana A1 0, Ben B1 0", "Kiss, Ana A1 90000, Ben B2 0"],
+  )
+  before = app.press(right)
+  expect before.contains("Device Ana Benjamin Ben Clock") and before.contains("2 entries to check")
+
+  screen = app.press("m")
+  expect screen.contains("Moved 2 entries to Benjamin.")
+  expect screen.contains("Device Ana Benjamin Clock reference synchronized")
+  expect screen.contains("Drift - +100.0 ppm") and app.start_frames()[2] == "90000"
+  expect app.press("u") == before
+}
+
+test "only an entry whose very clip and frame the device has is moved" {
+  var app = app_after_reset(["W, Ben B2 1499", "X, Ben B2 1500", "Y, Ben b2 0", "Z, Ben B9 0"])
+  screen = app.press("{right}{right}m")
+  expect screen.contains("Moved 1 entry to Ben2.")
+  expect screen.contains("W · · 1499 X · 1500 ! · Y · 0 ! · Z · 0 ! ·")
+  expect screen.contains("Clock reference unsynchronized unsynchronized")
+}
+
+test "entries don't move until their own device stops listing a clip of that name" {
+  (ana, cy) = ("Ana,C1,10:00:00,3000,25", "Cy,C1,12:00:00,3000,25")
+  var app = app_of(
+    [ana, "Ben,C1,11:00:00,1500,25", cy],
+    ["Clap, Ana C1 2500, Ben C1 2000", "Kiss, Ben C1 100"],
+  )
+  screen = app.press("{right}{right}m")
+  expect screen.contains("No entries to move to Cy.") and screen.contains("2500 2000 ! ·")
+
+  app.replace_clips(clips_of("device,clip,start,frames,rate\n{ana}\n{cy}"))
+  moved = app.press("{left}m")
+  expect moved.contains("Moved 2 entries to Cy.")
+  expect moved.contains("Device Ana Cy Clock reference offset only")
+  expect app.start_frames() == ["0", "500"]
+}
+
+test "a reference whose entries have moved keeps its column until another is chosen" {
+  var app = App.new(
+    clips_of("device,clip,start,frames,rate\nAnna,A1,10:00:00,1500,25\nBen,B1,11:00:00,1500,25"),
+    Sheet { ..sheet_of(["Clap, Ana A1 250, Ben B1 0"]), reference: "Ana" },
+  )
+  screen = app.press("m")
+  expect screen.contains("Moved 1 entry to Anna.") and screen.contains("Clap 250 0 ·")
+  expect screen.contains("Device Anna Ben Ana Clock unsynchronized unsynchronized reference")
+  expect app.press("r").contains("Device Anna Ben Clock reference offset only")
+  expect app.start_frames() == ["0", "250"]
+}
+
+test "m says how many entries it left, so as not to overwrite others" {
+  var app = app_after_reset(["Vows, Ben B2 7, Ben2 B2 8", "Kiss, Ben B2 100"])
+  left_one = "Left 1 entry in place, since Ben2 can have only one for each moment."
+  screen = app.press("{right}{right}m")
+  expect screen.contains("Moved 1 entry to Ben2. {left_one}")
+  expect screen.contains("Vows · 7 ! 8 Kiss · · 100")
+  expect app.press("m").contains("No entries to move to Ben2. {left_one}")
+}
+
+test "the help lists m" {
+  expect screen_after([], "?").contains("m move entries to this device")
+}
+
 type Action =
   | add_moment
   | rename(u8)
