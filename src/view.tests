@@ -492,6 +492,7 @@ type Action =
   | erase(Place)
   | delete_moment(u8)
   | choose_reference(Camera)
+  | move_entries(Camera)
   | set_tolerance(Tolerance)
   | undo
   | reload(ClipList)
@@ -501,15 +502,19 @@ data Place { row: u8, camera: Camera }
 table Camera | device: Str | first_clip: Str {
   main       | "Main"      | "A1"
   side       | "Side"      | "B1"
+  renamed    | "Renamed"   | "B1"
 }
 
 table ClipList | rows: Str {
   usual        | "Main,A1,10:00:00,90000,25\nSide,B1,13:00:00,90000,50"
   reordered    | "Drone,D1,9:00:00,30,29.97\nSide,B1,13:00:00,90000,50\nMain,A1,11:00:00,90000,25"
   without_side | "Main,A1,10:00:00,90000,25"
+  renamed      | "Main,A1,10:00:00,90000,25\nRenamed,B1,13:00:00,90000,50"
 }
 
 fn ClipList.clips(self) -> List<Clip> { clips_of("device,clip,start,frames,rate\n{@rows}") }
+
+fn ClipList.has(self, device: Str) -> Bool { @rows.contains("{device},") }
 
 // The keys that move the cursor to a cell, from anywhere.
 fn App.keys_to(self, row: Size, device: Str) -> Text? {
@@ -537,8 +542,7 @@ test "the sheet is just what the keys made it, through any undos and reloads" (a
         _ = app.press(up.repeat(rows) + down.repeat(row % rows) + "n2\r")
         sheet.moments[row % rows].name += "2"
       }
-      :type_frame(place, frame) => if rows > 0
-          and (list != :without_side or place.camera == :main) {
+      :type_frame(place, frame) => if rows > 0 and list.has(place.camera.device) {
         keys = app.keys_to(place.row % rows, place.camera.device) else panic("it has clips")
         _ = app.press("{keys}{frame}\r")
         sheet.moments[place.row % rows].entries[place.camera.device] = Entry {
@@ -558,6 +562,20 @@ test "the sheet is just what the keys made it, through any undos and reloads" (a
       :choose_reference(camera) => if app.keys_to(0, camera.device) is some(keys) {
         _ = app.press(keys + "r")
         sheet.reference = camera.device
+      }
+      :move_entries(camera) => if app.keys_to(0, camera.device) is some(keys) {
+        _ = app.press(keys + "m")
+
+        // Only Side and Renamed share a clip's name, and no list has them both.
+        if camera != :main and list.has(camera.device) {
+          former = if camera == :side { "Renamed" } else { "Side" }
+          for edit moment in sheet.moments {
+            entry = moment.entries.get(former) else continue
+            if moment.entries.get(camera.device) is some(other) and other != entry { continue }
+            moment.entries[camera.device] = entry
+            _ = moment.entries.swap_remove(former)
+          }
+        }
       }
       :set_tolerance(tolerance) => {
         _ = app.press("t{backspace.repeat(8)}{tolerance}\r")
@@ -619,9 +637,63 @@ test "however odd the clips and the entries, every screen is drawn and every cli
   }
 
   expect export.to_csv(app.timeline.value).lines().size == app.timeline.clips.size + 1
+  expect app.sequence_xml().utf8()?.count("<pathurl>") == app.timeline.clips.size
+}
 
-  sequence = Sequence.of(app.timeline.value) else panic("the first clip's rate is 25")
+fn App.sequence_xml(self) -> List<u8> {
+  sequence = Sequence.of(@timeline.value) else panic("the first clip's rate is 25")
   var xml = List<u8>()
-  Document { timeline: app.timeline.value, sequence, folder: "/" }.write(piece => xml.extend(piece))
-  expect xml.utf8()?.count("<pathurl>") == app.timeline.clips.size
+  Document { timeline: @timeline.value, sequence, folder: "/" }.write(piece => xml.extend(piece))
+  xml
+}
+
+// Ben's clips from `reset_at` on are listed under New. Cy and Dee have left the list since their
+// entries were typed, so their columns come last.
+fn reset_list(reset_at: Size, has_cy_and_dee: Bool) -> List<Clip> {
+  bens = List.filled_by(3, at => "{ben_or_new(at, reset_at)},B{at},1{at}:00:00,9000,25")
+  others = if has_cy_and_dee { "Cy,C1,9:00:00,9000,25\nDee,D1,9:00:00,9000,25" } else { "" }
+  clips_of("device,clip,start,frames,rate\nAna,A1,10:00:00,900000,25\n{bens.join("\n")}\n{others}")
+}
+
+fn ben_or_new(clip: Size, reset_at: Size) -> Str {
+  if clip < reset_at { "Ben" } else { "New" }
+}
+
+// Which of Ben's clips caught a moment, how many frames his entry is out, and who else caught it.
+data Caught { clip: u8, slip: u8, others: [Bool; 3] }
+type CaughtList = List<Caught> where it.size <= 5
+
+fn type_in(moments: [Caught], reset_at: Size) -> App {
+  var app = App.new(reset_list(reset_at, has_cy_and_dee: true), Sheet { reference: "Ana" })
+  for row, caught in moments {
+    _ = app.press("aMoment {row}\r")
+    clip = Int(caught.clip) % 3
+    position = if clip < reset_at { clip } else { clip - reset_at }
+    keys = app.keys_to(row, ben_or_new(clip, reset_at)) else panic("it has clips")
+    _ = app.press("{keys}{100 * row + caught.slip % 8}{up.repeat(2)}{down.repeat(position)}\r")
+    for at, device in ["Ana", "Cy", "Dee"] {
+      if not caught.others[at] { continue }
+      frame = 100 * row + if device == "Ana" { 90_000 * clip } else { 0 }
+      _ = app.press("{app.keys_to(row, device) else panic("it has clips")}{frame}\r")
+    }
+  }
+
+  app
+}
+
+test "after a move, all is as if the entries had been typed under that device" (
+  moments: CaughtList,
+) {
+  set_time_limit(120s)
+  reset_at = each(0..3)
+  var moved = type_in(moments, reset_at: 3), typed = type_in(moments, reset_at)
+  moved.replace_clips(reset_list(reset_at, has_cy_and_dee: false))
+  typed.replace_clips(reset_list(reset_at, has_cy_and_dee: false))
+  _ = moved.press((moved.keys_to(0, "New") else panic("it has clips")) + "m")
+  _ = typed.press(typed.keys_to(0, "New") else panic("it has clips"))
+
+  expect moved.sheet() == typed.sheet() and moved.timeline.devices == typed.timeline.devices
+  for _ in Screen.all { expect moved.press("\t") == typed.press("\t") }
+  expect export.to_csv(moved.timeline.value) == export.to_csv(typed.timeline.value)
+  expect moved.sequence_xml() == typed.sequence_xml()
 }
