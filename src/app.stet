@@ -227,6 +227,15 @@ pub fn App.delete_moment(edit self) {
 }
 
 pub fn App.move_entries(edit self) {
+  claim moves.is_move_of(
+    @timeline.sheet,
+    old @timeline.sheet,
+    (old self).device(),
+    old @timeline.clips,
+  )
+  claim moves.loses_nothing(@timeline.sheet, old @timeline.sheet, (old self).device())
+  claim @timeline.clips == old @timeline.clips
+
   move = moves.to_device(@device(), @sheet(), @timeline.clips)
   @notice = move_summary(move, @device())
   @change(move.sheet)
