@@ -50,9 +50,11 @@ Recorder,ZOOM0001.WAV,00:07:54.8,27380000,48000
   means its exact fraction if it's rounded or cut to two places or more: 23.97, 23.98 and 23.976 are
   all 24000/1001. Any other decimal means just what it says. For a sound recorder, frames are
   samples.
-- If a clock was reset during the day, give the device another name from then on. The list is
-  refused if two video clips of one device run together for more than two seconds on its own clock.
-  A reset that causes no overlap isn't detected. A sound clip may overlap anything.
+- If a clock was reset during the day, give the device another name from then on. To bring along the
+  entries that you've typed, load the list with `l`, and press `m` in the new name's column. It goes
+  by a clip's name alone, so it can't tell apart two cameras' clips of one name.
+- The list is refused if two video clips of one device run together for more than two seconds on its
+  own clock. A reset that causes no overlap isn't detected. A sound clip may overlap anything.
 - `path` is an optional column for the clip's file, absolute or from the wedding's folder. Blank or
   absent means DEVICE/CLIP. The file is never opened, and needn't exist.
 - `channels` is an optional column that counts the clip's sound channels, from 0 to 16, and at least
@@ -66,6 +68,13 @@ at least 7,500 times the tolerance apart, which is then 2 hours 5 minutes, so th
 pass for drift.
 
 Each change is saved at once in the folder's `moments.json`, and `u` undoes it.
+
+After a reset, or after you correct a device's name, `m` moves entries to the device in the cursor's
+column, in every moment. An entry moves if its own device no longer lists a clip of exactly that
+name, and the cursor's device lists one that has the entry's frame. Nothing is overwritten: an entry
+stays, with its `!`, if its new cell has a different entry, or is empty and a different one would
+move there too. The message counts those, so erase the wrong ones and press `m` again. One `u` takes
+back a whole move.
 
 On the Clips screen and in the frame dialog, a name that doesn't fit first loses the beginning that
 all of its device's names share, as far as it must, and then its end. Each cut shows "…". The
@@ -188,13 +197,18 @@ plain version of the rules.
   exactly. Loading the clip list again changes nothing that you typed.
 - An edit changes only the entry, moment or setting that it's for. A frame or a tolerance is kept as
   the number that you typed, and what's refused stays in its dialog.
+- `m` moves just the entries that its rule above names, each with its clip and frame. Every entry is
+  still in its moment afterward, under its old device or the cursor's. The reference, the tolerance,
+  the clip list and the moments' names and order stay as they were.
 - The table counts as saved only once a save of it has succeeded, and the saved text reads back as
   the same table. Only a missing `moments.json` is taken for an empty table.
 - When the screen closes, the table is saved or else printed.
 
 Which key does what, which clip a dialog picks, saving after each change, the warning when that
 fails and the lock on the folder are only tested. So is what survives a kill, a signal or a power
-cut, on a simulated machine.
+cut, on a simulated machine. So are the counts in `m`'s message, that opening the folder moves no
+entry, and that after a move, the screens and both exports are just as if you had typed the entries
+under that device.
 
 The drawing of every screen is only tested too. `test/large.py` compares the built program's export
 of 4,800 clips with their true positions.
