@@ -140,12 +140,12 @@ finish, with no panic, is only tested.
 - In a list that's accepted, no two video clips of one device run together for more than two
   seconds, counted in whole microseconds. That a list with no mistake is accepted is only tested.
 - A device is unsynchronized, and its clips have no position, just when no chain of shared moments
-  leads to it from the reference. That no chain is broken by leaving an entry out is checked each
-  time.
-- A device gets a drift only if it caught two moments that each lead to the reference through other
-  devices, and that on its own clock are apart by at least ten minutes and at least 7,500 times your
-  present tolerance. Entries that were left out don't count. How much each moment weighs in the
-  drift isn't proved, and in a ring of devices it can rest on a somewhat closer pair.
+  leads to it from the reference. When an entry that disagrees is left out, the program checks that
+  this breaks no chain.
+- A device gets a drift only if it caught two moments that are far enough apart on its own clock: at
+  least ten minutes, and at least 7,500 times your tolerance. Each must lead to the reference
+  through other devices, and entries that were left out don't count. It isn't proved that the drift
+  comes from those two. Where devices are linked in a ring, it can come from a closer pair.
 - Both ends of a clip are where its own device's clock puts them. The correction for drift is within
   a microsecond, and never reverses two times.
 
@@ -161,12 +161,17 @@ tested. So is reading the cells of `clips.csv`, and reading its times across mid
 
 "Agree" means under that fit. The proof ends at the choice of each cell's mark and color. Which
 entries get a ✓, which of the suspects is blamed and which devices are called disputed are only
-tested, on made-up tables with one wrong entry and clocks within 100 ppm of the reference.
+tested, on made-up tables with one wrong entry and clocks within 100 ppm of the reference. A
+mistake far from the other moments can pass for drift, so a ✓ doesn't prove an entry right.
 
 **Coverage**
-- The parts of the day leave nothing out, begin and end only where a clip does, and each lists
-  exactly the clips that run during it.
-- A part is a gap just when it has no clips, and lasts at least a timeline frame or at least 42 ms.
+- The day, from the first clip's start to the last one's end, is split into parts with nothing left
+  out. Each part begins and ends where a clip does, and has exactly the clips that run during it.
+- A part is a gap just when it has no clips, not even sound, and lasts at least a timeline frame or
+  42 ms, whichever is shorter.
+
+An unsynchronized device's clips don't count here, so it may have been recording during a gap. The
+proof ends before the screen, which cuts a part's list of clips short if it doesn't fit.
 
 **`timeline.csv`**
 - It has one row for each clip, with the status and drift of that clip's device. The status is
@@ -186,29 +191,37 @@ a date, a rate or a drift are only tested.
 - The sequence has exactly the timeline's rate.
 - `x` tries each of the two files, even if the other can't be written.
 
-The proof ends at the tracks and the bin. Writing them as XML, with their links, names and
-addresses, is only tested. So are which rates get a sequence, which lane a clip takes, the order of
-the tracks and the bin, the warnings, the markers, the message, and that no file is half written.
+The proof ends at the tracks and the bin. These are only tested:
+- which rates get a sequence, which lane a clip takes, and the order of the tracks and the bin
+- the XML, with its links, names, addresses, warnings and markers
+- that each file is written whole or not at all, and what the message says
+
 `test/sequence.py` reads the built program's files with an XML reader, and compares them with a
 plain version of the rules.
 
 **What you typed**
-- Each action leaves the table as it was, or keeps the old one for `u`, which brings it back
-  exactly. Loading the clip list again changes nothing that you typed.
+- Until you quit, `u` can take back every change to the table exactly. Loading the clip list again
+  changes nothing that you typed.
 - An edit changes only the entry, moment or setting that it's for. A frame or a tolerance is kept as
   the number that you typed, and what's refused stays in its dialog.
 - `m` moves just the entries that its rule above names, each with its clip and frame. Every entry is
   still in its moment afterward, under its old device or the cursor's. The reference, the tolerance,
   the clip list and the moments' names and order stay as they were.
-- The table counts as saved only once a save of it has succeeded, and the saved text reads back as
-  the same table. Only a missing `moments.json` is taken for an empty table.
-- When the screen closes, the table is saved or else printed.
+- A change counts as saved only once a save of it has succeeded, and the saved text reads back as
+  the same table.
+- When the screen closes, a table with unsaved changes is saved or else printed.
+- A `moments.json` that can't be read isn't mistaken for a missing one.
 
-Which key does what, which clip a dialog picks, saving after each change, the warning when that
-fails and the lock on the folder are only tested. So is what survives a kill, a signal or a power
-cut, on a simulated machine. So are the counts in `m`'s message, that opening the folder moves no
-entry, and that after a move, the screens and both exports are just as if you had typed the entries
-under that device.
+The program doesn't look at `moments.json` again once it has opened the folder. If something else
+deletes or replaces the file after your last change, quitting doesn't put your table back.
+
+These are only tested:
+- that opening the folder gives the table that was saved, moves no entry, and refuses a damaged file
+- which key does what, and which clip a dialog picks
+- saving after each change, the warning when that fails, and the lock on the folder
+- what survives a kill, a signal or a power cut, on a simulated machine
+- the counts in `m`'s message, and that after a move, the screens and both exports are just as if
+  you had typed the entries under that device
 
 The drawing of every screen is only tested too. `test/large.py` compares the built program's export
 of 4,800 clips with their true positions.
