@@ -67,3 +67,77 @@ README.md or NOTES.md allows each of these. Nothing is highlighted in any of the
   replaced by a copy, a second program can open it, and its save drops the first one's new moment.
 - **Should `m` warn when several devices list the name?** Ben is renamed Ben2, and both he and Cy
   list a C1. `m` under Cy takes Ben's entry, and puts Cy's clip where Ben's belongs.
+
+## 2027-01-08, second review, at b2e6919
+
+The setup is as above. The code hasn't changed, so that review's bugs and gaps still stand.
+
+**Tried:** editing keys in dialogs; signals; a write that fails part way; a folder renamed while
+open; a list that shrinks under the cursor; quotes, encodings and control characters; and non-drop
+timecode. In some 30,000 made-up tables with bunched moments and one wrong entry, no right entry got
+a ✗. In 20,000 more, with one or two, I also compared each device with what it is without the ?
+entries. Nothing panicked or was slow, with up to 100 devices.
+
+### Bugs, worst first
+
+1. **Alt-Backspace in a dialog erases an entry in the table, without a word.**
+   - Input: open `example`, press `a`, type `First dnace`, and press Alt-Backspace to take back the
+     word. A terminal sends that as the bytes 1b 7f, as tmux did here. Press `q`.
+   - Right: the word goes, as it does with Ctrl-W, or nothing happens. The table is unchanged. Rule
+     7 says that what I typed is never lost without my being told.
+   - Seen: the dialog closes, the name is dropped, and Ana's entry for Clap is erased and saved,
+     with no message. `u` brings it back, but only until quitting. Alt-D deletes the whole Clap
+     moment, though with a message, and Alt-B drops the name.
+
+2. **A device whose drift rests on ? entries is exported as synchronized, 1.8 s out.**
+   - Input: `Ana,A1,10:00:00,900000,25`, the same for Ben's B1 and Cy's C1, and
+     `Cy,C2,22:00:00,1500,25`. Three moments are at A1's frames 0, 720000 and 765000, B1's 0, 719970
+     and 764968, and C1's 0, 719985 and 764984. Ana's second is mistyped as 719970.
+   - Right: Cy is disputed, like Ben. README.md says so of a clock that "rests on entries that can't
+     all be right". Ana's last two entries have a ?, and without them Cy has only a relative drift.
+   - Seen: Cy is synchronized at +20.9 ppm, and C2 starts at 21:59:59.099, with no warning in either
+     export. With the typo mended, he's at -20.9 ppm, and C2 starts at 22:00:00.902. In 12 of 9,938
+     made-up tables with one mistake, a synchronized device had only a relative drift without the ?
+     entries.
+
+3. **With two wrong entries, two right ones can get the ✗, and a wrong one a ✓.**
+   - Input: `Ana,A1,10:00:00,900000,25`, and the same for Ben's B1 and Cy's C1. All three catch five
+     moments, at frames 0, 1500, 640000, 652500 and 662500. Ben's second is mistyped as 2400, and
+     his last as 662470.
+   - Right: those two are highlighted, since without them everything agrees exactly, with no drift.
+     NOTES.md says that the positions follow the explanation "with the smallest errors and drifts",
+     and that "every suspect is highlighted".
+   - Seen: Ben's right first and fourth entries get a ✗, his second has no mark, and his last has a
+     ✓. He's synchronized at -1410.2 ppm, and B1 is exported 36 s early. It's rare, since the two
+     mistakes have to line up with a right entry.
+
+4. **Erasing an entry can put the cursor on another device, whose entry is erased next.**
+   - Input: the list has only `Ana,A1,10:00:00,1500,25`, as after Ben and Cy were renamed or taken
+     out. Two moments each have entries for Ana, Ben and Cy, in that order. On Ben's first entry,
+     press Backspace, Down and Backspace.
+   - Right: both of Ben's entries go, and Cy's stay. No key moved the cursor sideways.
+   - Seen: after the first Backspace, Ben's and Cy's columns change places, and the cursor is under
+     Cy. The second erases Cy's entry, and Ben's stays.
+
+5. **A rate with many places refuses the whole list.**
+   - Input: `Ana,A1,10:00:00,1500,30.020013342228153`, as a script prints a phone's average rate.
+     The same goes for 29.987654321 and 59.94123457.
+   - Right: it's accepted. README.md says that "any other decimal means just what it says", and
+     gives no limit.
+   - Seen: "rate must be like 25, 29.97 or 30000/1001", which doesn't say what's wrong, and the
+     program doesn't start. 29.98765432 is accepted.
+
+### Known gaps that could hurt, for the owner to decide
+
+- **Should README.md's "write the start as a time" warn about non-drop timecode?** Ben's 23.976
+  clips start at `10:00:00:00` and `18:00:00:00`, and each has a moment. His 59.94 clip's timecode
+  counts to 29, so its start, 14:00:00:15, is written as `14:00:00.5`. That clip is exported 50.4 s
+  early, as synchronized, with nothing highlighted. If all of a 59.94 camera's starts are written as
+  times, it's synchronized at -1000 ppm, and each half-hour clip wrongly says "[ends 45 frames
+  early]".
+- **Should a cell that runs over several lines get a warning?** In a hand-typed `notes` column, two
+  rows in turn have a ditto mark, `"`. That's valid CSV for one cell, so the list is accepted, and
+  the second row's clip is missing from the exports.
+- **Should devices' names be cut as clips' names are?** `Sony A7S III Ana` and `Sony A7S III Ben`
+  look the same in the headings of Moments and the lanes of Coverage, even at 200 columns. At 80,
+  nothing on Clips names the device of either one's `C0001.MP4` in full.
