@@ -54,6 +54,51 @@ test "it says why it can't start" with scenarios {
   })
 }
 
+// Types the keys, and returns the screen once the program has had time to act on them.
+fn screen_after(program: HostProcess, keys: Str) -> Text {
+  program.type_text(keys)
+  scenarios.wait(2s)
+  screen(program)
+}
+
+const example_clips: Str = embed "../example/clips.csv"
+const example_moments: Str = embed "../example/moments.json"
+
+fn with_example(scene: fn(HostProcess)) {
+  files = [("day/clips.csv", example_clips), ("day/moments.json", example_moments)]
+  scenarios.run(main, autostart: false, files: files.map(x => (x.0, x.1.bytes)), () => {
+    program = start_command("day", has_terminal: true)
+    press(program, "", "8145")
+    scene(program)
+  })
+}
+
+// A terminal sends a key that's pressed with Alt as Esc and that key.
+fn alt(key: Str) -> Text { "\x1b{key}" }
+
+test "Alt-Backspace takes back a word in a dialog, and erases no entry" with scenarios {
+  (keys, rest) = each(
+    ("aFirst dnace", "Name: First │"),
+    ("n twice", "Name: Clap │"),
+    ("\r", "Frame: the clip's first is 0 │"),
+    ("t", "Milliseconds: │"),
+  )
+  with_example(program => {
+    table = screen(program)
+    _ = screen_after(program, keys + alt("\x7f"))
+    expect says(program, rest)
+    for key in ["d", "b", "u", "q"] {
+      expect screen_after(program, alt(key)).contains("esc cancel")
+    }
+
+    expect screen_after(program, "\x1b") == table
+    for key in ["\x7f", "d", "q"] { expect screen_after(program, alt(key)) == table }
+    program.type_text("q")
+    expect program.wait_for_exit(5s) == 0
+    expect read_file("day/moments.json") == example_moments
+  })
+}
+
 test "what's typed is there after the program is killed" with scenarios {
   with_wedding(() => {
     first = start()
