@@ -99,6 +99,45 @@ test "Alt-Backspace takes back a word in a dialog, and erases no entry" with sce
   })
 }
 
+// Every ASCII key and one that isn't, and the named keys as each kind of terminal sends them.
+fn keys_with_alt() -> List<Text> {
+  var keys = List.filled_by(128, code => alt("{Char(u8(code))}"))
+  keys.extend([alt("é"), alt("\x1b[Z"), "\x1b[13;3u", "\x1b[27;3;27~"])
+  for last in "ABCDFH".chars { keys.extend([alt("\x1b[{last}"), "\x1b[1;3{last}"]) }
+  for number in [2, 3, 5, 6] { keys.extend([alt("\x1b[{number}~"), "\x1b[{number};3~"]) }
+  keys
+}
+
+test "a key with Alt changes nothing but the text that's being typed" with scenarios {
+  set_time_limit(120s)
+
+  // The keys that lead to each screen and dialog, and the prompt of its text, if it has one.
+  (keys, prompt) = each(
+    ("", ""),
+    ("u", ""),
+    ("\t\x1b[B", ""),
+    ("\t\t\x1b[B", ""),
+    ("?", ""),
+    ("aFirst dance", "Name:"),
+    ("n", "Name:"),
+    ("\r", "Frame:"),
+    ("t", "Milliseconds:"),
+  )
+  with_example(program => {
+    before = screen_after(program, "\x1b[B\x1b[C{keys}").lines().map(line => Text(line))
+    for key in keys_with_alt() {
+      after = screen_after(program, key)
+      for row, line in after.lines() {
+        expect line == before[row] or (prompt != "" and line.contains(prompt))
+      }
+    }
+
+    program.type_text("\x03")
+    expect program.wait_for_exit(5s) == 130
+    expect read_file("day/moments.json") == example_moments
+  })
+}
+
 test "what's typed is there after the program is killed" with scenarios {
   with_wedding(() => {
     first = start()
