@@ -27,6 +27,7 @@
 13. After a move, the table and both exports give just the answers that they would if I had typed
     those entries under that device in the first place.
 14. Opening the folder or loading the list never moves an entry.
+15. A key pressed with Alt never closes a dialog or changes the table.
 
 ## Other rules
 - A moment is taken to happen at the start of its frame, so a camera may sit up to a frame from a
@@ -72,3 +73,5 @@
   `moments.json` while it's open, and each export replaces `timeline.csv` and `sequence.xml`.
 - A save that fails is shown and tried again. If it still fails at the end, the table is printed.
 - Undo goes back to when the program started.
+- A terminal sends Alt and a key as Esc and that key, so a key that follows Esc within 50 ms counts
+  as pressed with Alt, even if it's another Esc.

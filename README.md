@@ -67,7 +67,9 @@ seconds, press `t` and raise the tolerance from 80 ms to 1000 ms or so. The two 
 at least 7,500 times the tolerance apart, which is then 2 hours 5 minutes, so that rounding doesn't
 pass for drift.
 
-Each change is saved at once in the folder's `moments.json`, and `u` undoes it.
+Each change is saved at once in the folder's `moments.json`, and `u` undoes it. Esc closes a dialog.
+In one, Alt with Backspace, B, D or F edits the text as in a shell. Any other key with Alt does
+nothing, and nor do those outside a dialog.
 
 After a reset, or after you correct a device's name, `m` moves entries to the device in the cursor's
 column, in every moment. An entry moves if its own device no longer lists a clip of exactly that
@@ -217,7 +219,7 @@ deletes or replaces the file after your last change, quitting doesn't put your t
 
 These are only tested:
 - that opening the folder gives the table that was saved, moves no entry, and refuses a damaged file
-- which key does what, and which clip a dialog picks
+- which key does what, that one with Alt changes only typed text, and which clip a dialog picks
 - saving after each change, the warning when that fails, and the lock on the folder
 - what survives a kill, a signal or a power cut, on a simulated machine
 - the counts in `m`'s message, and that after a move, the screens and both exports are just as if

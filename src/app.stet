@@ -22,6 +22,9 @@ pub table Field | prompt: Str     | placeholder: Str {
 // An open dialog. For a frame, `clip` is a position among the clips of the cursor's device.
 pub data Form { field: Field, typed: Text = "", clip: Size = 0, problem: Text = "" }
 
+// What an Esc may close, as it was just before one.
+pub data BeforeEscape { time: Duration, form: Form?, shows_help: Bool, notice: Text }
+
 data Refusal { reason: Text }
 
 pub type App {
@@ -35,6 +38,8 @@ pub type App {
   pub shows_help: Bool = false,
   // A message that's shown until the next key.
   pub notice: Text = "",
+  // Set if the last key was Esc.
+  pub before_escape: BeforeEscape? = none,
   // The sheet and the cursor before each change, for undo.
   earlier: List<(Frozen<Sheet>, Cell)> = [],
 }

@@ -18,7 +18,7 @@ Options is cli.Cli { folder as "FOLDER" }
 // How long the program has to finish after a signal such as SIGTERM.
 const time_to_stop = 5s
 
-const ui_options = ui.Options { uses_mouse: false, uses_alt: false }
+const ui_options = ui.Options { uses_mouse: false }
 
 // Takes over the terminal, runs the view until it ends, and then puts the terminal back.
 fn run_on_screen(edit workspace: Workspace, path: Path) -> ui.Ending {

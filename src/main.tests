@@ -138,6 +138,20 @@ test "a key with Alt changes nothing but the text that's being typed" with scena
   })
 }
 
+test "Esc closes a dialog for good, however often it's tapped" with scenarios {
+  taps = each(1..=3)
+  with_example(program => {
+    table = screen(program)
+    expect screen_after(program, "aVows" + alt("\x1b")).contains("Name: Vows")
+    for _ in 0..taps {
+      program.type_text("\x1b")
+      scenarios.wait(60ms)
+    }
+
+    expect screen_after(program, "") == table
+  })
+}
+
 test "what's typed is there after the program is killed" with scenarios {
   with_wedding(() => {
     first = start()

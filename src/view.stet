@@ -1,6 +1,7 @@
 // What surrounds every screen, and the keys that work on all of them.
 import extra/term_ui as ui
 import extra/tui { Style }
+import ./alt_keys
 import ./app { App, Screen }
 import ./clips_screen
 import ./coverage_screen
@@ -9,6 +10,7 @@ import ./moments_screen
 import ./styles
 
 pub fn show(edit app: App) {
+  ui.intercept_keys(event => alt_keys.intercept(edit app, event))
   ui.intercept_keys(_ => {
     app.notice.clear()
     false

@@ -31,7 +31,7 @@ fn render(edit session: ui.Session, edit app: App) -> tui.Frame {
 // Types the keys, and returns the words on the screen with one space between them.
 fn App.press(edit self, keys: Str) -> Text {
   var session = ui.Session.new((80, 24))
-  session.send_keys(keys, uses_alt: false)
+  session.send_keys(keys)
   render(edit session, edit self).text().words().list().join(" ")
 }
 
@@ -628,7 +628,8 @@ test "however odd the clips and the entries, every screen is drawn and every cli
   marks = (screen.cut_text("─ Clap").1 else panic("it has a table")).cut_text("─").0
   expect marks.count("✗") + marks.count("?") + marks.count("!") == app.timeline.highlighted().size
 
-  _ = app.press("{right}{down}\r{escape}{right}{down}{right}{down}\tg{down}\t")
+  _ = app.press("{right}{down}\r{escape}")
+  _ = app.press("{right}{down}{right}{down}\tg{down}\t")
   expect app.screen == :clips
 
   clips_screen = app.press("")
