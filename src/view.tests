@@ -184,6 +184,72 @@ test "up to a tolerance of 80 ms, a drift needs ten minutes" {
   expect app.press(right).contains(expected)
 }
 
+// The clip's cell in this column of timeline.csv.
+fn App.exported(self, clip: Size, column: Str) -> Text {
+  rows = export.to_csv(@timeline.value).lines().map(row => row.split(',').list())
+  rows[clip + 1][rows[0].find(column) else panic("it has that column")]
+}
+
+// Each device catches each moment in its first clip, at these frames.
+fn caught_at(frames: [(Str, List<Int>)]) -> List<Text> {
+  List.filled_by(frames[0].1.size, moment => {
+    entries = frames.map(((clip, column)) => "{clip} {column[moment]}")
+    "M{moment}, {entries.join(", ")}"
+  })
+}
+
+// Ben has an evening clip, and two moments of which the first is frame 0 for both.
+fn app_with_second_moment(ana: Int, ben: Int) -> App {
+  app_of(
+    ["Ana,A1,10:00:00,900000,25", "Ben,B1,10:00:00,900000,25", "Ben,B2,22:00:00,1500,25"],
+    ["Clap, Ana A1 0, Ben B1 0", "Kiss, Ana A1 {ana}, Ben B1 {ben}"],
+  )
+}
+
+const too_much_drift = "more than a real clock drifts. Check its entries and its rate."
+
+test "a drift that no real clock has is disputed, on screen and in both exports" {
+  var app = app_with_second_moment(360_000, 360_500)
+  screen = app.press(right)
+  expect screen.contains("Clock reference disputed") and screen.contains("Drift - +1387.0 ppm")
+  expect screen.contains("0 0 Kiss 14:00 360000 360500 ─") and screen.contains(too_much_drift)
+  expect app.exported(1, "status") == "disputed" and app.exported(2, "status") == "disputed"
+  expect app.exported(2, "start_frame") == "1078502"
+  expect app.sequence_xml().utf8()?.contains("B2 [disputed]") == true
+
+  mended = app.press("{down}360000\r")
+  expect mended.contains("Clock reference synchronized") and not mended.contains(too_much_drift)
+  expect app.exported(2, "start_frame") == "1080000"
+}
+
+test "a device is synchronized up to 200 ppm, either way" {
+  (ana, ben, status, drift) = each(
+    (500_000, 500_099, "synchronized", "+198.0"),
+    (500_000, 499_901, "synchronized", "-198.0"),
+    (499_900, 500_000, "synchronized", "+200.0"),
+    (500_100, 500_000, "synchronized", "-200.0"),
+    (500_000, 500_101, "disputed", "+202.0"),
+    (500_000, 499_899, "disputed", "-202.0"),
+  )
+  var app = app_with_second_moment(ana, ben)
+  screen = app.press(right)
+  expect screen.contains("Clock reference {status}") and screen.contains("Drift - {drift} ppm")
+  expect screen.contains(too_much_drift) == (status == "disputed")
+}
+
+const three_takes: List<Str> = [
+  "Ana,A1,10:00:00,900000,25", "Ben,B1,10:00:00,900000,25", "Cy,C1,10:00:00,900000,25",
+]
+
+test "two mistakes that pass for a large drift dispute only their own device" {
+  frames: List<Int> = [0, 1500, 640_000, 652_500, 662_500]
+  bens: List<Int> = [0, 2400, 640_000, 652_500, 662_470]
+  var app =
+    app_of(three_takes, caught_at([("Ana A1", frames), ("Ben B1", bens), ("Cy C1", frames)]))
+  screen = app.press("")
+  expect screen.contains("Clock reference disputed synchronized") and screen.contains("-1410.2 ppm")
+}
+
 test "each change can be undone" {
   var app = app_with([clap, kiss])
   _ = app.press(right + each("d", backspace, "7\r", "r", "t0\r", "aVows\r", "n2\r"))
