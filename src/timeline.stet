@@ -299,6 +299,12 @@ pub fn Timeline.status(self, device: Size) -> Status {
     @sync.trusted.has_separate_moments(@reference, device, @sheet.tolerance_ms * 1000)
   }
 
+  // **No device is called synchronized at a drift beyond 200 ppm,** which is one part in 5,000.
+  claim if result is :synchronized {
+    @sync.clocks[device]?.drift is some(found)
+      and found.gain.abs() * 5000 <= device_clock.gain_scale
+  }
+
   clock = @sync.clocks[device] else return :unsynchronized
   if device == @reference { return :reference }
   if not @sync.is_undisputed[device] { return :disputed }
