@@ -28,6 +28,7 @@
     those entries under that device in the first place.
 14. Opening the folder or loading the list never moves an entry.
 15. A key pressed with Alt never closes a dialog or changes the table.
+16. No device is called synchronized at a drift beyond 200 ppm.
 
 ## Other rules
 - A moment is taken to happen at the start of its frame, so a camera may sit up to a frame from a
@@ -38,6 +39,8 @@
   positive drift is a fast clock. A device's clock and its frames are taken to drift together.
 - A drift beyond 2,000 ppm isn't believed. The entries behind it are highlighted instead, unless
   they agree without it.
+- The line about a device warns of a drift beyond 200 ppm even if it's disputed for another reason
+  too. A relative drift gets no such warning, and keeps its status.
 - The entries of unsynchronized devices aren't checked against each other until they have a chain.
 - An entry gets a ✓ only if the others check it closely. One that's so far from the other moments
   that a mistake of ten times the tolerance would pass for drift has no mark.

@@ -88,8 +88,15 @@ selected clip's whole name is below the list, with room for 100 columns on an 80
 | synchronized | its offset and drift are known |
 | relative drift | its drift is known only against a device whose own drift isn't |
 | offset only | its drift is unknown, so its clips may be off far from its moments |
-| disputed | it rests on entries that can't all be right, so its positions are a guess |
+| disputed | it rests on entries that can't all be right, or drifts more than a real clock does, so its positions are a guess |
 | unsynchronized | no chain of shared moments leads to the reference, so its clips have no position |
+
+A device that would be synchronized, at a drift beyond 200 ppm either way, is disputed instead. Check
+its entries and its rate. That changes no drift, position or mark, and no other device's status. The
+rule has limits:
+- A smaller mistake can still pass for drift.
+- A clock that really is so far off is disputed too.
+- With two wrong entries, a ✗ can fall on a right one.
 
 `x` writes `timeline.csv`, with a row for each clip: its clock's status and drift, its start and end
 in seconds and in frames, and its start as a non-drop timecode and on the reference clock. The
@@ -148,6 +155,7 @@ finish, with no panic, is only tested.
   least ten minutes, and at least 7,500 times your tolerance. Each must lead to the reference
   through other devices, and entries that were left out don't count. It isn't proved that the drift
   comes from those two. Where devices are linked in a ring, it can come from a closer pair.
+- No device is called synchronized at a drift beyond 200 ppm.
 - Both ends of a clip are where its own device's clock puts them. The correction for drift is within
   a microsecond, and never reverses two times.
 

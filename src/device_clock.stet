@@ -20,6 +20,9 @@ pub data Drift {
 
 pub fn Drift.ppm(self) -> F64 { F64(@gain) / F64(one_ppm) }
 
+// Whether a real clock may drift this much.
+pub fn Drift.is_plausible(self) -> Bool { @gain.abs() <= max_real_gain }
+
 // When the device's clock showed `anchor`, it was `offset` ahead of the reference clock.
 pub data DeviceClock { anchor: Reading = 0, offset: Int = 0, drift: Drift? = none }
 

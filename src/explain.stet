@@ -45,8 +45,10 @@ fn pace(estimate: Drift?, tolerance_ms: Tolerance) -> Text {
   found = estimate
     else return "Its drift needs two moments, {minutes} minutes apart, that each lead to the reference."
   verb = if found.gain < 0 { "loses" } else { "gains" }
-  against = if found.is_relative { " on a device whose own drift is unknown" } else { "" }
-  "It {verb} {(found.ppm().abs() * 3.6).to_fixed(0)} ms an hour{against}."
+  rate = "It {verb} {(found.ppm().abs() * 3.6).to_fixed(0)} ms an hour"
+  if found.is_relative { return "{rate} on a device whose own drift is unknown." }
+  if found.is_plausible() { return "{rate}." }
+  "{rate}, which is more than a real clock drifts. Check its entries and its rate."
 }
 
 pub fn cell(timeline: Timeline, at: Cell) -> Text {

@@ -18,10 +18,7 @@ const page = 10
 pub fn show(edit app: App) {
   ui.with_size((columns, rows) => draw_table(app, columns, rows))
   ui.separator()
-  ui.column(height: :fixed(4), () => {
-    if not app.sheet().moments.is_empty() { ui.text(explain.cell(app.timeline.value, app.cursor)) }
-    ui.text(explain.device(app.timeline.value, app.cursor.device), style: styles.muted)
-  })
+  draw_explanation(app)
 
   if ui.is_pressed(:up) { app.move(-1, 0) }
   if ui.is_pressed(:down) { app.move(1, 0) }
@@ -46,6 +43,18 @@ fn row_keys(edit app: App) {
   if ui.is_pressed(:delete) or ui.is_pressed(:backspace) { app.erase_entry() }
   if ui.is_pressed(:char('n')) { app.ask_for_name() }
   if ui.is_pressed(:char('d')) { app.delete_moment() }
+}
+
+// The empty column keeps this four rows tall, so the table holds still unless long names need more.
+fn draw_explanation(app: App) {
+  timeline = app.timeline.value
+  ui.row(height: :at_most(8), () => {
+    ui.column(width: :fixed(0), height: :fixed(4), () => {})
+    ui.column(width: :fill, () => {
+      if not timeline.sheet.moments.is_empty() { ui.text(explain.cell(timeline, app.cursor)) }
+      ui.text(explain.device(timeline, app.cursor.device), style: styles.muted)
+    })
+  })
 }
 
 // Which devices are on the screen, and how wide the column before them is.

@@ -309,7 +309,8 @@ pub fn Timeline.status(self, device: Size) -> Status {
   if device == @reference { return :reference }
   if not @sync.is_undisputed[device] { return :disputed }
   drift = clock.drift else return :offset_only
-  if drift.is_relative { :relative_drift } else { :synchronized }
+  if drift.is_relative { return :relative_drift }
+  if drift.is_plausible() { :synchronized } else { :disputed }
 }
 
 // From the start of the first synchronized clip to the end of the last.

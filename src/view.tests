@@ -237,6 +237,15 @@ test "a device is synchronized up to 200 ppm, either way" {
   expect screen.contains(too_much_drift) == (status == "disputed")
 }
 
+test "long names don't push the warning about a drift off the screen" {
+  (ben, clip) = ("Sony_A7S_III_of_Benjamin", "DJI_20260620140000_0001_D.MP4")
+  var app = app_of(
+    ["Ana,A1,10:00:00,900000,25", "{ben},{clip},2000-01-01 10:00:00,900000,25"],
+    caught_at([("Ana A1", [0, 360_000]), ("{ben} {clip}", [0, 360_500])]),
+  )
+  expect app.press(right).contains(too_much_drift)
+}
+
 const three_takes: List<Str> = [
   "Ana,A1,10:00:00,900000,25", "Ben,B1,10:00:00,900000,25", "Cy,C1,10:00:00,900000,25",
 ]
