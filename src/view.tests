@@ -259,6 +259,25 @@ test "two mistakes that pass for a large drift dispute only their own device" {
   expect screen.contains("Clock reference disputed synchronized") and screen.contains("-1410.2 ppm")
 }
 
+test "a device whose drift rests on ? entries is disputed, on screen and in both exports" {
+  var app = app_of(three_takes + ["Cy,C2,22:00:00,1500,25"], caught_at([
+    ("Ana A1", [0, 719_970, 765_000]),
+    ("Ben B1", [0, 719_970, 764_968]),
+    ("Cy C1", [0, 719_985, 764_984]),
+  ]))
+  screen = app.press("")
+  expect screen.contains("719970 ?") and screen.contains("765000 ?")
+  expect screen.contains("2 entries to check")
+    and screen.contains("Clock reference disputed disputed")
+  expect app.exported(each(1..=3), "status") == "disputed"
+  expect app.sequence_xml().utf8()?.contains("{each("B1", "C1", "C2")} [disputed]") == true
+
+  mended = app.press("{down}720000\r")
+  expect mended.contains("Clock reference synchronized synchronized")
+  expect mended.contains("Drift - -41.8 ppm -20.9 ppm")
+  expect app.exported(3, "reference_clock") == "22:00:00.902"
+}
+
 test "each change can be undone" {
   var app = app_with([clap, kiss])
   _ = app.press(right + each("d", backspace, "7\r", "r", "t0\r", "aVows\r", "n2\r"))
