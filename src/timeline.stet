@@ -305,6 +305,17 @@ pub fn Timeline.status(self, device: Size) -> Status {
       and found.gain.abs() * 5000 <= device_clock.gain_scale
   }
 
+  // **Nor if its drift would be unknown, relative or beyond that, with the ? entries erased.**
+  claim if result is :synchronized {
+    Sync.of(
+      @readings.without(@sync.disputed),
+      @reference,
+      @sheet.tolerance_ms * 1000,
+    ).clocks[device]?.drift is some(found)
+      and not found.is_relative
+      and found.gain.abs() * 5000 <= device_clock.gain_scale
+  }
+
   clock = @sync.clocks[device] else return :unsynchronized
   if device == @reference { return :reference }
   if not @sync.is_undisputed[device] { return :disputed }

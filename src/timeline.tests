@@ -1,4 +1,6 @@
+import random
 import ./helpers { bells, clap, clip_csv, clips_of, kiss, sheet_of }
+import ./sheet { SharedMoment }
 
 fn timeline_of(moments: [Str]) -> Timeline { Timeline.of(clips_of(clip_csv), sheet_of(moments)) }
 
@@ -104,4 +106,69 @@ test "with no camera, the timeline counts the recorder's samples" {
   timeline = Timeline.of(sound, sheet_of([]))
   expect timeline.rate.text() == "8000"
   expect timeline.parts.map(part => timeline.cover(part)) == [:sound_only, :gap, :seam]
+}
+
+const long_takes = """
+  device,clip,start,frames,rate
+  Main,A,10:00:00,999999,25
+  Side,A,10:00:00,999999,25
+  Rear,A,10:00:00,999999,25
+  Roof,A,10:00:00,999999,25
+  """
+
+// A day whose moments come in bunches, on clocks that are up to 220 ppm out. Not every device
+// catches every moment, and up to three entries are mistyped, by a few frames or by many.
+fn careless_sheet(seed: u32) -> Sheet {
+  var rng = random.new(seed), sheet = Sheet { reference: "Main" }, frame = 2000
+  devices = ["Main", "Side", "Rear", "Roof"]
+  ppms = List.filled_by(3 + rng.below(2), device => min(device, 1) * (rng.below(441) - 220))
+  for _ in 0..3 + rng.below(4) {
+    frame += rng.below(if rng.below(2) == 0 { 30_000 } else { 160_000 })
+    var moment = SharedMoment { name: "Clap" }
+    for device, ppm in ppms {
+      if rng.below(5) == 0 { continue }
+      moment.entries[devices[device]] = Entry { clip: "A", frame: frame + frame * ppm / 1_000_000 }
+    }
+
+    sheet.moments.push(moment)
+  }
+
+  for _ in 0..1 + rng.below(3) {
+    edit moment = sheet.moments[rng.below(sheet.moments.size)]
+    edit entry = moment.entries.get(devices[rng.below(ppms.size)]) else continue
+    reach = if rng.below(4) == 0 { 500 } else { 40 }
+    entry.frame += rng.below(2 * reach + 1) - reach
+  }
+
+  sheet
+}
+
+fn Timeline.with_disputed_erased(self) -> Timeline {
+  var erased = copy @sheet
+  for cell in @highlighted() {
+    if @state(cell) == :judged(:disputed) {
+      _ = erased.moments[cell.moment].entries.swap_remove(@devices[cell.device])
+    }
+  }
+
+  Timeline.of(@clips, erased)
+}
+
+test "a synchronized device is still synchronized once the ? entries are erased" {
+  set_time_limit(120s)
+  list = clips_of(long_takes)
+  var survivors = 0
+  for seed in 0..20_000 {
+    timeline = Timeline.of(list, careless_sheet(u32(seed)))
+    if timeline.sync.disputed.is_empty() { continue }
+    erased = timeline.with_disputed_erased()
+    for device, status in timeline.statuses() {
+      if status is not :synchronized { continue }
+      expect erased.status(device) == :synchronized
+      survivors += 1
+    }
+  }
+
+  // A dispute doesn't simply take in every device.
+  expect survivors > 1000
 }
