@@ -28,7 +28,8 @@
     those entries under that device in the first place.
 14. Opening the folder or loading the list never moves an entry.
 15. A key pressed with Alt never closes a dialog or changes the table.
-16. No device is called synchronized at a drift beyond 200 ppm.
+16. No device is called synchronized at a drift beyond 200 ppm, or if it wouldn't be without the ?
+    entries.
 
 ## Other rules
 - A moment is taken to happen at the start of its frame, so a camera may sit up to a frame from a
@@ -48,8 +49,10 @@
   errors and drifts. Every suspect is highlighted, and none is cleared for needing a drift of up to
   200 ppm, which a real clock may have.
 - A device is disputed if one of its own entries is (the reference apart), if its only chains lead
-  through a dispute, or if without the ? entries it would lose its drift or move by over the
-  tolerance.
+  through a dispute, or if without the ? and ✗ entries it would lose its drift, have only a relative
+  one in place of its own, or move by over the tolerance.
+- In rule 16, "without the ? entries" means as if I had erased them. So a device is disputed too if
+  that would bring other entries into dispute, and it with them.
 - An entry whose clip or frame has left the clip list is kept and highlighted, and links nothing.
 - Entries with the same clip and frame become one when `m` brings them to the same cell, and each
   that leaves its old cell counts as moved.

@@ -91,6 +91,9 @@ selected clip's whole name is below the list, with room for 100 columns on an 80
 | disputed | it rests on entries that can't all be right, or drifts more than a real clock does, so its positions are a guess |
 | unsynchronized | no chain of shared moments leads to the reference, so its clips have no position |
 
+A device is only called synchronized if it still would be with the ? entries erased. Otherwise it's
+disputed.
+
 A device that would be synchronized, at a drift beyond 200 ppm either way, is disputed instead. Check
 its entries and its rate. That changes no drift, position or mark, and no other device's status. The
 rule has limits:
@@ -155,7 +158,9 @@ finish, with no panic, is only tested.
   least ten minutes, and at least 7,500 times your tolerance. Each must lead to the reference
   through other devices, and entries that were left out don't count. It isn't proved that the drift
   comes from those two. Where devices are linked in a ring, it can come from a closer pair.
-- No device is called synchronized at a drift beyond 200 ppm.
+- No device is called synchronized at a drift beyond 200 ppm, or if its drift would be unknown,
+  relative or beyond 200 ppm with the ? entries erased. That no new dispute would then reach it is
+  only tested.
 - Both ends of a clip are where its own device's clock puts them. The correction for drift is within
   a microsecond, and never reverses two times.
 

@@ -181,14 +181,43 @@ fn Question.undisputed_devices(self, trial: Trial, disputed: Set<Cell>) -> List<
   )
 }
 
-// Whether both fits give the device a drift or neither does, and they agree on where its entries
-// land.
+// Whether both fits give the device a drift or neither does, the other's is relative only if the
+// first's is, and they agree on where its entries land.
 fn Question.place_alike(self, one: Fit, other: Fit, device: Size) -> Bool {
   (some(a), some(b)) = (one.clocks[device], other.clocks[device]) else return false
   (a.drift is none) == (b.drift is none)
+    and (a.drift?.is_relative == true or b.drift?.is_relative != true)
     and @entered.rows
       .filter_map(row => row[device])
       .all(reading => (a.common_time(reading) - b.common_time(reading)).abs() <= @tolerance)
+}
+
+// For each device, whether its drift is plausible and undisputed, and still would be with the
+// disputed entries erased. What's left is judged afresh, since more of it may come into dispute.
+pub fn Sync.firm_drifts(self, entered: Grid, reference: Size, tolerance: Size) -> List<Bool> {
+  require reference < entered.devices
+  proved require self == Sync.of(entered, reference, tolerance)
+
+  claim result.size == @clocks.size
+  claim every device, is_firm in result {
+    if is_firm {
+      @has_plausible_drift(device)
+        and Sync.of(entered.without(@disputed), reference, tolerance).has_plausible_drift(device)
+    }
+  }
+
+  firm =
+    List.filled_by(@clocks.size, device => @has_plausible_drift(device) and @is_undisputed[device])
+  if @disputed.is_empty() or not firm.has(true) { return firm }
+
+  rest = entered.without(@disputed)
+  still_firm = Sync.of(rest, reference, tolerance).firm_drifts(rest, reference, tolerance)
+  List.filled_by(firm.size, device => firm[device] and still_firm[device])
+}
+
+// A relative drift doesn't count, since it says nothing of the device's own.
+pub fn Sync.has_plausible_drift(self, device: Size) -> Bool {
+  @clocks[device]?.drift is some(drift) and not drift.is_relative and drift.is_plausible()
 }
 
 // The verdict on a cell that has an entry.

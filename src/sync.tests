@@ -71,6 +71,18 @@ test "a device whose drift comes from a disputed one is disputed, though its off
   expect Sync.of(entered, 0, tolerance).is_undisputed == [true, false, false]
 }
 
+test "an outvoted entry doesn't stand in for the disputed ones that a drift rests on" {
+  entered = grid_of([
+    "758.6 758.56 758.68",
+    "1622.2 1622.12 1621.96",
+    "2322.48 2322.52 2322.88",
+    "3086.28 3086.08 3086.64",
+    "- 3872.36 3872.76",
+  ])
+  expect verdicts(entered) == "aa? aaX ?a? aXa -aa"
+  expect Sync.of(entered, 0, tolerance).is_undisputed == [true, false, false]
+}
+
 test "an outvoted entry doesn't count as a second moment for drift" {
   entered = grid_of(["0 0 0", "5 5 5", "5000 5000 9000"])
   expect verdicts(entered) == "aaa aaa uuX"

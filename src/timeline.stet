@@ -21,6 +21,8 @@ pub type Timeline {
   // A cell is empty here if its entry is stale, which means that the clip list has no such frame.
   pub readonly readings: Grid,
   pub readonly sync: Sync,
+  // For each device, whether its drift is good enough to call it synchronized.
+  has_firm_drift: List<Bool>,
   // For each clip.
   pub readonly spans: List<Span?>,
   pub readonly parts: List<Part>,
@@ -48,6 +50,16 @@ pub type Timeline {
   claim @sync.highlights_every_disagreement(@readings, @sheet.tolerance_ms * 1000)
   claim @sync.highlights_only_suspects(@readings, @reference, @sheet.tolerance_ms * 1000)
 
+  // A firm drift is a plausible one, with or without the disputed entries.
+  claim @has_firm_drift.size == @devices.size
+  claim every device, is_firm in @has_firm_drift {
+    if is_firm {
+      @sync.has_plausible_drift(device)
+        and Sync.of(@readings.without(@sync.disputed), @reference, @sheet.tolerance_ms * 1000)
+          .has_plausible_drift(device)
+    }
+  }
+
   // **A clip has a place just when its device has a clock, and it's where that clock puts it.**
   claim @spans.size == @clips.size
   claim every at, clip in @clips {
@@ -72,12 +84,14 @@ pub fn Timeline.of(take clip_list: List<Clip>, take sheet: Sheet) -> Timeline {
   devices = devices_in(clip_list, sheet)
   reference = column_of(devices, sheet.reference)
   readings = Grid { devices: devices.size, rows: read_entries(clip_list, sheet, devices) }
-  found = Sync.of(readings, reference, sheet.tolerance_ms * millisecond)
+  tolerance = sheet.tolerance_ms * millisecond
+  found = Sync.of(readings, reference, tolerance)
   spans = clip_list.map(clip => place(clip, found.clocks[column_of(devices, clip.device)]))
   parts = coverage.split_day(spans)
   rate = clip_list.first_where(clip => not clip.rate.is_sound())?.rate else clip_list[0].rate
   Timeline {
     shared_beginnings: clips.shared_beginnings(clip_list),
+    has_firm_drift: found.firm_drifts(readings, reference, tolerance),
     clips: clip_list,
     sheet,
     devices,
@@ -321,7 +335,7 @@ pub fn Timeline.status(self, device: Size) -> Status {
   if not @sync.is_undisputed[device] { return :disputed }
   drift = clock.drift else return :offset_only
   if drift.is_relative { return :relative_drift }
-  if drift.is_plausible() { :synchronized } else { :disputed }
+  if @has_firm_drift[device] { :synchronized } else { :disputed }
 }
 
 // From the start of the first synchronized clip to the end of the last.

@@ -1,4 +1,5 @@
 // A Session runs the view with no terminal.
+import csv
 import random
 import ./clips { Clip }
 import ./export
@@ -186,7 +187,7 @@ test "up to a tolerance of 80 ms, a drift needs ten minutes" {
 
 // The clip's cell in this column of timeline.csv.
 fn App.exported(self, clip: Size, column: Str) -> Text {
-  rows = export.to_csv(@timeline.value).lines().map(row => row.split(',').list())
+  rows = csv.rows(export.to_csv(@timeline.value), ',')
   rows[clip + 1][rows[0].find(column) else panic("it has that column")]
 }
 
