@@ -90,6 +90,9 @@ pub const clip_csv = """
   Drone,D1,09:00:00,3000,29.97
   """
 
+pub const example_clips: Str = embed "../example/clips.csv"
+pub const example_moments: Str = embed "../example/moments.json"
+
 pub fn clips_of(text: Str) -> List<Clip> {
   clips.parse(text) catch _ { panic("it's a valid list") }
 }

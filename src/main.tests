@@ -4,7 +4,7 @@ import extra/tui
 import server/scenarios {
   CommandResult, HostProcess, becomes_true, read_file, run_command, start_command, write_file,
 }
-import ./helpers { sheet_of }
+import ./helpers { example_clips, example_moments, sheet_of }
 import ./sheet { Sheet }
 
 const clip_list =
@@ -60,9 +60,6 @@ fn screen_after(program: HostProcess, keys: Str) -> Text {
   scenarios.wait(2s)
   screen(program)
 }
-
-const example_clips: Str = embed "../example/clips.csv"
-const example_moments: Str = embed "../example/moments.json"
 
 fn with_example(scene: fn(HostProcess)) {
   files = [("day/clips.csv", example_clips), ("day/moments.json", example_moments)]

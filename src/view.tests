@@ -279,6 +279,35 @@ test "a device whose drift rests on ? entries is disputed, on screen and in both
   expect app.exported(3, "reference_clock") == "22:00:00.902"
 }
 
+// The first few of four devices catch moments at these frames, but Ben's last is typed as given.
+fn app_with_bens_last(devices: Size, frames: List<Int>, typed: Int) -> App {
+  takes: List<Str> = ["Ana A1", "Ben B1", "Cy C1", "Di D1"]
+  bens = frames[..frames.size - 1] + [typed]
+  app_of(
+    [takes[..devices].map(name => name.replace(" ", ",") + ",14:00:00,540000,25").join("\n")],
+    caught_at(takes[..devices].map(name => (name, if name == "Ben B1" { bens } else { frames }))),
+  )
+}
+
+test "a moment that's four hours after the rest has no ticks, right or wrong" {
+  typed = each(405_000, 405_030, 405_020, 404_980)
+  var app = app_with_bens_last(4, [0, 1500, 45_000, 46_500, 405_000], typed)
+  screen = app.press("")
+  expect screen.contains("405000 {typed} 405000 405000 ─") and screen.count("✓") == 16
+}
+
+test "an entry whose mistake passes for drift isn't said to agree" {
+  var app = app_with_bens_last(2, [0, 1500, 3000, 45_000, 46_500, 48_000, 382_500], 382_525)
+  screen = app.press(right + down.repeat(6))
+  expect screen.contains("382500 382525 ─") and not screen.contains("agrees")
+  expect screen.contains("B1, frame 382525. Nothing checks it closely")
+}
+
+test "once the example is mended, every entry has a tick" {
+  var app = App.new(clips_of(helpers.example_clips), Sheet.from_json(helpers.example_moments))
+  expect app.press("{right}{down.repeat(4)}14252\r").count("✓") == 19
+}
+
 test "each change can be undone" {
   var app = app_with([clap, kiss])
   _ = app.press(right + each("d", backspace, "7\r", "r", "t0\r", "aVows\r", "n2\r"))
