@@ -166,6 +166,66 @@ test "a highlighted mistake doesn't move a device that's shown as synchronized" 
   }
 }
 
+// Two to four perfect clocks, and moments in bunches that not every device caught. The day is
+// longer for a larger tolerance, as it must be to give drifts.
+fn exact_grid(edit rng: random.Rng, allowed: Size) -> Grid {
+  devices = 2 + rng.below(3)
+  var rows = List<Row>(), time = 0
+  for _ in 0..2 + rng.below(7) {
+    time += rng.below(grid.min_separation(allowed) * [1, 1, 6, 36][rng.below(4)])
+    rows.push(List.filled_by(devices, device => if rng.below(5) == 0 {
+      none
+    } else {
+      Reading.of(time + device * hour)
+    }))
+  }
+
+  Grid { devices, rows }
+}
+
+fn slipped(entered: Grid, cell: Cell, slip: Int) -> Grid {
+  var rows = copy entered.rows
+  rows[cell.moment][cell.device] = rows[cell.moment][cell.device].map(time => Reading(time + slip))
+  Grid { ..entered, rows }
+}
+
+// Calls `check` with each entry of many such tables, and the table's tolerance.
+fn for_each_exact_entry(check: fn(Grid, Cell, Size)) {
+  for seed in 0..1500 {
+    var rng = random.new(u32(seed))
+    allowed = [10, 80, 80, 1000][rng.below(4)] * millisecond
+    exact = exact_grid(edit rng, allowed)
+    for cell in exact.filled_cells() { check(exact, cell, allowed) }
+  }
+}
+
+test "an entry that's out by ten times the tolerance or more never has a tick" {
+  set_time_limit(120s)
+  tolerances = each(10, -10, 15, -40, 1000)
+  for_each_exact_entry((exact, cell, allowed) => {
+    expect Sync.of(slipped(exact, cell, tolerances * allowed), 0, allowed).verdict(cell) != :agrees
+  })
+}
+
+// Whether this mistake in an entry, made early or late, would cause no highlight.
+fn might_pass(exact: Grid, cell: Cell, slip: Int, allowed: Size) -> Bool {
+  [slip, -slip].any(signed => {
+    entered = slipped(exact, cell, signed)
+    Sync.of(entered, 0, allowed).trusted == entered
+  })
+}
+
+test "a right entry has a tick if a mistake would show clearly, and none if one would pass" {
+  set_time_limit(120s)
+  for_each_exact_entry((exact, cell, allowed) => {
+    if Sync.of(exact, 0, allowed).verdict(cell) is :agrees {
+      expect not might_pass(exact, cell, 10 * allowed, allowed)
+    } else {
+      expect might_pass(exact, cell, 7 * allowed, allowed)
+    }
+  })
+}
+
 test "at any tolerance, rounding doesn't give a perfect clock a large drift" {
   set_time_limit(120s)
   for seed in 0..5000 {
