@@ -30,6 +30,8 @@
 15. A key pressed with Alt never closes a dialog or changes the table.
 16. No device is called synchronized at a drift beyond 200 ppm, or if it wouldn't be without the ?
     entries.
+17. If the other entries agree exactly, one that's out by ten times the tolerance or more never has
+    a ✓.
 
 ## Other rules
 - A moment is taken to happen at the start of its frame, so a camera may sit up to a frame from a
@@ -43,8 +45,9 @@
 - The line about a device warns of a drift beyond 200 ppm even if it's disputed for another reason
   too. A relative drift gets no such warning, and keeps its status.
 - The entries of unsynchronized devices aren't checked against each other until they have a chain.
-- An entry gets a ✓ only if the others check it closely. One that's so far from the other moments
-  that a mistake of ten times the tolerance would pass for drift has no mark.
+- An entry has no mark if moving it by ten times the tolerance, early or late, would pass for drift
+  in the table as it stands, with the other entries' small errors. One at the very edge of that may
+  have none either. Where drifts are only relative, this takes as given which device has none.
 - In a dispute, the positions follow the likeliest explanation, which is the one with the smallest
   errors and drifts. Every suspect is highlighted, and none is cleared for needing a drift of up to
   200 ppm, which a real clock may have.

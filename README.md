@@ -67,6 +67,9 @@ seconds, press `t` and raise the tolerance from 80 ms to 1000 ms or so. The two 
 at least 7,500 times the tolerance apart, which is then 2 hours 5 minutes, so that rounding doesn't
 pass for drift.
 
+An entry gets a ✓ only if a mistake of ten times the tolerance in it would show. Where that would
+pass for drift, as for a moment that's hours from the rest, it has no mark even when it's right.
+
 Each change is saved at once in the folder's `moments.json`, and `u` undoes it. Esc closes a dialog.
 In one, Alt with Backspace, B, D or F edits the text as in a shell. Any other key with Alt does
 nothing, and nor do those outside a dialog.
@@ -176,8 +179,8 @@ tested. So is reading the cells of `clips.csv`, and reading its times across mid
 
 "Agree" means under that fit. The proof ends at the choice of each cell's mark and color. Which
 entries get a ✓, which of the suspects is blamed and which devices are called disputed are only
-tested, on made-up tables with one wrong entry and clocks within 100 ppm of the reference. A
-mistake far from the other moments can pass for drift, so a ✓ doesn't prove an entry right.
+tested, on made-up tables, most of them with one wrong entry. A mistake of less than ten times the
+tolerance can pass for drift, and so can two that line up, so a ✓ doesn't prove an entry right.
 
 **Coverage**
 - The day, from the first clip's start to the last one's end, is split into parts with nothing left

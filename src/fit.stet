@@ -9,15 +9,15 @@ import ./least_squares { Equation, System }
 import ./rate { second }
 import ./times { Reading }
 
-pub data Fit {
+pub type Fit {
   // For each device. It's none if the device is unsynchronized.
-  clocks: List<DeviceClock?>,
+  pub readonly clocks: List<DeviceClock?>,
   // The sum of the entries' squared errors, in seconds squared.
-  misfit: F64,
+  pub readonly misfit: F64,
   // How much the misfit would fall without each entry. An entry that no other can check is absent.
-  strains: Map<Cell, F64>,
-  // The entries that the others check closely enough for a mistake to show.
-  checked: Set<Cell>,
+  pub readonly strains: Map<Cell, F64>,
+  problem: Problem,
+  system: System,
 }
 
 pub fn Fit.of(grid: Grid, reference: Size, tolerance: Size) -> Fit {
@@ -43,12 +43,12 @@ pub fn Fit.of(grid: Grid, reference: Size, tolerance: Size) -> Fit {
     }
   })
 
-  (strains, checked) = problem.cross_checks(system)
   Fit {
     clocks,
     misfit: problem.equations.sum(equation => system.residual(equation).powi(2)),
-    strains,
-    checked,
+    strains: problem.strains(system),
+    problem,
+    system,
   }
 }
 
@@ -108,13 +108,18 @@ fn Problem.of(grid: Grid, reference: Size, chain_lengths: [Size?]) -> Problem {
 fn equation_for(entry: (Size, F64), entries: [(Size, F64)], devices: Size) -> Equation {
   var equation = Equation { factors: List.filled(2 * devices, 0.0), target: 0.0 }
   for (device, x) in entries {
-    weight = (if device == entry.0 { 1.0 } else { 0.0 }) - 1.0 / F64(entries.size)
+    weight = weight_of(device == entry.0, entries.size)
     equation.factors[shift_of(device)] = weight
     equation.factors[gain_of(device)] = -weight * x
     equation.target -= weight * x
   }
 
   equation
+}
+
+// What one of a moment's entries counts for in its own equation, or in another's of that moment.
+fn weight_of(is_own: Bool, entries: Size) -> F64 {
+  (if is_own { 1.0 } else { 0.0 }) - 1.0 / F64(entries)
 }
 
 // A drift that no clock could have comes from a wrong entry. Holding it at zero leaves that entry
@@ -191,24 +196,64 @@ fn Problem.drift(self, system: System, device: Size) -> Drift? {
   }
 }
 
-// An entry whose leverage is this close to 1 has nothing to check it.
+// The share of a mistake in an equation's entry that would be left in that entry's own error.
+fn Problem.freedom(self, system: System, at: Size) -> F64 {
+  1.0 - 1.0 / F64(@sources[at].1) - system.leverage(@equations[at])
+}
+
+// An entry with no more freedom than this has nothing to check it.
 const min_freedom = 1e-6
 
-// A mistake in an entry with less freedom than this mostly passes for drift, and has to be over ten
-// times the tolerance to show.
-const min_checked_freedom = 0.01
-
-// Returns the entries' strains, and those that are checked.
-fn Problem.cross_checks(self, system: System) -> (Map<Cell, F64>, Set<Cell>) {
-  var strains = Map<Cell, F64>(), checked = Set<Cell>()
+fn Problem.strains(self, system: System) -> Map<Cell, F64> {
+  var strains = Map<Cell, F64>()
   for at, equation in @equations {
-    (cell, entries) = @sources[at]
-    freedom = 1.0 - 1.0 / F64(entries) - system.leverage(equation)
-    if freedom > min_freedom { strains[cell] = system.residual(equation).powi(2) / freedom }
-    if freedom >= min_checked_freedom { checked.add(cell) }
+    freedom = @freedom(system, at)
+    if freedom > min_freedom {
+      strains[@sources[at].0] = system.residual(equation).powi(2) / freedom
+    }
   }
 
-  (strains, checked)
+  strains
+}
+
+// An entry is checked if a mistake of this many times the tolerance would show.
+pub const tolerances_to_show = 10
+
+// Outside this range of freedom, there's no need to try a mistake. Below it, the entry all but
+// decides its own fit. Above it, the mistake would stand out in the entry's own moment.
+const min_checked_freedom = 0.01
+const ample_freedom = 0.25
+
+// The entries in which such a mistake, early or late, would make some moment's entries disagree,
+// if the same devices had drifts. It's meant for entries that agree as they are.
+pub fn Fit.checked_entries(self, tolerance: Size) -> Set<Cell> {
+  var checked = Set<Cell>()
+  for at, (cell, _) in @problem.sources {
+    freedom = @problem.freedom(@system, at)
+    if freedom < min_checked_freedom { continue }
+    if freedom > ample_freedom or @shows_mistake(at, seconds(tolerance)) { checked.add(cell) }
+  }
+
+  checked
+}
+
+fn Fit.shows_mistake(self, at: Size, tolerance: F64) -> Bool {
+  (mistyped, entries) = @problem.sources[at]
+  response = @system.response(@problem.equations[at])
+
+  // Each entry's moment, its error, and how that changes for each second of the mistake.
+  errors = List.filled_by(@problem.equations.size, other => {
+    (equation, cell) = (@problem.equations[other], @problem.sources[other].0)
+    direct = if cell.moment == mistyped.moment { weight_of(cell == mistyped, entries) } else { 0.0 }
+    (cell.moment, @system.residual(equation), direct - equation.value_at(response))
+  })
+
+  // This is a little less, as those changes leave out that the mistake moves the entry in time too.
+  mistake = 0.99 * F64(tolerances_to_show) * tolerance
+  [mistake, -mistake].all(size => errors.chunks_by(error => error.0).any(moment => {
+    after = moment.map(((_, error, change)) => error + change * size)
+    after.any(late => after.any(early => late - early > tolerance))
+  }))
 }
 
 pub fn seconds(time: Int) -> F64 { F64(time) / F64(second) }

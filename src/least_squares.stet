@@ -11,6 +11,12 @@ pub type System {
 // The factors, each multiplied by its unknown, should add up to the target.
 pub data Equation { factors: List<F64>, target: F64 }
 
+pub fn Equation.value_at(self, unknowns: [F64]) -> F64 {
+  var total = 0.0
+  for unknown, factor in @factors { total += factor * unknowns[unknown] }
+  total
+}
+
 pub fn System.new(unknowns: Size, equations: [Equation]) -> System {
   var matrix = List.filled(unknowns + 1, List.filled(unknowns + 1, 0.0))
   for equation in equations {
@@ -57,6 +63,16 @@ pub fn System.leverage(self, equation: Equation) -> F64 {
   -@solved.sum(i => equation.factors[i] * @solved.sum(j => @matrix[i][j] * equation.factors[j]))
 }
 
+// How far each unknown would move if this equation's target were 1 more.
+pub fn System.response(self, equation: Equation) -> List<F64> {
+  var moves = List.filled(equation.factors.size, 0.0)
+  for i in @solved {
+    moves[i] = -@solved.sum(j => @matrix[i][j] * equation.factors[j])
+  }
+
+  moves
+}
+
 test "it fits a level, and then a line, through three points" {
   points =
     [(0.0, 1.0), (1.0, 4.0), (2.0, 4.0)].map(((x, y)) => Equation { factors: [1.0, x], target: y })
@@ -68,4 +84,7 @@ test "it fits a level, and then a line, through three points" {
   expect system.value(0) == 1.5 and system.value(1) == 1.5
   expect system.residual(points[1]) == 1.0
   expect points.map(point => system.leverage(point).to_fixed(3)) == ["0.833", "0.333", "0.833"]
+
+  response = system.response(points[2])
+  expect points.map(point => point.value_at(response).to_fixed(3)) == ["-0.167", "0.333", "0.833"]
 }

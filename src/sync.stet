@@ -99,7 +99,7 @@ pub fn Sync.of(entered: Grid, reference: Size, tolerance: Size) -> Sync {
   Sync {
     clocks: trial.fit.clocks,
     trusted: trial.trusted,
-    checked: trial.fit.checked,
+    checked: question.checked_entries(trial),
     is_undisputed: question.undisputed_devices(trial, disputed),
     disputed,
   }
@@ -161,6 +161,33 @@ spec fn is_suspect(cell: Cell, entered: Grid, reference: Size, tolerance: Size) 
 // Whether an entry is disputed or has been left out.
 pub spec fn Sync.doubts(self, cell: Cell) -> Bool {
   @disputed.has(cell) or not @trusted.has_entry(cell)
+}
+
+fn Question.checked_entries(self, trial: Trial) -> Set<Cell> {
+  var checked = trial.fit.checked_entries(@tolerance)
+  checked.retain(cell => not @could_pass_for_new_drift(trial, cell))
+  checked
+}
+
+// Where two of a device's moments are very nearly far enough apart, a mistake in one could give it
+// a drift, and pass for that drift.
+fn Question.could_pass_for_new_drift(self, trial: Trial, cell: Cell) -> Bool {
+  if cell.device == @reference or trial.fit.clocks[cell.device]?.drift is not none { return false }
+  reading = trial.trusted.rows[cell.moment][cell.device] else panic("only an entry is checked")
+  separation = grid.min_separation(@tolerance)
+  for other in trial.trusted.rows.filter_map(row => row[cell.device]) {
+    // A mistake of over a hundredth is far more drift than is believed.
+    shortfall = separation - (reading - other).abs()
+    if shortfall <= 0 or shortfall > separation / 100 { continue }
+
+    mistake = max(shortfall, fit.tolerances_to_show * @tolerance) * (reading - other).sign()
+    var rows = copy trial.trusted.rows
+    rows[cell.moment][cell.device] = Reading.of(reading + mistake) else continue
+    clocks = Fit.of(Grid { ..trial.trusted, rows }, @reference, @tolerance).clocks
+    if not rows.any(row => is_scattered(row, clocks, @tolerance)) { return true }
+  }
+
+  false
 }
 
 // A dispute puts a device's whole clock in doubt, and with it each clock that's only linked through

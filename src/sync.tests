@@ -39,6 +39,16 @@ test "two claps in a row don't vouch for a moment that's hours away" {
   expect verdicts(grid_of(["0 0", "20 20", "5000 5009"])) == "aa aa uu"
 }
 
+test "an entry has no tick if a mistake would part its moments enough to pass for drift" {
+  (last, expected) = each(("599.5", "au au"), ("598.9", "au au"), ("598.7", "aa aa"))
+  expect verdicts(grid_of(["0 0", "{last} {last}"])) == expected
+}
+
+test "an entry has no tick if the errors of the rest would hide a mistake in it" {
+  expect verdicts(grid_of(["0 0", "1850 1850", "10000 10000"])) == "aa aa aa"
+  expect verdicts(grid_of(["0 0", "1850 1850.04", "10000 10000"])) == "aa aa uu"
+}
+
 test "a wrong entry is outvoted, even on the reference, and moves nothing" {
   entered = grid_of(["0 30 60", "13 40 70", "20 50 80"])
   expect verdicts(entered) == "aaa Xaa aaa"
