@@ -346,6 +346,60 @@ test "the coverage screen lists each part's clips, and adds up the gaps" {
   expect screen.contains("Drone unsynchronized")
 }
 
+// Coverage's screen, and those that follow while it names a key for more of these things.
+fn App.pages(edit self, things: Str) -> List<Text> {
+  var session = ui.Session.new((80, 24)), pages = List<Text>()
+  loop {
+    page = render(edit session, edit self).text()
+    if pages.has(page) { return pages }
+    pages.push(page)
+    (before, some(_)) = page.cut_text(" for more {things}") else return pages
+    session.send_keys(before.words().last() else panic("it names a key"))
+  }
+}
+
+// Each device has one clip, of which one moment is the first frame.
+fn app_of_takes(takes: [(Text, Text)]) -> App {
+  rows = takes.map(((device, clip)) => "{device},{clip},2026-06-20 14:00:00,45000,25")
+  list = clips_of("device,clip,start,frames,rate\n" + rows.join("\n"))
+  entries = Map.of(list, clip => (clip.device, Entry { clip: clip.name, frame: 0 }))
+  App.new(list, Sheet {
+    reference: list[0].device,
+    moments: [SharedMoment { name: "Clap", entries }],
+  })
+}
+
+const half_hour = "2026-06-20 14:00:00.000 to 14:30:00.000"
+
+test "coverage names all four of a part's clips at once, with their devices" {
+  var app = app_of(
+    [
+      "Ana,A001C003_260620_R1AB.MXF,2026-06-20 14:00:00,45000,25",
+      "Ben,A001_06201400_C001.braw,2026-06-20 14:00:00,45000,25",
+      "Drone,DJI_20260620140000_0001_D.MP4,2026-06-20 14:00:00,45000,25",
+      "Recorder,260620_140000_Tr1.WAV,2026-06-20 14:00:00,86400000,48000",
+    ],
+    caught_at([
+      ("Ana A001C003_260620_R1AB.MXF", [0]),
+      ("Ben A001_06201400_C001.braw", [0]),
+      ("Drone DJI_20260620140000_0001_D.MP4", [0]),
+      ("Recorder 260620_140000_Tr1.WAV", [0]),
+    ]),
+  )
+  screen = app.press("\t")
+  expect screen.contains(half_hour) and not screen.contains("for more")
+  for clip in app.timeline.clips { expect screen.contains("{clip.name} ({clip.device})") }
+}
+
+test "with 16 devices, coverage names the key that reaches all of a part's clips" {
+  takes = List.filled_by(16, at => ("Drone{at}", "DJI_20260620140000_{at.zero_pad(4)}_D.MP4"))
+  var app = app_of_takes(takes)
+  _ = app.press("\t")
+  pages = app.pages("clips").join("\n")
+  expect pages.contains(half_hour)
+  for (device, clip) in takes { expect pages.contains("{clip} ({device})") }
+}
+
 test "g goes to the next gap, and round again" {
   expect screen_after([clap, bells], each("\tg", "\tgg"))
     .contains("11:45:00.000 to 12:00:00.000: no synchronized")
