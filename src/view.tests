@@ -514,6 +514,52 @@ test "a clip's row shows where its name differs, and up to 100 columns can be re
   expect lines.join("").replace(" ", "").contains(names[selected].replace(" ", ""))
 }
 
+// What's between the last rule and the keys, with no spaces.
+fn lines_below_the_list(page: Str) -> Text {
+  lines = page.lines()
+  rule = lines.find_last_where(line => line.contains("──")) else panic("it has a rule")
+  lines[rule + 1..lines.size - 1].join("").replace(" ", "")
+}
+
+test "every part's times, clips and devices can be read, however many and long" (seed: u32) {
+  set_time_limit(120s)
+  var rng = random.new(seed)
+  longest = [10, 40, 200][rng.below(3)]
+  takes = List.filled_by(
+    1 + rng.below(30),
+    at => (
+      "D{at}_{filler(edit rng, rng.below(20))}x",
+      "{filler(edit rng, rng.below(longest))}{at}",
+    ),
+  )
+
+  // Clips of three lengths give up to three parts.
+  var app = app_of_takes(takes)
+  app.replace_clips(app.timeline.clips.map(clip => Clip {
+    ..clip,
+    frames: 1500 * (1 + rng.below(3)),
+  }))
+
+  _ = app.press("\t")
+  for part in copy app.timeline.parts {
+    pages = app.pages("clips")
+    expect pages.all(page => page.contains(times.length_text(part.span.length())))
+    text = pages.map(lines_below_the_list).join("")
+    expect text.starts_with(
+      "{times.full_text(part.span.start)}to{times.clock_text(part.span.end)}".replace(" ", "")
+    )
+    for at, clip in app.timeline.clips {
+      expect text.contains("{clip.name}({clip.device})".replace(" ", "")) or not part.clips.has(at)
+    }
+
+    // The next part starts at its first page, wherever this one was left.
+    _ = app.press("c{down}")
+  }
+
+  lanes = app.pages("devices").join("\n")
+  for at in 0..takes.size { expect lanes.contains("\nD{at}_") }
+}
+
 test "a reload that removes the selected rows and the reference's clips leaves a working screen" {
   (tabs, expected) = each(
     ("", "Clap 0 45000 !"),
