@@ -32,6 +32,7 @@
     entries.
 17. If the other entries agree exactly, one that's out by ten times the tolerance or more never has
     a ✓.
+18. Every clip that covers the selected part can be read on an 80 by 24 screen.
 
 ## Other rules
 - A moment is taken to happen at the start of its frame, so a camera may sit up to a frame from a
@@ -77,6 +78,8 @@
 - A clip in the bin has its file's rate and duration. A sequence with no tracks of a kind still has
   its `<video>` and its `<audio>`.
 - A part shorter than a timeline frame, and than 42 ms, is listed but isn't counted as a gap.
+- On Coverage, the lanes are split into pages only if they'd leave the list of parts no row, which at
+  80 by 24 is from 13 devices up. Each newly selected part starts at the first page of its clips.
 - A device's only clip shares its whole name, so if that doesn't fit, it keeps its end.
 - Only one copy of the program can have a folder open. It overwrites edits that are made by hand to
   `moments.json` while it's open, and each export replaces `timeline.csv` and `sequence.xml`.

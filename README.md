@@ -81,6 +81,10 @@ stays, with its `!`, if its new cell has a different entry, or is empty and a di
 move there too. The message counts those, so erase the wrong ones and press `m` again. One `u` takes
 back a whole move.
 
+Below its list, Coverage gives the selected part's times, and each of its clips' whole name and
+device. If they don't all fit, it says so, and `c` turns the page. `v` does the same for the lanes,
+if there are many devices. A row of the list may be cut short.
+
 On the Clips screen and in the frame dialog, a name that doesn't fit first loses the beginning that
 all of its device's names share, as far as it must, and then its end. Each cut shows "…". The
 selected clip's whole name is below the list, with room for 100 columns on an 80 by 24 screen.
@@ -189,7 +193,7 @@ tolerance can pass for drift, and so can two that line up, so a ✓ doesn't prov
   42 ms, whichever is shorter.
 
 An unsynchronized device's clips don't count here, so it may have been recording during a gap. The
-proof ends before the screen, which cuts a part's list of clips short if it doesn't fit.
+proof ends before the screen, so that all of a part's clips can be read there is only tested.
 
 **`timeline.csv`**
 - It has one row for each clip, with the status and drift of that clip's device. The status is

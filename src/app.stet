@@ -32,7 +32,10 @@ pub type App {
   pub readonly timeline: Frozen<Timeline>,
   pub screen: Screen = :moments,
   pub readonly cursor: Cell = Cell { moment: 0, device: 0 },
-  pub part_row: Size = 0,
+  pub readonly part_row: Size = 0,
+  // Which page Coverage shows of the selected part's clips, and of the devices' lanes.
+  pub part_page: Size = 0,
+  pub lane_page: Size = 0,
   pub clip_row: Size = 0,
   pub form: Form? = none,
   pub shows_help: Bool = false,
@@ -83,13 +86,17 @@ pub fn App.move(edit self, down: Int, right: Int) {
   }
 }
 
+pub fn App.select_part(edit self, row: Size) {
+  if row != @part_row { (@part_row, @part_page) = (row, 0) }
+}
+
 // After the last gap, this goes round to the first.
 pub fn App.go_to_next_gap(edit self) {
   count = @timeline.parts.size
   for step in 1..=count {
     row = (@part_row + step) % count
     if @timeline.cover(@timeline.parts[row]) is :gap {
-      @part_row = row
+      @select_part(row)
       return
     }
   }
@@ -302,5 +309,5 @@ fn App.show(edit self, take clip_list: List<Clip>, take sheet: Sheet) {
 
   // The table and the day may have shrunk.
   @move(0, 0)
-  if @part_row >= @timeline.parts.size { @part_row = 0 }
+  if @part_row >= @timeline.parts.size { @select_part(0) }
 }

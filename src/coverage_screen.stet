@@ -1,8 +1,9 @@
 // The day as a chart with a lane for each device, above a list of its parts.
 import extra/term_ui as ui
-import extra/tui { Frame, Style }
+import extra/tui { Frame, Run, Style }
 import ./app { App }
 import ./coverage { Part, Span }
+import ./pages { Pages }
 import ./styles
 import ./timeline { Cover, Timeline }
 import ./times
@@ -23,29 +24,49 @@ table look(cover: Cover) -> (Str, Style) {
 }
 
 pub fn show(edit app: App) {
-  timeline = app.timeline.value
-  whole =
-    timeline.whole_day() else return ui.text("The reference has no clips, so there's no timeline.")
-  selected = timeline.parts[app.part_row]
+  whole = app.timeline.whole_day()
+    else return ui.text("The reference has no clips, so there's no timeline.")
+  ui.with_size((width, height) => draw_day(edit app, whole, width, height))
+  if ui.is_pressed(:char('g'), help: "next gap") { app.go_to_next_gap() }
+}
 
-  for device in 0..timeline.devices.size { device_lane(timeline, device, whole) }
+fn draw_day(edit app: App, whole: Span, width: Size, height: Size) {
+  timeline = app.timeline.value
+  selected = timeline.parts[app.part_row]
+  lines = flow(details(timeline, selected), width)
+  (lane_rows, detail_rows) = share_rows(height, timeline, lines.size)
+
+  lanes = Pages { items: timeline.devices.size, rows: lane_rows }
+  lanes.show(app.lane_page, device => device_lane(timeline, device, whole))
   lane("Together", (edit frame) => draw_together(edit frame, timeline, whole))
   lane("", (edit frame) => paint(edit frame, whole, selected.span, "▲", styles.heading))
   lane("", (edit frame) => draw_axis(edit frame, whole))
   summary(timeline)
-  ui.separator()
+  lanes.rule(edit app.lane_page, 'v', "devices")
 
-  app.part_row = ui.table_list(
-    "parts",
-    columns,
-    timeline.parts.size,
-    app.part_row,
-    (row, column) => { cell(timeline, timeline.parts[row], column) },
+  app.select_part(
+    ui.table_list("parts", columns, timeline.parts.size, app.part_row, (row, column) => {
+      cell(timeline, timeline.parts[row], column)
+    })
   )
-  ui.separator()
-  ui.column(height: :fixed(2), () => ui.text(details(timeline, selected)))
 
-  if ui.is_pressed(:char('g'), help: "next gap") { app.go_to_next_gap() }
+  names = Pages { items: lines.size, rows: detail_rows }
+  names.rule(edit app.part_page, 'c', "clips")
+  names.show(app.part_page, line => ui.label(lines[line]))
+}
+
+// The four rows below the lanes, the two rules and the list's heading.
+const fixed_rows = 7
+const min_detail_rows = 2
+
+// Returns the rows for the devices' lanes, and for the selected part's details. The list has the
+// rest. The lanes have all that they need if that leaves it a row, and otherwise half of the room.
+// The details grow until it's down to three.
+fn share_rows(height: Size, timeline: Timeline, detail_lines: Size) -> (Size, Size) {
+  (room, devices) = (height - fixed_rows, timeline.devices.size)
+  lanes = if devices + min_detail_rows < room { devices } else { max(min(room / 2, devices), 1) }
+  spare = room - lanes - min(timeline.parts.size, 3)
+  (lanes, max(min(detail_lines, spare), min_detail_rows))
 }
 
 fn lane(title: Str, draw: fn(edit Frame)) {
@@ -147,8 +168,35 @@ fn cell(timeline: Timeline, part: Part, column: Size) {
   }
 }
 
-fn details(timeline: Timeline, part: Part) -> Text {
-  names = part.clips.map(at => "{timeline.clips[at].name} ({timeline.clips[at].device})")
-  running = if names.is_empty() { "no synchronized device was recording" } else { names.join(", ") }
-  "{times.full_text(part.span.start)} to {times.clock_text(part.span.end)}: {running}"
+// The part's times, and then each of its clips.
+fn details(timeline: Timeline, part: Part) -> List<Text> {
+  var phrases: List<Text> = [
+    "{times.full_text(part.span.start)} to {times.clock_text(part.span.end)}:",
+  ]
+  for position, at in part.clips {
+    comma = if position < part.clips.size - 1 { "," } else { "" }
+    phrases.push("{timeline.clips[at].name} ({timeline.clips[at].device}){comma}")
+  }
+
+  if part.clips.is_empty() { phrases.push("no synchronized device was recording") }
+  phrases
+}
+
+// Fills lines with the phrases, and breaks a phrase only if it's too wide for a line of its own.
+fn flow(phrases: [Text], width: Size) -> List<Text> {
+  var lines = List<Text>()
+  for phrase in phrases {
+    if edit lines.last() is some(line) and tui.display_width("{line} {phrase}") <= width {
+      line.add(" {phrase}")
+      continue
+    }
+
+    var rows = tui.wrap([Run { text: phrase }], width)
+    for edit row in rows {
+      tui.trim_row_end(edit row)
+      lines.push(row.map(run => run.text).join(""))
+    }
+  }
+
+  lines
 }

@@ -70,6 +70,7 @@ const help_text = """
   Tab      next screen            x  export timeline and sequence
   Arrows   move                   l  load clips.csv again
   g        next gap, in Coverage  q  quit (all is saved as you go)
+  c, v     more clips or devices, if Coverage can't fit them all
 
   In Moments
   0-9      type a frame           a  add a moment
