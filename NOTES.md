@@ -1,10 +1,7 @@
 # Notes
 
 ## Open questions about the spec
-- What should `m` do if an entry's new cell already has a different entry, or if different entries
-  would land in the same empty cell? Moving them all would overwrite one that was typed, against
-  rule 7. For now they stay where they are, with their `!`, and a second line of the message counts
-  them. So `m` can't swap two devices' entries in a moment that both caught.
+None.
 
 ## Rules that must always hold
 1. A device with no chain of shared moments to the reference clock is always marked as
@@ -60,6 +57,7 @@
 - An entry whose clip or frame has left the clip list is kept and highlighted, and links nothing.
 - Entries with the same clip and frame become one when `m` brings them to the same cell, and each
   that leaves its old cell counts as moved.
+- `m` can't swap two devices' entries in a moment that both caught, since it overwrites nothing.
 - A clip list with any mistake is refused whole, and so is a damaged `moments.json`. Clocks may show
   any date within 300 years of 1970. A position outside the years 0 to 9999 is written in hours
   from 1970.
