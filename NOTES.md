@@ -46,6 +46,8 @@ None.
 - An entry has no mark if moving it by ten times the tolerance, early or late, would pass for drift
   in the table as it stands, with the other entries' small errors. One at the very edge of that may
   have none either. Where drifts are only relative, this takes as given which device has none.
+- In rule 17, the other entries have to agree exactly on their own, and not by a drift that needs
+  the wrong entry as one of its two moments.
 - In a dispute, the positions follow the likeliest explanation, which is the one with the smallest
   errors and drifts. Every suspect is highlighted, and none is cleared for needing a drift of up to
   200 ppm, which a real clock may have.
@@ -76,8 +78,8 @@ None.
 - A clip in the bin has its file's rate and duration. A sequence with no tracks of a kind still has
   its `<video>` and its `<audio>`.
 - A part shorter than a timeline frame, and than 42 ms, is listed but isn't counted as a gap.
-- On Coverage, the lanes are split into pages only if they'd leave the list of parts no row, which at
-  80 by 24 is from 13 devices up. Each newly selected part starts at the first page of its clips.
+- On Coverage, the lanes are split into pages only if they'd leave the list of parts no row, which
+  at 80 by 24 is from 13 devices up. Each newly selected part starts at the first page of its clips.
 - A device's only clip shares its whole name, so if that doesn't fit, it keeps its end.
 - Only one copy of the program can have a folder open. It overwrites edits that are made by hand to
   `moments.json` while it's open, and each export replaces `timeline.csv` and `sequence.xml`.

@@ -71,8 +71,8 @@ An entry gets a ✓ only if a mistake of ten times the tolerance in it would sho
 pass for drift, as for a moment that's hours from the rest, it has no mark even when it's right.
 
 Each change is saved at once in the folder's `moments.json`, and `u` undoes it. Esc closes a dialog.
-In one, Alt with Backspace, B, D or F edits the text as in a shell. Any other key with Alt does
-nothing, and nor do those outside a dialog.
+In one, Alt with Backspace, B, D or F edits the text as in a shell. Otherwise a key with Alt does
+nothing.
 
 After a reset, or after you correct a device's name, `m` moves entries to the device in the cursor's
 column, in every moment. An entry moves if its own device no longer lists a clip of exactly that
@@ -101,9 +101,9 @@ selected clip's whole name is below the list, with room for 100 columns on an 80
 A device is only called synchronized if it still would be with the ? entries erased. Otherwise it's
 disputed.
 
-A device that would be synchronized, at a drift beyond 200 ppm either way, is disputed instead. Check
-its entries and its rate. That changes no drift, position or mark, and no other device's status. The
-rule has limits:
+A device that would be synchronized, at a drift beyond 200 ppm either way, is disputed instead, so
+check its entries and its rate. That changes no drift, position or mark, and no other device's
+status. The rule has limits:
 - A smaller mistake can still pass for drift.
 - A clock that really is so far off is disputed too.
 - With two wrong entries, a ✗ can fall on a right one.
@@ -182,9 +182,10 @@ tested. So is reading the cells of `clips.csv`, and reading its times across mid
   gets a ? only if that's true of some choice of the other entries.
 
 "Agree" means under that fit. The proof ends at the choice of each cell's mark and color. Which
-entries get a ✓, which of the suspects is blamed and which devices are called disputed are only
-tested, on made-up tables, most of them with one wrong entry. A mistake of less than ten times the
-tolerance can pass for drift, and so can two that line up, so a ✓ doesn't prove an entry right.
+entries get a ✓, which of the suspects is blamed and, beyond the rule on 200 ppm above, which
+devices are called disputed are only tested, on made-up tables with up to three wrong entries. A
+mistake of less than ten times the tolerance can pass for drift, and so can two that line up, so a ✓
+doesn't prove an entry right.
 
 **Coverage**
 - The day, from the first clip's start to the last one's end, is split into parts with nothing left
