@@ -1,8 +1,8 @@
 import ./clips { Clip }
-import ./helpers { clap, clip_csv, clips_of, kiss, sheet_of }
+import ./helpers { Day, clap, kiss, sheet_of, usual_rows }
 
 test "every clip has a row, and an unsynchronized one has no position" {
-  expect to_csv(Timeline.of(clips_of(clip_csv), sheet_of([clap, kiss]))).lines() == [
+  expect to_csv(Day(usual_rows, [clap, kiss]).timeline()).lines() == [
     "device,clip,status,drift_ppm,start_seconds,end_seconds,start_frame,end_frame,timecode,timeline_rate,reference_clock",
     "Main,A1,reference,,0.000000,3600.000000,0,90000,00:00:00:00,25,10:00:00.000",
     "Main,A2,reference,,7200.000000,10800.000000,180000,270000,02:00:00:00,25,12:00:00.000",
@@ -13,35 +13,27 @@ test "every clip has a row, and an unsynchronized one has no position" {
 }
 
 test "clips that follow each other at 29.97 still meet on the same frame after ten hours" {
-  reel = clips_of("""
-    device,clip,start,frames,rate
-    Main,B,11:00:00;00,7,29.97
-    Main,A,01:00:00;00,1078920,29.97
-    """)
-  expect rows(Timeline.of(reel, sheet_of([]))).map(row => row[6..10].join(" "))
+  reel = Day(["Main,B,11:00:00;00,7,29.97", "Main,A,01:00:00;00,1078920,29.97"])
+  expect rows(reel.timeline()).map(row => row[6..10].join(" "))
     == ["1078920 1078927 09:59:24:00 30000/1001", "0 1078920 00:00:00:00 30000/1001"]
 }
 
 test "clips that follow each other at 29.97 meet on the same frame at midnight" {
   (mark, frames) = each((":", 18_000), (";", 17_982))
-  reel = clips_of("""
-    device,clip,start,frames,rate
-    Main,A1,23:50:00{mark}00,{frames},29.97
-    Main,A2,00:00:00{mark}00,{frames},29.97
-    """)
-  expect rows(Timeline.of(reel, sheet_of([]))).map(row => row[6..8].join(" "))
+  reel = Day(["Main,A1,23:50:00{mark}00,{frames},29.97", "Main,A2,00:00:00{mark}00,{frames},29.97"])
+  expect rows(reel.timeline()).map(row => row[6..8].join(" "))
     == ["0 {frames}", "{frames} {2 * frames}"]
 }
 
 test "a name can't add a column or run as a formula" {
-  odd = clips_of("device,clip,start,frames,rate\nMain,\"=1,2\",1:00:00,1,25")
-  expect to_csv(Timeline.of(odd, sheet_of([]))).contains(`"Main","'=1,2","reference"`)
+  odd = Day(["Main,\"=1,2\",1:00:00,1,25"])
+  expect to_csv(odd.timeline()).contains(`"Main","'=1,2","reference"`)
 }
 
 test "whatever the names, the file reads back with each clip's row under the header" (
   names: List<(Text, Text)>,
 ) {
-  var list = clips_of(clip_csv)
+  var list = Day(usual_rows).clips()
   for (device, name) in names { list.push(Clip { ..list[0], device, name }) }
   timeline = Timeline.of(list, sheet_of([clap, kiss]))
   read = csv.rows(to_csv(timeline), ',')
@@ -49,33 +41,30 @@ test "whatever the names, the file reads back with each clip's row under the hea
 }
 
 test "a slow clock's drift is negative, and the timeline may begin before the reference's clips" {
-  early = clips_of("""
-    device,clip,start,frames,rate
-    Main,S,9:00:00,172800000,48000
-    Side,B,1:00:00,180000,50
-    """)
-  sheet = sheet_of(["Clap, Main S 0, Side B 500", "Kiss, Main S 96000000, Side B 100495"])
+  day = Day(
+    ["Main,S,9:00:00,172800000,48000", "Side,B,1:00:00,180000,50"],
+    ["Clap, Main S 0, Side B 500", "Kiss, Main S 96000000, Side B 100495"],
+  )
 
   // B's corrections are 500.03 and 179,508.98 microseconds, and each is cut to a whole number.
-  expect csv.rows(to_csv(Timeline.of(early, sheet)), ',')[1..].map(row => row.join(" ")) == [
+  expect csv.rows(to_csv(day.timeline()), ',')[1..].map(row => row.join(" ")) == [
     "Main S reference  10.000500 3610.000500 500 180500 00:00:10:00 50 09:00:00.000",
     "Side B synchronized -50.003 0.000000 3600.180008 0 180009 00:00:00:00 50 08:59:50.000",
   ]
 }
 
 test "a clip that a chain of wrong dates puts before the year 0 still gets its row" {
-  var text = "device,clip,start,frames,rate\n"
+  var list = List<Text>()
   for device in ["Main", "B", "C", "D"] {
-    text.add("{device},Old,1670-01-01 00:00:00,1,25\n{device},New,2270-01-01 00:00:00,1,25\n")
+    list.extend(["{device},Old,1670-01-01 00:00:00,1,25", "{device},New,2270-01-01 00:00:00,1,25"])
   }
 
-  chain = sheet_of(["1, Main Old 0, B New 0", "2, B Old 0, C New 0", "3, C Old 0, D New 0"])
-  exported = rows(Timeline.of(clips_of(text), chain))
+  chain = Day(list, ["1, Main Old 0, B New 0", "2, B Old 0, C New 0", "3, C Old 0, D New 0"])
+  exported = rows(chain.timeline())
   expect exported.size == 8 and exported[6][10] == "-18408168:00:00.000"
 }
 
 test "a phone's 30.02 frames a second are counted in a timecode of 30" {
-  phone =
-    clips_of("device,clip,start,frames,rate\nMain,A,10:00:00,9,30.02\nMain,B,11:00:00,9,30.02")
-  expect rows(Timeline.of(phone, sheet_of([])))[1][6..9] == ["108072", "108081", "01:00:02:12"]
+  phone = Day(["Main,A,10:00:00,9,30.02", "Main,B,11:00:00,9,30.02"])
+  expect rows(phone.timeline())[1][6..9] == ["108072", "108081", "01:00:02:12"]
 }

@@ -1,9 +1,14 @@
 // What the tests of several modules share.
+import csv
 import random
+import ./app { App }
 import ./clips { Clip }
+import ./export
 import ./grid { Cell, Grid }
 import ./rate { second }
-import ./sheet { Entry, SharedMoment, Sheet }
+import ./sequence { Sequence }
+import ./sequence_xml { Document }
+import ./sheet { Entry, SharedMoment, Sheet, Tolerance }
 import ./timeline { Timeline }
 import ./times { Reading, day, hour, millisecond }
 
@@ -79,22 +84,39 @@ pub fn Mistyped.new(seed: u32) -> Mistyped {
   Mistyped { wedding, entered: Grid { devices: 4, rows }, wrong }
 }
 
-// Side's clock is about three hours ahead of Main's, and the recorder's was never set.
-pub const clip_csv = """
-  device,clip,start,frames,rate
-  Main,A1,10:00:00,90000,25
-  Main,A2,12:00:00,90000,25
-  Side,B1,13:30:00,180000,50
-  Side,B2,15:30:00,180000,50
-  Sound,S1,2000-01-01 00:00:00,86400000,48000
-  Drone,D1,09:00:00,3000,29.97
-  """
+// A wedding's folder as a test sets it up, from the rows of its clip list and its moments, as in
+// `Day(["Ana,A1,10:00:00,1500,25"], ["Clap, Ana A1 100"])`.
+pub data Day { csv: Text, sheet: Sheet }
 
-pub const example_clips: Str = embed "../example/clips.csv"
-pub const example_moments: Str = embed "../example/moments.json"
+// Unless another is given, the first row's device is the reference.
+pub fn Day.new(
+  rows: [Text],
+  moments: [Str] = [],
+  reference: Str? = none,
+  tolerance_ms: Tolerance = 80,
+  extra_column: Str? = none,
+) -> Day {
+  Day {
+    csv: csv_of(rows, extra_column),
+    sheet: Sheet {
+      ..sheet_of(moments),
+      reference: reference else rows[0].cut(',').0,
+      tolerance_ms,
+    },
+  }
+}
 
-pub fn clips_of(text: Str) -> List<Clip> {
-  clips.parse(text) catch _ { panic("it's a valid list") }
+pub fn Day.clips(self) -> List<Clip> {
+  clips.parse(@csv) catch _ { panic("it's a valid list") }
+}
+
+pub fn Day.timeline(self) -> Timeline { Timeline.of(@clips(), @sheet) }
+pub fn Day.app(self) -> App { App.new(@clips(), @sheet) }
+
+// The text of a clips.csv that has these rows below its header.
+pub fn csv_of(rows: [Text], extra_column: Str? = none) -> Text {
+  extra = extra_column.map(name => ",{name}") else ""
+  "device,clip,start,frames,rate{extra}\n{rows.join("\n")}"
 }
 
 // Builds a sheet from moments such as "Clap, Main A1 100, Side B1 200".
@@ -114,11 +136,15 @@ pub fn sheet_of(moments: [Str]) -> Sheet {
   sheet
 }
 
-// The clip list has these rows, and its first device is the reference.
-pub fn timeline_of(rows: [Str], moments: [Str], more_columns: Str = ",channels") -> Timeline {
-  list = clips_of("device,clip,start,frames,rate{more_columns}\n" + rows.join("\n"))
-  Timeline.of(list, Sheet { ..sheet_of(moments), reference: list[0].device })
-}
+// Side's clock is about three hours ahead of Main's, and the recorder's was never set.
+pub const usual_rows: List<Text> = [
+  "Main,A1,10:00:00,90000,25",
+  "Main,A2,12:00:00,90000,25",
+  "Side,B1,13:30:00,180000,50",
+  "Side,B2,15:30:00,180000,50",
+  "Sound,S1,2000-01-01 00:00:00,86400000,48000",
+  "Drone,D1,09:00:00,3000,29.97",
+]
 
 // At 10:30, Side is exactly three hours ahead. By 12:30, it has gained 360 ms.
 pub const clap = "Clap, Main A1 45000, Side B1 0"
@@ -126,3 +152,26 @@ pub const kiss = "Kiss, Main A2 45000, Side B2 18"
 
 // The recorder starts at 11:15.
 pub const bells = "Bells, Side B1 135000, Sound S1 0"
+
+pub const example_clips: Str = embed "../example/clips.csv"
+pub const example_moments: Str = embed "../example/moments.json"
+
+pub fn example_day() -> Day {
+  sheet = Sheet.from_json(example_moments) catch _ { panic("it's a valid table") }
+  Day { csv: example_clips, sheet }
+}
+
+// The text of sequence.xml, for a wedding whose folder is /day.
+pub fn xml_of(timeline: Timeline) -> Text {
+  sequence = Sequence.of(timeline) else panic("its first video clip has a usual rate")
+  var bytes = List<u8>()
+  Document { timeline, sequence, folder: "/day" }.write(piece => bytes.extend(piece))
+  bytes.into_text() else panic("it's UTF-8")
+}
+
+// Each clip's cell in this column of timeline.csv.
+pub fn csv_column(timeline: Timeline, name: Str) -> List<Text> {
+  rows = csv.rows(export.to_csv(timeline), ',') catch _ { panic("it's valid CSV") }
+  column = rows[0].find(name) else panic("it has that column")
+  rows[1..].map(row => row[column])
+}

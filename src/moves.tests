@@ -1,15 +1,11 @@
-import ./helpers { clips_of, sheet_of }
+import ./helpers { Day, sheet_of }
 
-const clip_csv = """
-  device,clip,start,frames,rate
-  Main,A1,10:00:00,90000,25
-  Ben,B1,11:00:00,1500,25
-  New,B1,12:00:00,3000,25
-  New,B2,00:00:00,1500,25
-  Cy,B2,00:00:00,3000,25
-  """
+const rows: List<Text> = [
+  "Main,A1,10:00:00,90000,25", "Ben,B1,11:00:00,1500,25", "New,B1,12:00:00,3000,25",
+  "New,B2,00:00:00,1500,25", "Cy,B2,00:00:00,3000,25",
+]
 
-fn move_to_new(moments: [Str]) -> Move { to_device("New", sheet_of(moments), clips_of(clip_csv)) }
+fn move_to_new(moments: [Str]) -> Move { to_device("New", sheet_of(moments), Day(rows).clips()) }
 
 test "entries move from any device in every moment, whoever else lists their clip" {
   expect move_to_new(["Clap, Main A1 5, Ben B2 0", "Vows", "Kiss, Gone B2 1499, Ben B1 7"])

@@ -1,5 +1,4 @@
-import ./helpers { timeline_of }
-import ./sheet { Sheet }
+import ./helpers { Day }
 
 fn sequence_of(timeline: Timeline) -> Sequence {
   Sequence.of(timeline) else panic("its first video clip has a usual rate")
@@ -18,13 +17,14 @@ fn outline(timeline: Timeline) -> List<Text> {
 }
 
 test "a clip's length is counted in the sequence's frames, and rounded down" {
-  timeline = timeline_of(
+  timeline = Day(
     [
       "A,A1,10:00:00,108000,29.97,", "B,B1,12:00:00,86400,23.976,0",
       "R,R1,00:00:00,172800000,48000,1",
     ],
     ["Clap, A A1 300, B B1 0, R R1 0"],
-  )
+    extra_column: "channels",
+  ).timeline()
   expect sequence_of(timeline).duration() == 108_300
   expect outline(timeline) == [
     "picture: A1 0-108000",
@@ -36,14 +36,15 @@ test "a clip's length is counted in the sequence's frames, and rounded down" {
 }
 
 test "each lane has just the tracks that its clips need, and a clip of no length is in the bin" {
-  timeline = timeline_of(
+  timeline = Day(
     [
       "A,A3,10:01:02,25,25,1", "A,A1,10:00:00,1550,25,2", "A,A2,10:01:00,1500,25,0",
       "R,Tr1,00:00:00,2880000,48000,1", "R,Tr2,00:00:00,2880000,48000,2",
       "R,Blip,00:00:10,1919,48000,1",
     ],
     ["Clap, A A1 0, R Tr1 0"],
-  )
+    extra_column: "channels",
+  ).timeline()
   expect outline(timeline) == [
     "picture: A1 0-1550, A3 1550-1575",
     "channel 1: A1 0-1550, A3 1550-1575",
@@ -57,40 +58,47 @@ test "each lane has just the tracks that its clips need, and a clip of no length
 }
 
 test "clips that start on one frame keep the list's order, whichever began first" {
-  timeline = timeline_of(["A,Late,10:00:00.010,50,25,0", "A,Early,10:00:00,1920,48000,1"], [])
+  timeline = Day(
+    ["A,Late,10:00:00.010,50,25,0", "A,Early,10:00:00,1920,48000,1"],
+    extra_column: "channels",
+  ).timeline()
   expect outline(timeline) == ["picture: Late 0-50", "channel 1: Early 0-1"]
 }
 
 test "devices share no lane, and keep the table's order whichever is the reference" {
-  typed = timeline_of(
+  timeline = Day(
     ["A,A1,10:00:00,50,25,0", "B,B1,10:00:00,50,25,0", "B,B2,10:01:00,50,25,0"],
     ["Clap, A A1 0, B B1 25"],
-  )
-  expect outline(Timeline.of(typed.clips, Sheet { ..typed.sheet, reference: "B" }))
-    == ["picture: A1 [offset only] 25-75", "picture: B1 0-50, B2 1500-1550"]
+    reference: "B",
+    extra_column: "channels",
+  ).timeline()
+  expect outline(timeline) == ["picture: A1 [offset only] 25-75", "picture: B1 0-50, B2 1500-1550"]
 }
 
 test "if the reference has left the list, every clip is in the bin, in the list's order" {
-  list = timeline_of(["A,A2,11:00:00,5,25,", "B,B1,9:00:00,5,25,", "A,A1,10:00:00,5,25,"], []).clips
-  timeline = Timeline.of(list, Sheet { reference: "Gone" })
+  timeline = Day(
+    ["A,A2,11:00:00,5,25", "B,B1,9:00:00,5,25", "A,A1,10:00:00,5,25"],
+    reference: "Gone",
+  ).timeline()
   expect sequence_of(timeline) is Sequence { tracks: [], bin: [0, 1, 2], .. }
   expect sequence_of(timeline).duration() == 0
 }
 
 test "there's no sequence unless the first video clip has a whole or NTSC rate" {
-  (usual, slow, sound) = ("A,1,9:00:00,5,25,", "A,2,9:01:00,5,12.5,", "A,3,9:02:00,5,48000,")
-  expect Sequence.of(timeline_of([sound], [])) is none
-  expect Sequence.of(timeline_of([slow, usual], [])) is none
-  expect Sequence.of(timeline_of([sound, usual, slow], []))?.timebase.frames == 25
+  (usual, slow, sound) = ("A,1,9:00:00,5,25", "A,2,9:01:00,5,12.5", "A,3,9:02:00,5,48000")
+  expect Sequence.of(Day([sound]).timeline()) is none
+  expect Sequence.of(Day([slow, usual]).timeline()) is none
+  expect Sequence.of(Day([sound, usual, slow]).timeline())?.timebase.frames == 25
 }
 
 // B counts so many frames in an hour of A's, and then starts another clip.
 fn with_drift(frames: Int, next_start: Str) -> List<Text> {
   outline(
-    timeline_of(
+    Day(
       ["A,A1,10:00:00,200000,25,0", "B,B1,10:00:00,{frames},25,0", "B,B2,{next_start},1500,25,0"],
       ["Clap, A A1 0, B B1 0", "Kiss, A A1 90000, B B2 0"],
-    )
+      extra_column: "channels",
+    ).timeline()
   )
 }
 
@@ -111,13 +119,14 @@ test "two frames of drift get a warning, and one doesn't" {
 }
 
 test "a clip's status comes before its drift" {
-  timeline = timeline_of(
+  timeline = Day(
     [
       "A,A1,10:00:00,25,25,0", "B,B1,10:00:00,200000,25,0", "C,C1,10:00:00,90010,25,0",
       "D,D1,10:00:00,25,25,0",
     ],
     ["Clap, A A1 0, B B1 0, C C1 0", "Kiss, B B1 90000, C C1 90009"],
-  )
+    extra_column: "channels",
+  ).timeline()
   expect List.filled_by(4, at => title(timeline, at))
     == ["A1", "B1 [offset only]", "C1 [relative drift] [ends 9 frames late]", "D1 [unsynchronized]"]
 }

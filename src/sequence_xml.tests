@@ -1,12 +1,7 @@
-import ./helpers { timeline_of }
+import ./helpers { Day, xml_of }
 
 // The file, without the line breaks between its elements.
-fn xml_of(timeline: Timeline) -> Text {
-  sequence = Sequence.of(timeline) else panic("its first video clip has a usual rate")
-  var bytes = List<u8>()
-  Document { timeline, sequence, folder: "/day" }.write(piece => bytes.extend(piece))
-  (bytes.into_text() else panic("it's UTF-8")).replace(">\n", ">")
-}
+fn unbroken(xml: Str) -> Text { xml.replace(">\n", ">") }
 
 // What's inside each element of this kind.
 fn contents(xml: Str, tag: Str) -> List<Text> {
@@ -14,10 +9,11 @@ fn contents(xml: Str, tag: Str) -> List<Text> {
 }
 
 test "the file has the form that was asked for" {
-  timeline = timeline_of(
+  timeline = Day(
     ["A,A1.MP4,10:00:00,1500,25,1", "D,D1.MP4,09:00:00,600,59.94,0"],
     ["Clap, A A1.MP4 100"],
-  )
+    extra_column: "channels",
+  ).timeline()
   expected = """
     <?xml version="1.0" encoding="UTF-8"?>
     <!DOCTYPE xmeml>
@@ -75,19 +71,19 @@ test "the file has the form that was asked for" {
       </children></bin>
     </children></project></xmeml>
     """
-  expect xml_of(timeline) == expected.lines().map(line => line.trim()).join("")
+  expect unbroken(xml_of(timeline)) == expected.lines().map(line => line.trim()).join("")
 }
 
 test "items have the sequence's rate, and a file has its own if it's video at a usual rate" {
-  xml = xml_of(
-    timeline_of(
-      [
-        "A,A1,10:00:00,108000,29.97,", "B,B1,12:00:00,86400,23.976,0",
-        "R,R1,00:00:00,172800000,48000,1",
-      ],
-      ["Clap, A A1 300, B B1 0, R R1 0"],
-    )
+  day = Day(
+    [
+      "A,A1,10:00:00,108000,29.97,", "B,B1,12:00:00,86400,23.976,0",
+      "R,R1,00:00:00,172800000,48000,1",
+    ],
+    ["Clap, A A1 300, B B1 0, R R1 0"],
+    extra_column: "channels",
   )
+  xml = unbroken(xml_of(day.timeline()))
   rate = "<rate><timebase>30</timebase><ntsc>TRUE</ntsc></rate>"
   expect xml.contains("<name>Wedding</name><duration>108300</duration>{rate}")
   expect xml.count("{rate}<start>") == 5
@@ -103,23 +99,22 @@ test "items have the sequence's rate, and a file has its own if it's video at a 
 }
 
 test "a gap's marker has an end, and a moment's doesn't" {
-  xml = xml_of(timeline_of(["A,A1,10:00:00,25,25,", "A,A2,10:00:03,25,25,"], ["Q&A, A A2 1"]))
+  day = Day(["A,A1,10:00:00,25,25", "A,A2,10:00:03,25,25"], ["Q&A, A A2 1"])
+  xml = unbroken(xml_of(day.timeline()))
   expect contents(xml, "marker")
     == ["<name>Gap</name><in>25</in><out>75</out>", "<name>Q&amp;A</name><in>76</in><out>-1</out>"]
 }
 
 test "a file's address is absolute and percent-encoded, and its name is as written" {
-  xml = xml_of(
-    timeline_of(
-      [
-        "A,=R&J <1>.MP4,10:00:00,1500,25,",
-        "A,A2,10:01:00,1500,25,card 2/Zoë #2.MP4",
-        "A,A3,10:02:00,1000,12.5,/Volumes/SSD/100%.MP4",
-      ],
-      [],
-      more_columns: ",path",
-    )
+  day = Day(
+    [
+      "A,=R&J <1>.MP4,10:00:00,1500,25,",
+      "A,A2,10:01:00,1500,25,card 2/Zoë #2.MP4",
+      "A,A3,10:02:00,1000,12.5,/Volumes/SSD/100%.MP4",
+    ],
+    extra_column: "path",
   )
+  xml = unbroken(xml_of(day.timeline()))
   expect contents(xml, "name")[2] == "=R&amp;J &lt;1&gt;.MP4"
   expect contents(xml, "pathurl") == [
     "file:///day/A/%3DR%26J%20%3C1%3E.MP4", "file:///day/card%202/Zo%C3%AB%20%232.MP4",
@@ -132,7 +127,7 @@ test "a file's address is absolute and percent-encoded, and its name is as writt
 }
 
 test "any folder has an address, and a device's name can't make a path absolute" {
-  clip = timeline_of(["A,a-b_c.~,10:00:00,1,25,"], []).clips[0]
+  clip = Day(["A,a-b_c.~,10:00:00,1,25"]).clips()[0]
   expect address(clip, "/") == "file:///A/a-b_c.~"
   expect address(clip, ['/', 0xeb]) == "file:///%EB/A/a-b_c.~"
   expect address(Clip { ..clip, device: "/A" }, "/day") == "file:///day//A/a-b_c.~"

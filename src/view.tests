@@ -1,12 +1,10 @@
 // A Session runs the view with no terminal.
-import csv
 import random
 import ./clips { Clip }
 import ./export
-import ./helpers { bells, clap, clip_csv, clips_of, kiss, sheet_of }
+import ./helpers { Day, bells, clap, csv_column, example_day, kiss, sheet_of, usual_rows, xml_of }
 import ./rate { Rate }
 import ./sequence { Sequence }
-import ./sequence_xml { Document }
 import ./sheet { Entry, SharedMoment, Sheet, Tolerance }
 import ./times { Reading }
 
@@ -16,14 +14,6 @@ const right = "\x1b[C"
 const left = "\x1b[D"
 const backspace = "\x7f"
 const escape = "\x1b"
-
-fn app_with(moments: [Str]) -> App { App.new(clips_of(clip_csv), sheet_of(moments)) }
-
-// The clip list has these rows, and its first device is the reference.
-fn app_of(rows: [Str], moments: [Str], tolerance_ms: Tolerance = 80) -> App {
-  list = clips_of("device,clip,start,frames,rate\n" + rows.join("\n"))
-  App.new(list, Sheet { ..sheet_of(moments), reference: list[0].device, tolerance_ms })
-}
 
 fn render(edit session: ui.Session, edit app: App) -> tui.Frame {
   session.render((edit provider) => with ui.View = edit provider { show(edit app) })
@@ -37,7 +27,7 @@ fn App.press(edit self, keys: Str) -> Text {
 }
 
 fn screen_after(moments: [Str], keys: Str) -> Text {
-  var app = app_with(moments)
+  var app = Day(usual_rows, moments).app()
   app.press(keys)
 }
 
@@ -82,7 +72,8 @@ test "disputed and stale entries are marked" {
 }
 
 test "the entries to check are the ones that are drawn in red" {
-  var app = app_with([clap, "Again, Main A1 45100, Side B1 1, Drone D9 7", "Alone, Main A1 5"])
+  var app =
+    Day(usual_rows, [clap, "Again, Main A1 45100, Side B1 1, Drone D9 7", "Alone, Main A1 5"]).app()
   var session = ui.Session.new((80, 24))
   rows = render(edit session, edit app).runs()[6..9]
   expect rows.map(
@@ -102,14 +93,14 @@ test "the table scrolls both ways to follow the cursor" {
 }
 
 test "every screen can be drawn at any size" (columns: u8, rows: u8, screen: Screen) {
-  var app = app_with([clap, kiss, bells])
+  var app = Day(usual_rows, [clap, kiss, bells]).app()
   app.screen = screen
   var session = ui.Session.new((Int(columns), Int(rows)))
   _ = render(edit session, edit app)
 }
 
 test "moments and frames are typed in, and the running clip is offered first" {
-  var app = app_with([])
+  var app = Day(usual_rows).app()
   _ = app.press("aClap\r45000\r{right}0\raKiss\r18{down}\r\x1b[D")
   expect app.press("\r").contains("The others put it near A2, frame 45009.")
   expect app.press("45000\r").contains("+50.0 ppm")
@@ -117,13 +108,13 @@ test "moments and frames are typed in, and the running clip is offered first" {
 }
 
 test "clips are offered in the order of recording, and the last frame can be typed" {
-  var app = App.new(clips_of(clip_csv.replace("12:00:00", "8:00:00")), sheet_of(["Clap"]))
+  var app = Day(usual_rows.map(row => row.replace("12:00:00", "8:00:00")), ["Clap"]).app()
   _ = app.press("89999{down}\r")
   expect app.sheet() == sheet_of(["Clap, Main A1 89999"])
 }
 
 test "a new moment goes below the cursor" {
-  var app = app_with([clap, kiss])
+  var app = Day(usual_rows, [clap, kiss]).app()
   _ = app.press("aquiet vows\rn!\r")
   expect app.sheet() == sheet_of([clap, "quiet vows!", kiss])
 }
@@ -135,41 +126,41 @@ test "what's refused stays in its dialog, and Esc changes nothing" {
     ("a \r", "A moment needs a name."),
     ("t{backspace}{backspace}0\r", "Type a whole number"),
   )
-  var app = app_with([clap])
+  var app = Day(usual_rows, [clap]).app()
   expect app.press(keys).contains(problem)
   _ = app.press(escape)
   expect app.form is none and app.sheet() == sheet_of([clap])
 }
 
 test "a wider tolerance settles a small dispute" {
-  var app = app_with([clap, "Again, Main A1 45100, Side B1 220"])
+  var app = Day(usual_rows, [clap, "Again, Main A1 45100, Side B1 220"]).app()
   expect app.press("").contains("4 entries to check")
   expect not app.press("t0\r").contains("to check")
 }
 
 test "start times in whole seconds don't pass for drift" {
-  var app = app_of(
+  var app = Day(
     [
       "A,A1,10:00:00,900000,25", "B,B1,10:00:00,1500,25", "B,B2,10:10:01,1500,25",
       "B,B3,19:00:00,1500,25",
     ],
     ["Clap, A A1 24, B B1 0", "Kiss, A A1 15025, B B2 0"],
     tolerance_ms: 1000,
-  )
+  ).app()
   screen = app.press(right)
   expect screen.contains("Clock reference offset only") and screen.contains("Drift - unknown")
   expect screen.contains("two moments, 125 minutes apart") and not screen.contains("to check")
   expect app.press("\t\t").contains("B B3 25 19:00:00.480")
 }
 
-const long_takes: List<Str> = ["A,A1,10:00:00,900000,25", "B,B1,10:00:00,900000,25"]
+const long_takes: List<Text> = ["A,A1,10:00:00,900000,25", "B,B1,10:00:00,900000,25"]
 
 test "changing the tolerance, or undoing that, changes at once which moments give a drift" {
-  var app = app_of(
+  var app = Day(
     long_takes,
     ["Clap, A A1 0, B B1 0", "Kiss, A A1 187500, B B1 187500"],
     tolerance_ms: 1000,
-  )
+  ).app()
   expect app.press(right).contains("Clock reference synchronized")
 
   screen = app.press("t{backspace}1\r")
@@ -181,14 +172,8 @@ test "up to a tolerance of 80 ms, a drift needs ten minutes" {
   (frame, expected) =
     each((14_999, "two moments, 10 minutes apart"), (15_000, "Clock reference synchronized"))
   later = "Kiss, A A1 {frame}, B B1 {frame}"
-  var app = app_of(long_takes, ["Clap, A A1 0, B B1 0", later], tolerance_ms: each(1, 40, 80))
+  var app = Day(long_takes, ["Clap, A A1 0, B B1 0", later], tolerance_ms: each(1, 40, 80)).app()
   expect app.press(right).contains(expected)
-}
-
-// The clip's cell in this column of timeline.csv.
-fn App.exported(self, clip: Size, column: Str) -> Text {
-  rows = csv.rows(export.to_csv(@timeline.value), ',')
-  rows[clip + 1][rows[0].find(column) else panic("it has that column")]
 }
 
 // Each device catches each moment in its first clip, at these frames.
@@ -201,10 +186,10 @@ fn caught_at(frames: [(Str, List<Int>)]) -> List<Text> {
 
 // Ben has an evening clip, and two moments of which the first is frame 0 for both.
 fn app_with_second_moment(ana: Int, ben: Int) -> App {
-  app_of(
+  Day(
     ["Ana,A1,10:00:00,900000,25", "Ben,B1,10:00:00,900000,25", "Ben,B2,22:00:00,1500,25"],
     ["Clap, Ana A1 0, Ben B1 0", "Kiss, Ana A1 {ana}, Ben B1 {ben}"],
-  )
+  ).app()
 }
 
 const too_much_drift = "more than a real clock drifts. Check its entries and its rate."
@@ -214,13 +199,14 @@ test "a drift that no real clock has is disputed, on screen and in both exports"
   screen = app.press(right)
   expect screen.contains("Clock reference disputed") and screen.contains("Drift - +1387.0 ppm")
   expect screen.contains("0 0 Kiss 14:00 360000 360500 ─") and screen.contains(too_much_drift)
-  expect app.exported(1, "status") == "disputed" and app.exported(2, "status") == "disputed"
-  expect app.exported(2, "start_frame") == "1078502"
-  expect app.sequence_xml().utf8()?.contains("B2 [disputed]") == true
+  expect csv_column(app.timeline.value, "status")[1] == "disputed"
+    and csv_column(app.timeline.value, "status")[2] == "disputed"
+  expect csv_column(app.timeline.value, "start_frame")[2] == "1078502"
+  expect xml_of(app.timeline.value).contains("B2 [disputed]")
 
   mended = app.press("{down}360000\r")
   expect mended.contains("Clock reference synchronized") and not mended.contains(too_much_drift)
-  expect app.exported(2, "start_frame") == "1080000"
+  expect csv_column(app.timeline.value, "start_frame")[2] == "1080000"
 }
 
 test "a device is synchronized up to 200 ppm, either way" {
@@ -240,14 +226,14 @@ test "a device is synchronized up to 200 ppm, either way" {
 
 test "long names don't push the warning about a drift off the screen" {
   (ben, clip) = ("Sony_A7S_III_of_Benjamin", "DJI_20260620140000_0001_D.MP4")
-  var app = app_of(
+  var app = Day(
     ["Ana,A1,10:00:00,900000,25", "{ben},{clip},2000-01-01 10:00:00,900000,25"],
     caught_at([("Ana A1", [0, 360_000]), ("{ben} {clip}", [0, 360_500])]),
-  )
+  ).app()
   expect app.press(right).contains(too_much_drift)
 }
 
-const three_takes: List<Str> = [
+const three_takes: List<Text> = [
   "Ana,A1,10:00:00,900000,25", "Ben,B1,10:00:00,900000,25", "Cy,C1,10:00:00,900000,25",
 ]
 
@@ -255,38 +241,38 @@ test "two mistakes that pass for a large drift dispute only their own device" {
   frames: List<Int> = [0, 1500, 640_000, 652_500, 662_500]
   bens: List<Int> = [0, 2400, 640_000, 652_500, 662_470]
   var app =
-    app_of(three_takes, caught_at([("Ana A1", frames), ("Ben B1", bens), ("Cy C1", frames)]))
+    Day(three_takes, caught_at([("Ana A1", frames), ("Ben B1", bens), ("Cy C1", frames)])).app()
   screen = app.press("")
   expect screen.contains("Clock reference disputed synchronized") and screen.contains("-1410.2 ppm")
 }
 
 test "a device whose drift rests on ? entries is disputed, on screen and in both exports" {
-  var app = app_of(three_takes + ["Cy,C2,22:00:00,1500,25"], caught_at([
+  var app = Day(three_takes + ["Cy,C2,22:00:00,1500,25"], caught_at([
     ("Ana A1", [0, 719_970, 765_000]),
     ("Ben B1", [0, 719_970, 764_968]),
     ("Cy C1", [0, 719_985, 764_984]),
-  ]))
+  ])).app()
   screen = app.press("")
   expect screen.contains("719970 ?") and screen.contains("765000 ?")
   expect screen.contains("2 entries to check")
     and screen.contains("Clock reference disputed disputed")
-  expect app.exported(each(1..=3), "status") == "disputed"
-  expect app.sequence_xml().utf8()?.contains("{each("B1", "C1", "C2")} [disputed]") == true
+  expect csv_column(app.timeline.value, "status")[each(1..=3)] == "disputed"
+  expect xml_of(app.timeline.value).contains("{each("B1", "C1", "C2")} [disputed]")
 
   mended = app.press("{down}720000\r")
   expect mended.contains("Clock reference synchronized synchronized")
   expect mended.contains("Drift - -41.8 ppm -20.9 ppm")
-  expect app.exported(3, "reference_clock") == "22:00:00.902"
+  expect csv_column(app.timeline.value, "reference_clock")[3] == "22:00:00.902"
 }
 
 // The first few of four devices catch moments at these frames, but Ben's last is typed as given.
 fn app_with_bens_last(devices: Size, frames: List<Int>, typed: Int) -> App {
   takes: List<Str> = ["Ana A1", "Ben B1", "Cy C1", "Di D1"]
   bens = frames[..frames.size - 1] + [typed]
-  app_of(
-    [takes[..devices].map(name => name.replace(" ", ",") + ",14:00:00,540000,25").join("\n")],
+  Day(
+    takes[..devices].map(name => name.replace(" ", ",") + ",14:00:00,540000,25"),
     caught_at(takes[..devices].map(name => (name, if name == "Ben B1" { bens } else { frames }))),
-  )
+  ).app()
 }
 
 test "a moment that's four hours after the rest has no ticks, right or wrong" {
@@ -304,12 +290,12 @@ test "an entry whose mistake passes for drift isn't said to agree" {
 }
 
 test "once the example is mended, every entry has a tick" {
-  var app = App.new(clips_of(helpers.example_clips), Sheet.from_json(helpers.example_moments))
+  var app = example_day().app()
   expect app.press("{right}{down.repeat(4)}14252\r").count("✓") == 19
 }
 
 test "each change can be undone" {
-  var app = app_with([clap, kiss])
+  var app = Day(usual_rows, [clap, kiss]).app()
   _ = app.press(right + each("d", backspace, "7\r", "r", "t0\r", "aVows\r", "n2\r"))
   expect app.sheet() != sheet_of([clap, kiss])
   _ = app.press("u")
@@ -325,7 +311,7 @@ test "erasing the only link marks everything beyond it as unsynchronized" {
 
 test "no keys move the cursor off the table" (choices: List<u8>) {
   set_time_limit(120s)
-  var app = app_with([clap, "Toast, Phone P1 7"]), session = ui.Session.new((80, 24))
+  var app = Day(usual_rows, [clap, "Toast, Phone P1 7"]).app(), session = ui.Session.new((80, 24))
   _ = render(edit session, edit app)
   for choice in choices {
     events = session.active_events()
@@ -359,20 +345,19 @@ fn App.pages(edit self, things: Str) -> List<Text> {
 }
 
 // Each device has one clip, of which one moment is the first frame.
-fn app_of_takes(takes: [(Text, Text)]) -> App {
-  rows = takes.map(((device, clip)) => "{device},{clip},2026-06-20 14:00:00,45000,25")
-  list = clips_of("device,clip,start,frames,rate\n" + rows.join("\n"))
-  entries = Map.of(list, clip => (clip.device, Entry { clip: clip.name, frame: 0 }))
-  App.new(list, Sheet {
-    reference: list[0].device,
-    moments: [SharedMoment { name: "Clap", entries }],
-  })
+fn day_of_takes(takes: [(Text, Text)]) -> Day {
+  var day = Day(takes.map(((device, clip)) => "{device},{clip},2026-06-20 14:00:00,45000,25"))
+
+  // These names may have spaces, so the moment can't be given as text.
+  entries = Map.of(day.clips(), clip => (clip.device, Entry { clip: clip.name, frame: 0 }))
+  day.sheet.moments.push(SharedMoment { name: "Clap", entries })
+  day
 }
 
 const half_hour = "2026-06-20 14:00:00.000 to 14:30:00.000"
 
 test "coverage names all four of a part's clips at once, with their devices" {
-  var app = app_of(
+  var app = Day(
     [
       "Ana,A001C003_260620_R1AB.MXF,2026-06-20 14:00:00,45000,25",
       "Ben,A001_06201400_C001.braw,2026-06-20 14:00:00,45000,25",
@@ -385,7 +370,7 @@ test "coverage names all four of a part's clips at once, with their devices" {
       ("Drone DJI_20260620140000_0001_D.MP4", [0]),
       ("Recorder 260620_140000_Tr1.WAV", [0]),
     ]),
-  )
+  ).app()
   screen = app.press("\t")
   expect screen.contains(half_hour) and not screen.contains("for more")
   for clip in app.timeline.clips { expect screen.contains("{clip.name} ({clip.device})") }
@@ -393,7 +378,7 @@ test "coverage names all four of a part's clips at once, with their devices" {
 
 test "with 16 devices, coverage names the key that reaches all of a part's clips" {
   takes = List.filled_by(16, at => ("Drone{at}", "DJI_20260620140000_{at.zero_pad(4)}_D.MP4"))
-  var app = app_of_takes(takes)
+  var app = day_of_takes(takes).app()
   _ = app.press("\t")
   pages = app.pages("clips").join("\n")
   expect pages.contains(half_hour)
@@ -406,25 +391,25 @@ test "g goes to the next gap, and round again" {
 }
 
 test "a gap of one second shows in the chart of a long day" {
-  var app = App.new(clips_of(clip_csv.replace("12:00:00", "11:00:01")), sheet_of([]))
+  var app = Day(usual_rows.map(row => row.replace("12:00:00", "11:00:01"))).app()
   expect app.press("\t").contains("█░")
 }
 
 test "a seam is listed, but g finds no gap in it" {
-  var app = App.new(clips_of(clip_csv.replace("12:00:00", "11:00:00.039")), sheet_of([]))
+  var app = Day(usual_rows.map(row => row.replace("12:00:00", "11:00:00.039"))).app()
   screen = app.press("\tg")
   expect screen.contains("11:00:00.000 00:00:00.039 less than a frame")
   expect screen.contains("0 gaps 00:00:00.000") and screen.contains("There are no gaps.")
 }
 
 test "a party that runs past midnight has its clips in order, and its entries agree" {
-  var app = app_of(
+  var app = Day(
     [
       "A,A1,23:50:00:00,15000,25", "B,B1,20:00:00,60000,25", "A,A2,00:10:00:00,15000,25",
       "A,A3,00:25:00:00,1500,25",
     ],
     ["Dance, A A1 0, B B1 0", "Exit, A A2 0, B B1 30000"],
-  )
+  ).app()
   screen = app.press("")
   expect screen.contains("Clock reference synchronized") and not screen.contains("to check")
   expect app.press("\t").contains(" 0 gaps ")
@@ -441,16 +426,15 @@ test "the clips screen gives each clip its place, or says that it's unsynchroniz
 }
 
 test "the clips screen shows the whole of a time that's before the reference's midnight" {
-  var app = App.new(
-    clips_of(clip_csv.replace("10:00:00", "0:07:00")),
-    sheet_of(["Clap, Main A1 0, Side B2 0"]),
-  )
+  var app = Day(usual_rows.map(row => row.replace("10:00:00", "0:07:00")), [
+    "Clap, Main A1 0, Side B2 0",
+  ]).app()
   expect app.press("\t\t").contains("Side B1 50 -01:53:00.000 -00:53:00.000 offset only")
 }
 
 test "long names lose the beginning that they share, and the selected one is shown whole" {
   (first, second) = ("DJI_20260620101500_0001_D.MP4", "DJI_20260620111500_0002_D.MP4")
-  var app = app_of(["A,{first},10:15:00,1500,25", "A,{second},11:15:00,1500,25"], [])
+  var app = Day(["A,{first},10:15:00,1500,25", "A,{second},11:15:00,1500,25"]).app()
   screen = app.press("\t\t")
   expect screen.contains("A …01500_0001… 25") and screen.contains("A …11500_0002… 25")
   expect screen.contains(first) and app.press(down).contains(second)
@@ -459,7 +443,7 @@ test "long names lose the beginning that they share, and the selected one is sho
 test "so do those in the frame dialog" {
   (first, second) =
     ("Wedding_of_Ana_and_Ben_20260620_0001.MP4", "Wedding_of_Ana_and_Ben_20260620_0002.MP4")
-  var app = app_of(["A,{first},10:15:00,1500,25", "A,{second},11:15:00,1500,25"], ["Clap"])
+  var app = Day(["A,{first},10:15:00,1500,25", "A,{second},11:15:00,1500,25"], ["Clap"]).app()
   screen = app.press("\r")
   expect screen.contains(" …nd_Ben_20260620_0001.MP4 10:15")
     and screen.contains(" …nd_Ben_20260620_0002.MP4 11:15")
@@ -469,7 +453,7 @@ test "so do those in the frame dialog" {
 test "the fullest frame dialog still has the selected name, though its words break badly" {
   beginning = "Ana {"x".repeat(58)} {"y".repeat(35)}"
   rows = List.filled_by(30, at => "B,{beginning}{at + 10},10:{at}:00,1500,25").join("\n")
-  var app = app_of(["A,A1,10:00:00,90000,25", rows], ["Clap, A A1 50", "Kiss, A A1 0"])
+  var app = Day(["A,A1,10:00:00,90000,25", rows], ["Clap, A A1 50", "Kiss, A A1 0"]).app()
   screen = app.press("{right}{down}0\r{up}9999\r{down.repeat(12)}")
   expect screen.contains("has frames 0 to 1499.") and screen.contains("Frame: 9999")
   expect screen.contains("─ │ │ Ana │ │ {"x".repeat(58)} │ │ {"y".repeat(35)}22 │ │ The others")
@@ -502,7 +486,7 @@ test "a clip's row shows where its name differs, and up to 100 columns can be re
 
   // A refused frame adds the most to the dialog.
   is_dialog = each(false, true)
-  var app = app_of([rows.join("\n"), "B,Other,10:00:00,25,25"], ["Clap"])
+  var app = Day([rows.join("\n"), "B,Other,10:00:00,25,25"], ["Clap"]).app()
   var session = ui.Session.new((80, 24))
   session.send_keys((if is_dialog { "99\r" } else { "\t\t" }) + down.repeat(selected))
   frame = render(edit session, edit app)
@@ -534,7 +518,7 @@ test "every part's times, clips and devices can be read, however many and long" 
   )
 
   // Clips of three lengths give up to three parts.
-  var app = app_of_takes(takes)
+  var app = day_of_takes(takes).app()
   app.replace_clips(app.timeline.clips.map(clip => Clip {
     ..clip,
     frames: 1500 * (1 + rng.below(3)),
@@ -566,22 +550,22 @@ test "a reload that removes the selected rows and the reference's clips leaves a
     ("\t", "The reference has no clips"),
     ("\t\t", "Side B1 50 unsynchronized"),
   )
-  var app = app_with([clap, kiss, bells])
+  var app = Day(usual_rows, [clap, kiss, bells]).app()
   _ = app.press(tabs + down.repeat(9))
-  app.replace_clips(clips_of("device,clip,start,frames,rate\nSide,B1,13:30:00,9,50"))
+  app.replace_clips(Day(["Side,B1,13:30:00,9,50"]).clips())
   expect app.press("").contains(expected)
   expect app.sheet() == sheet_of([clap, kiss, bells])
 }
 
 test "a shorter day leaves one of its own parts selected" {
-  var app = app_with([clap, bells])
+  var app = Day(usual_rows, [clap, bells]).app()
   _ = app.press("\t" + down.repeat(9))
-  app.replace_clips(clips_of("device,clip,start,frames,rate\nMain,A1,10:00:00,25,25"))
+  app.replace_clips(Day(["Main,A1,10:00:00,25,25"]).clips())
   expect app.press("").contains("10:00:00.000 to 10:00:01.000: A1 (Main)")
 }
 
 test "a frame can't be typed for a device that has no clips" {
-  var app = app_with(["Toast, Phone P1 7"])
+  var app = Day(usual_rows, ["Toast, Phone P1 7"]).app()
   expect app.press(right.repeat(4) + "5").contains("The clip list has no clips from Phone.")
   expect app.form is none
 }
@@ -593,18 +577,11 @@ test "? opens the help, and Esc closes it" {
 
 // Ben's clock was reset, so his second clip is now listed under Ben2.
 fn app_after_reset(moments: [Str]) -> App {
-  app_of(
-    ["Ana,A1,10:00:00,90000,25", "Ben,B1,11:00:00,1500,25", "Ben2,B2,00:00:00,1500,25"],
-    moments,
-  )
+  Day(["Ana,A1,10:00:00,90000,25", "Ben,B1,11:00:00,1500,25", "Ben2,B2,00:00:00,1500,25"], moments)
+    .app()
 }
 
 const before_reset: List<Str> = ["Clap, Ana A1 250, Ben B1 0", "Kiss, Ana A1 45000, Ben B2 100"]
-
-// Each clip's `start_frame` in the export.
-fn App.start_frames(self) -> List<Text> {
-  export.to_csv(@timeline.value).lines()[1..].map(row => Text(row.split(',').list()[6]))
-}
 
 test "m moves an entry to the cursor's device, from any row" {
   var app = app_after_reset(before_reset)
@@ -615,7 +592,7 @@ test "m moves an entry to the cursor's device, from any row" {
   expect not screen.contains("to check") and not screen.contains("in place")
   expect screen.contains("Clock reference offset only offset only")
   expect screen.contains("-10:29:56.000")
-  expect app.start_frames() == ["0", "250", "44900"]
+  expect csv_column(app.timeline.value, "start_frame") == ["0", "250", "44900"]
   expect Sequence.of(app.timeline.value)?.bin.is_empty() == true
 }
 
@@ -643,20 +620,21 @@ test "in a moment's name, m is just a letter" {
 }
 
 test "a corrected name takes all of the old one's entries, and one u brings its column back" {
-  var app = app_of(
+  var app = Day(
     [
       "Ana,A1,10:00:00,200000,25", "Benjamin,B1,10:00:00,90009,25",
       "Benjamin,B2,11:00:00.360,1500,25",
     ],
     ["Clap, Ana A1 0, Ben B1 0", "Kiss, Ana A1 90000, Ben B2 0"],
-  )
+  ).app()
   before = app.press(right)
   expect before.contains("Device Ana Benjamin Ben Clock") and before.contains("2 entries to check")
 
   screen = app.press("m")
   expect screen.contains("Moved 2 entries to Benjamin.")
   expect screen.contains("Device Ana Benjamin Clock reference synchronized")
-  expect screen.contains("Drift - +100.0 ppm") and app.start_frames()[2] == "90000"
+  expect screen.contains("Drift - +100.0 ppm")
+    and csv_column(app.timeline.value, "start_frame")[2] == "90000"
   expect app.press("u") == before
 }
 
@@ -670,30 +648,31 @@ test "only an entry whose very clip and frame the device has is moved" {
 
 test "entries don't move until their own device stops listing a clip of that name" {
   (ana, cy) = ("Ana,C1,10:00:00,3000,25", "Cy,C1,12:00:00,3000,25")
-  var app = app_of(
+  var app = Day(
     [ana, "Ben,C1,11:00:00,1500,25", cy],
     ["Clap, Ana C1 2500, Ben C1 2000", "Kiss, Ben C1 100"],
-  )
+  ).app()
   screen = app.press("{right}{right}m")
   expect screen.contains("No entries to move to Cy.") and screen.contains("2500 2000 ! ·")
 
-  app.replace_clips(clips_of("device,clip,start,frames,rate\n{ana}\n{cy}"))
+  app.replace_clips(Day([ana, cy]).clips())
   moved = app.press("{left}m")
   expect moved.contains("Moved 2 entries to Cy.")
   expect moved.contains("Device Ana Cy Clock reference offset only")
-  expect app.start_frames() == ["0", "500"]
+  expect csv_column(app.timeline.value, "start_frame") == ["0", "500"]
 }
 
 test "a reference whose entries have moved keeps its column until another is chosen" {
-  var app = App.new(
-    clips_of("device,clip,start,frames,rate\nAnna,A1,10:00:00,1500,25\nBen,B1,11:00:00,1500,25"),
-    Sheet { ..sheet_of(["Clap, Ana A1 250, Ben B1 0"]), reference: "Ana" },
-  )
+  var app = Day(
+    ["Anna,A1,10:00:00,1500,25", "Ben,B1,11:00:00,1500,25"],
+    ["Clap, Ana A1 250, Ben B1 0"],
+    reference: "Ana",
+  ).app()
   screen = app.press("m")
   expect screen.contains("Moved 1 entry to Anna.") and screen.contains("Clap 250 0 ·")
   expect screen.contains("Device Anna Ben Ana Clock unsynchronized unsynchronized reference")
   expect app.press("r").contains("Device Anna Ben Clock reference offset only")
-  expect app.start_frames() == ["0", "250"]
+  expect csv_column(app.timeline.value, "start_frame") == ["0", "250"]
 }
 
 test "m says how many entries it left, so as not to overwrite others" {
@@ -736,7 +715,7 @@ table ClipList | rows: Str {
   renamed      | "Main,A1,10:00:00,90000,25\nRenamed,B1,13:00:00,90000,50"
 }
 
-fn ClipList.clips(self) -> List<Clip> { clips_of("device,clip,start,frames,rate\n{@rows}") }
+fn ClipList.clips(self) -> List<Clip> { Day([@rows]).clips() }
 
 fn ClipList.has(self, device: Str) -> Bool { @rows.contains("{device},") }
 
@@ -826,7 +805,7 @@ data OddClip { device: u8, start: Reading, frames: u32, rate: Rate, caught: [u32
 type OddClips = List<OddClip> where it.size <= 10
 
 fn odd_app(odd: [OddClip], tolerance_ms: Tolerance) -> App {
-  var list = clips_of("device,clip,start,frames,rate\n0,first,0:00:00,1,25")
+  var list = Day(["0,first,0:00:00,1,25"]).clips()
   var moments = List.filled(4, SharedMoment { name: "Clap" })
   for at, clip in odd {
     (device, name, frames) = ("{clip.device % 4}", "{at}", Int(clip.frames) + 1)
@@ -862,14 +841,7 @@ test "however odd the clips and the entries, every screen is drawn and every cli
   }
 
   expect export.to_csv(app.timeline.value).lines().size == app.timeline.clips.size + 1
-  expect app.sequence_xml().utf8()?.count("<pathurl>") == app.timeline.clips.size
-}
-
-fn App.sequence_xml(self) -> List<u8> {
-  sequence = Sequence.of(@timeline.value) else panic("the first clip's rate is 25")
-  var xml = List<u8>()
-  Document { timeline: @timeline.value, sequence, folder: "/" }.write(piece => xml.extend(piece))
-  xml
+  expect xml_of(app.timeline.value).count("<pathurl>") == app.timeline.clips.size
 }
 
 // Ben's clips from `reset_at` on are listed under New. Cy and Dee have left the list since their
@@ -877,7 +849,7 @@ fn App.sequence_xml(self) -> List<u8> {
 fn reset_list(reset_at: Size, has_cy_and_dee: Bool) -> List<Clip> {
   bens = List.filled_by(3, at => "{ben_or_new(at, reset_at)},B{at},1{at}:00:00,9000,25")
   others = if has_cy_and_dee { "Cy,C1,9:00:00,9000,25\nDee,D1,9:00:00,9000,25" } else { "" }
-  clips_of("device,clip,start,frames,rate\nAna,A1,10:00:00,900000,25\n{bens.join("\n")}\n{others}")
+  Day(["Ana,A1,10:00:00,900000,25", bens.join("\n"), others]).clips()
 }
 
 fn ben_or_new(clip: Size, reset_at: Size) -> Str {
@@ -920,5 +892,5 @@ test "after a move, all is as if the entries had been typed under that device" (
   expect moved.sheet() == typed.sheet() and moved.timeline.devices == typed.timeline.devices
   for _ in Screen.all { expect moved.press("\t") == typed.press("\t") }
   expect export.to_csv(moved.timeline.value) == export.to_csv(typed.timeline.value)
-  expect moved.sequence_xml() == typed.sequence_xml()
+  expect xml_of(moved.timeline.value) == xml_of(typed.timeline.value)
 }
