@@ -1,6 +1,7 @@
 import random
+import ./helpers { csv_of }
 
-const header = "device,clip,start,frames,rate\n"
+const header = csv_of([])
 
 fn problem_in(text: Str) -> Text {
   _ = parse(text) catch e { return "{e.line}: {e.problem}" }
@@ -186,7 +187,7 @@ test "a clip has two channels and no path, unless the list gives them" {
 }
 
 test "a wrong count of channels is reported with its line" {
-  top = "device,clip,start,frames,rate,channels\n"
+  top = csv_of([], extra_column: "channels")
   wrong = each("17", "-1", "stereo", "1.5", "99999999999999999999")
   expect problem_in(top + "A,A1,10:00:00,1500,25,{wrong}")
     == "2: channels must be a whole number from 0 to 16"
