@@ -136,6 +136,14 @@ pub fn sheet_of(moments: [Str]) -> Sheet {
   sheet
 }
 
+// Each device catches each moment in its first clip, at these frames.
+pub fn caught_at(frames: [(Str, List<Int>)]) -> List<Text> {
+  List.filled_by(frames[0].1.size, moment => {
+    entries = frames.map(((clip, column)) => "{clip} {column[moment]}")
+    "M{moment}, {entries.join(", ")}"
+  })
+}
+
 // Side's clock is about three hours ahead of Main's, and the recorder's was never set.
 pub const usual_rows: List<Text> = [
   "Main,A1,10:00:00,90000,25",

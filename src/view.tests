@@ -1,35 +1,16 @@
-// A Session runs the view with no terminal.
 import random
 import ./clips { Clip }
 import ./export
-import ./helpers { Day, bells, clap, csv_column, example_day, kiss, sheet_of, usual_rows, xml_of }
+import ./helpers {
+  Day, bells, caught_at, clap, csv_column, example_day, kiss, sheet_of, usual_rows, xml_of,
+}
 import ./rate { Rate }
+import ./screen_helpers {
+  backspace, down, escape, filler, keys_to, left, press, render, right, screen_after, up,
+}
 import ./sequence { Sequence }
 import ./sheet { Entry, SharedMoment, Sheet, Tolerance }
 import ./times { Reading }
-
-const up = "\x1b[A"
-const down = "\x1b[B"
-const right = "\x1b[C"
-const left = "\x1b[D"
-const backspace = "\x7f"
-const escape = "\x1b"
-
-fn render(edit session: ui.Session, edit app: App) -> tui.Frame {
-  session.render((edit provider) => with ui.View = edit provider { show(edit app) })
-}
-
-// Types the keys, and returns the words on the screen with one space between them.
-fn App.press(edit self, keys: Str) -> Text {
-  var session = ui.Session.new((80, 24))
-  session.send_keys(keys)
-  render(edit session, edit self).text().words().list().join(" ")
-}
-
-fn screen_after(moments: [Str], keys: Str) -> Text {
-  var app = Day(usual_rows, moments).app()
-  app.press(keys)
-}
 
 test "an empty table says how to begin" {
   screen = screen_after([], right)
@@ -101,21 +82,21 @@ test "every screen can be drawn at any size" (columns: u8, rows: u8, screen: Scr
 
 test "moments and frames are typed in, and the running clip is offered first" {
   var app = Day(usual_rows).app()
-  _ = app.press("aClap\r45000\r{right}0\raKiss\r18{down}\r\x1b[D")
-  expect app.press("\r").contains("The others put it near A2, frame 45009.")
-  expect app.press("45000\r").contains("+50.0 ppm")
+  _ = press(edit app, "aClap\r45000\r{right}0\raKiss\r18{down}\r\x1b[D")
+  expect press(edit app, "\r").contains("The others put it near A2, frame 45009.")
+  expect press(edit app, "45000\r").contains("+50.0 ppm")
   expect app.sheet() == sheet_of([clap, kiss])
 }
 
 test "clips are offered in the order of recording, and the last frame can be typed" {
   var app = Day(usual_rows.map(row => row.replace("12:00:00", "8:00:00")), ["Clap"]).app()
-  _ = app.press("89999{down}\r")
+  _ = press(edit app, "89999{down}\r")
   expect app.sheet() == sheet_of(["Clap, Main A1 89999"])
 }
 
 test "a new moment goes below the cursor" {
   var app = Day(usual_rows, [clap, kiss]).app()
-  _ = app.press("aquiet vows\rn!\r")
+  _ = press(edit app, "aquiet vows\rn!\r")
   expect app.sheet() == sheet_of([clap, "quiet vows!", kiss])
 }
 
@@ -127,15 +108,15 @@ test "what's refused stays in its dialog, and Esc changes nothing" {
     ("t{backspace}{backspace}0\r", "Type a whole number"),
   )
   var app = Day(usual_rows, [clap]).app()
-  expect app.press(keys).contains(problem)
-  _ = app.press(escape)
+  expect press(edit app, keys).contains(problem)
+  _ = press(edit app, escape)
   expect app.form is none and app.sheet() == sheet_of([clap])
 }
 
 test "a wider tolerance settles a small dispute" {
   var app = Day(usual_rows, [clap, "Again, Main A1 45100, Side B1 220"]).app()
-  expect app.press("").contains("4 entries to check")
-  expect not app.press("t0\r").contains("to check")
+  expect press(edit app, "").contains("4 entries to check")
+  expect not press(edit app, "t0\r").contains("to check")
 }
 
 test "start times in whole seconds don't pass for drift" {
@@ -147,10 +128,10 @@ test "start times in whole seconds don't pass for drift" {
     ["Clap, A A1 24, B B1 0", "Kiss, A A1 15025, B B2 0"],
     tolerance_ms: 1000,
   ).app()
-  screen = app.press(right)
+  screen = press(edit app, right)
   expect screen.contains("Clock reference offset only") and screen.contains("Drift - unknown")
   expect screen.contains("two moments, 125 minutes apart") and not screen.contains("to check")
-  expect app.press("\t\t").contains("B B3 25 19:00:00.480")
+  expect press(edit app, "\t\t").contains("B B3 25 19:00:00.480")
 }
 
 const long_takes: List<Text> = ["A,A1,10:00:00,900000,25", "B,B1,10:00:00,900000,25"]
@@ -161,11 +142,11 @@ test "changing the tolerance, or undoing that, changes at once which moments giv
     ["Clap, A A1 0, B B1 0", "Kiss, A A1 187500, B B1 187500"],
     tolerance_ms: 1000,
   ).app()
-  expect app.press(right).contains("Clock reference synchronized")
+  expect press(edit app, right).contains("Clock reference synchronized")
 
-  screen = app.press("t{backspace}1\r")
+  screen = press(edit app, "t{backspace}1\r")
   expect screen.contains("Clock reference offset only") and screen.contains("126 minutes apart")
-  expect app.press("u").contains("Clock reference synchronized")
+  expect press(edit app, "u").contains("Clock reference synchronized")
 }
 
 test "up to a tolerance of 80 ms, a drift needs ten minutes" {
@@ -173,15 +154,7 @@ test "up to a tolerance of 80 ms, a drift needs ten minutes" {
     each((14_999, "two moments, 10 minutes apart"), (15_000, "Clock reference synchronized"))
   later = "Kiss, A A1 {frame}, B B1 {frame}"
   var app = Day(long_takes, ["Clap, A A1 0, B B1 0", later], tolerance_ms: each(1, 40, 80)).app()
-  expect app.press(right).contains(expected)
-}
-
-// Each device catches each moment in its first clip, at these frames.
-fn caught_at(frames: [(Str, List<Int>)]) -> List<Text> {
-  List.filled_by(frames[0].1.size, moment => {
-    entries = frames.map(((clip, column)) => "{clip} {column[moment]}")
-    "M{moment}, {entries.join(", ")}"
-  })
+  expect press(edit app, right).contains(expected)
 }
 
 // Ben has an evening clip, and two moments of which the first is frame 0 for both.
@@ -196,7 +169,7 @@ const too_much_drift = "more than a real clock drifts. Check its entries and its
 
 test "a drift that no real clock has is disputed, on screen and in both exports" {
   var app = app_with_second_moment(360_000, 360_500)
-  screen = app.press(right)
+  screen = press(edit app, right)
   expect screen.contains("Clock reference disputed") and screen.contains("Drift - +1387.0 ppm")
   expect screen.contains("0 0 Kiss 14:00 360000 360500 ─") and screen.contains(too_much_drift)
   expect csv_column(app.timeline.value, "status")[1] == "disputed"
@@ -204,7 +177,7 @@ test "a drift that no real clock has is disputed, on screen and in both exports"
   expect csv_column(app.timeline.value, "start_frame")[2] == "1078502"
   expect xml_of(app.timeline.value).contains("B2 [disputed]")
 
-  mended = app.press("{down}360000\r")
+  mended = press(edit app, "{down}360000\r")
   expect mended.contains("Clock reference synchronized") and not mended.contains(too_much_drift)
   expect csv_column(app.timeline.value, "start_frame")[2] == "1080000"
 }
@@ -219,7 +192,7 @@ test "a device is synchronized up to 200 ppm, either way" {
     (500_000, 499_899, "disputed", "-202.0"),
   )
   var app = app_with_second_moment(ana, ben)
-  screen = app.press(right)
+  screen = press(edit app, right)
   expect screen.contains("Clock reference {status}") and screen.contains("Drift - {drift} ppm")
   expect screen.contains(too_much_drift) == (status == "disputed")
 }
@@ -230,7 +203,7 @@ test "long names don't push the warning about a drift off the screen" {
     ["Ana,A1,10:00:00,900000,25", "{ben},{clip},2000-01-01 10:00:00,900000,25"],
     caught_at([("Ana A1", [0, 360_000]), ("{ben} {clip}", [0, 360_500])]),
   ).app()
-  expect app.press(right).contains(too_much_drift)
+  expect press(edit app, right).contains(too_much_drift)
 }
 
 const three_takes: List<Text> = [
@@ -242,7 +215,7 @@ test "two mistakes that pass for a large drift dispute only their own device" {
   bens: List<Int> = [0, 2400, 640_000, 652_500, 662_470]
   var app =
     Day(three_takes, caught_at([("Ana A1", frames), ("Ben B1", bens), ("Cy C1", frames)])).app()
-  screen = app.press("")
+  screen = press(edit app, "")
   expect screen.contains("Clock reference disputed synchronized") and screen.contains("-1410.2 ppm")
 }
 
@@ -252,14 +225,14 @@ test "a device whose drift rests on ? entries is disputed, on screen and in both
     ("Ben B1", [0, 719_970, 764_968]),
     ("Cy C1", [0, 719_985, 764_984]),
   ])).app()
-  screen = app.press("")
+  screen = press(edit app, "")
   expect screen.contains("719970 ?") and screen.contains("765000 ?")
   expect screen.contains("2 entries to check")
     and screen.contains("Clock reference disputed disputed")
   expect csv_column(app.timeline.value, "status")[each(1..=3)] == "disputed"
   expect xml_of(app.timeline.value).contains("{each("B1", "C1", "C2")} [disputed]")
 
-  mended = app.press("{down}720000\r")
+  mended = press(edit app, "{down}720000\r")
   expect mended.contains("Clock reference synchronized synchronized")
   expect mended.contains("Drift - -41.8 ppm -20.9 ppm")
   expect csv_column(app.timeline.value, "reference_clock")[3] == "22:00:00.902"
@@ -278,30 +251,30 @@ fn app_with_bens_last(devices: Size, frames: List<Int>, typed: Int) -> App {
 test "a moment that's four hours after the rest has no ticks, right or wrong" {
   typed = each(405_000, 405_030, 405_020, 404_980)
   var app = app_with_bens_last(4, [0, 1500, 45_000, 46_500, 405_000], typed)
-  screen = app.press("")
+  screen = press(edit app, "")
   expect screen.contains("405000 {typed} 405000 405000 ─") and screen.count("✓") == 16
 }
 
 test "an entry whose mistake passes for drift isn't said to agree" {
   var app = app_with_bens_last(2, [0, 1500, 3000, 45_000, 46_500, 48_000, 382_500], 382_525)
-  screen = app.press(right + down.repeat(6))
+  screen = press(edit app, right + down.repeat(6))
   expect screen.contains("382500 382525 ─") and not screen.contains("agrees")
   expect screen.contains("B1, frame 382525. Nothing checks it closely")
 }
 
 test "once the example is mended, every entry has a tick" {
   var app = example_day().app()
-  expect app.press("{right}{down.repeat(4)}14252\r").count("✓") == 19
+  expect press(edit app, "{right}{down.repeat(4)}14252\r").count("✓") == 19
 }
 
 test "each change can be undone" {
   var app = Day(usual_rows, [clap, kiss]).app()
-  _ = app.press(right + each("d", backspace, "7\r", "r", "t0\r", "aVows\r", "n2\r"))
+  _ = press(edit app, right + each("d", backspace, "7\r", "r", "t0\r", "aVows\r", "n2\r"))
   expect app.sheet() != sheet_of([clap, kiss])
-  _ = app.press("u")
+  _ = press(edit app, "u")
   expect app.sheet() == sheet_of([clap, kiss])
-  expect app.press("u").contains("There's nothing to undo.")
-  expect not app.press(down).contains("There's nothing to undo.")
+  expect press(edit app, "u").contains("There's nothing to undo.")
+  expect not press(edit app, down).contains("There's nothing to undo.")
 }
 
 test "erasing the only link marks everything beyond it as unsynchronized" {
@@ -371,7 +344,7 @@ test "coverage names all four of a part's clips at once, with their devices" {
       ("Recorder 260620_140000_Tr1.WAV", [0]),
     ]),
   ).app()
-  screen = app.press("\t")
+  screen = press(edit app, "\t")
   expect screen.contains(half_hour) and not screen.contains("for more")
   for clip in app.timeline.clips { expect screen.contains("{clip.name} ({clip.device})") }
 }
@@ -379,7 +352,7 @@ test "coverage names all four of a part's clips at once, with their devices" {
 test "with 16 devices, coverage names the key that reaches all of a part's clips" {
   takes = List.filled_by(16, at => ("Drone{at}", "DJI_20260620140000_{at.zero_pad(4)}_D.MP4"))
   var app = day_of_takes(takes).app()
-  _ = app.press("\t")
+  _ = press(edit app, "\t")
   pages = app.pages("clips").join("\n")
   expect pages.contains(half_hour)
   for (device, clip) in takes { expect pages.contains("{clip} ({device})") }
@@ -392,12 +365,12 @@ test "g goes to the next gap, and round again" {
 
 test "a gap of one second shows in the chart of a long day" {
   var app = Day(usual_rows.map(row => row.replace("12:00:00", "11:00:01"))).app()
-  expect app.press("\t").contains("█░")
+  expect press(edit app, "\t").contains("█░")
 }
 
 test "a seam is listed, but g finds no gap in it" {
   var app = Day(usual_rows.map(row => row.replace("12:00:00", "11:00:00.039"))).app()
-  screen = app.press("\tg")
+  screen = press(edit app, "\tg")
   expect screen.contains("11:00:00.000 00:00:00.039 less than a frame")
   expect screen.contains("0 gaps 00:00:00.000") and screen.contains("There are no gaps.")
 }
@@ -410,9 +383,9 @@ test "a party that runs past midnight has its clips in order, and its entries ag
     ],
     ["Dance, A A1 0, B B1 0", "Exit, A A2 0, B B1 30000"],
   ).app()
-  screen = app.press("")
+  screen = press(edit app, "")
   expect screen.contains("Clock reference synchronized") and not screen.contains("to check")
-  expect app.press("\t").contains(" 0 gaps ")
+  expect press(edit app, "\t").contains(" 0 gaps ")
   expect export.to_csv(app.timeline.value).lines()[3..] == [
     "A,A2,reference,,1200.000000,1800.000000,30000,45000,00:20:00:00,25,24:10:00.000",
     "A,A3,reference,,2100.000000,2160.000000,52500,54000,00:35:00:00,25,24:25:00.000",
@@ -429,46 +402,34 @@ test "the clips screen shows the whole of a time that's before the reference's m
   var app = Day(usual_rows.map(row => row.replace("10:00:00", "0:07:00")), [
     "Clap, Main A1 0, Side B2 0",
   ]).app()
-  expect app.press("\t\t").contains("Side B1 50 -01:53:00.000 -00:53:00.000 offset only")
+  expect press(edit app, "\t\t").contains("Side B1 50 -01:53:00.000 -00:53:00.000 offset only")
 }
 
 test "long names lose the beginning that they share, and the selected one is shown whole" {
   (first, second) = ("DJI_20260620101500_0001_D.MP4", "DJI_20260620111500_0002_D.MP4")
   var app = Day(["A,{first},10:15:00,1500,25", "A,{second},11:15:00,1500,25"]).app()
-  screen = app.press("\t\t")
+  screen = press(edit app, "\t\t")
   expect screen.contains("A …01500_0001… 25") and screen.contains("A …11500_0002… 25")
-  expect screen.contains(first) and app.press(down).contains(second)
+  expect screen.contains(first) and press(edit app, down).contains(second)
 }
 
 test "so do those in the frame dialog" {
   (first, second) =
     ("Wedding_of_Ana_and_Ben_20260620_0001.MP4", "Wedding_of_Ana_and_Ben_20260620_0002.MP4")
   var app = Day(["A,{first},10:15:00,1500,25", "A,{second},11:15:00,1500,25"], ["Clap"]).app()
-  screen = app.press("\r")
+  screen = press(edit app, "\r")
   expect screen.contains(" …nd_Ben_20260620_0001.MP4 10:15")
     and screen.contains(" …nd_Ben_20260620_0002.MP4 11:15")
-  expect screen.contains(first) and app.press(down).contains(second)
+  expect screen.contains(first) and press(edit app, down).contains(second)
 }
 
 test "the fullest frame dialog still has the selected name, though its words break badly" {
   beginning = "Ana {"x".repeat(58)} {"y".repeat(35)}"
   rows = List.filled_by(30, at => "B,{beginning}{at + 10},10:{at}:00,1500,25").join("\n")
   var app = Day(["A,A1,10:00:00,90000,25", rows], ["Clap, A A1 50", "Kiss, A A1 0"]).app()
-  screen = app.press("{right}{down}0\r{up}9999\r{down.repeat(12)}")
+  screen = press(edit app, "{right}{down}0\r{up}9999\r{down.repeat(12)}")
   expect screen.contains("has frames 0 to 1499.") and screen.contains("Frame: 9999")
   expect screen.contains("─ │ │ Ana │ │ {"x".repeat(58)} │ │ {"y".repeat(35)}22 │ │ The others")
-}
-
-// Up to so many columns of letters, of which some are wide or have a separate accent.
-fn filler(edit rng: random.Rng, columns: Int) -> Text {
-  letters = ["a", "b", "_", "e\u{301}", "婚", " "]
-  var text = ""
-  kinds = 1 + rng.below(letters.size)
-  loop {
-    longer = text + letters[rng.below(kinds)]
-    if tui.display_width(longer) > columns { return text }
-    text = longer
-  }
 }
 
 test "a clip's row shows where its name differs, and up to 100 columns can be read whole" (
@@ -524,7 +485,7 @@ test "every part's times, clips and devices can be read, however many and long" 
     frames: 1500 * (1 + rng.below(3)),
   }))
 
-  _ = app.press("\t")
+  _ = press(edit app, "\t")
   for part in copy app.timeline.parts {
     pages = app.pages("clips")
     expect pages.all(page => page.contains(times.length_text(part.span.length())))
@@ -537,7 +498,7 @@ test "every part's times, clips and devices can be read, however many and long" 
     }
 
     // The next part starts at its first page, wherever this one was left.
-    _ = app.press("c{down}")
+    _ = press(edit app, "c{down}")
   }
 
   lanes = app.pages("devices").join("\n")
@@ -551,22 +512,22 @@ test "a reload that removes the selected rows and the reference's clips leaves a
     ("\t\t", "Side B1 50 unsynchronized"),
   )
   var app = Day(usual_rows, [clap, kiss, bells]).app()
-  _ = app.press(tabs + down.repeat(9))
+  _ = press(edit app, tabs + down.repeat(9))
   app.replace_clips(Day(["Side,B1,13:30:00,9,50"]).clips())
-  expect app.press("").contains(expected)
+  expect press(edit app, "").contains(expected)
   expect app.sheet() == sheet_of([clap, kiss, bells])
 }
 
 test "a shorter day leaves one of its own parts selected" {
   var app = Day(usual_rows, [clap, bells]).app()
-  _ = app.press("\t" + down.repeat(9))
+  _ = press(edit app, "\t" + down.repeat(9))
   app.replace_clips(Day(["Main,A1,10:00:00,25,25"]).clips())
-  expect app.press("").contains("10:00:00.000 to 10:00:01.000: A1 (Main)")
+  expect press(edit app, "").contains("10:00:00.000 to 10:00:01.000: A1 (Main)")
 }
 
 test "a frame can't be typed for a device that has no clips" {
   var app = Day(usual_rows, ["Toast, Phone P1 7"]).app()
-  expect app.press(right.repeat(4) + "5").contains("The clip list has no clips from Phone.")
+  expect press(edit app, right.repeat(4) + "5").contains("The clip list has no clips from Phone.")
   expect app.form is none
 }
 
@@ -585,9 +546,9 @@ const before_reset: List<Str> = ["Clap, Ana A1 250, Ben B1 0", "Kiss, Ana A1 450
 
 test "m moves an entry to the cursor's device, from any row" {
   var app = app_after_reset(before_reset)
-  expect app.press(right + right + each("", down)).contains("45000 100 ! ·")
+  expect press(edit app, right + right + each("", down)).contains("45000 100 ! ·")
 
-  screen = app.press("m")
+  screen = press(edit app, "m")
   expect screen.contains("Moved 1 entry to Ben2.") and screen.contains("45000 · 100")
   expect not screen.contains("to check") and not screen.contains("in place")
   expect screen.contains("Clock reference offset only offset only")
@@ -598,24 +559,24 @@ test "m moves an entry to the cursor's device, from any row" {
 
 test "a move of no entries leaves nothing to undo" {
   var app = app_after_reset(before_reset)
-  expect app.press("m").contains("No entries to move to Ana.")
-  expect app.press("u").contains("There's nothing to undo.")
-  expect app.press("{right}{right}mm").contains("No entries to move to Ben2.")
-  expect app.press("u").contains("45000 100 ! ·")
+  expect press(edit app, "m").contains("No entries to move to Ana.")
+  expect press(edit app, "u").contains("There's nothing to undo.")
+  expect press(edit app, "{right}{right}mm").contains("No entries to move to Ben2.")
+  expect press(edit app, "u").contains("45000 100 ! ·")
 
   var empty = app_after_reset([])
-  expect empty.press("m").contains("No entries to move to Ana.")
+  expect press(edit empty, "m").contains("No entries to move to Ana.")
 }
 
 test "m does nothing on the other screens, or over the help" {
   var app = app_after_reset(before_reset)
-  before = app.press(right + right + each("\t", "\t\t", "?"))
-  expect app.press("m") == before and app.timeline.highlighted().size == 1
+  before = press(edit app, right + right + each("\t", "\t\t", "?"))
+  expect press(edit app, "m") == before and app.timeline.highlighted().size == 1
 }
 
 test "in a moment's name, m is just a letter" {
   var app = app_after_reset(before_reset)
-  _ = app.press("{right}{right}nm\r")
+  _ = press(edit app, "{right}{right}nm\r")
   expect app.sheet().moments == sheet_of(["Clapm, Ana A1 250, Ben B1 0", before_reset[1]]).moments
 }
 
@@ -627,20 +588,20 @@ test "a corrected name takes all of the old one's entries, and one u brings its 
     ],
     ["Clap, Ana A1 0, Ben B1 0", "Kiss, Ana A1 90000, Ben B2 0"],
   ).app()
-  before = app.press(right)
+  before = press(edit app, right)
   expect before.contains("Device Ana Benjamin Ben Clock") and before.contains("2 entries to check")
 
-  screen = app.press("m")
+  screen = press(edit app, "m")
   expect screen.contains("Moved 2 entries to Benjamin.")
   expect screen.contains("Device Ana Benjamin Clock reference synchronized")
   expect screen.contains("Drift - +100.0 ppm")
     and csv_column(app.timeline.value, "start_frame")[2] == "90000"
-  expect app.press("u") == before
+  expect press(edit app, "u") == before
 }
 
 test "only an entry whose very clip and frame the device has is moved" {
   var app = app_after_reset(["W, Ben B2 1499", "X, Ben B2 1500", "Y, Ben b2 0", "Z, Ben B9 0"])
-  screen = app.press("{right}{right}m")
+  screen = press(edit app, "{right}{right}m")
   expect screen.contains("Moved 1 entry to Ben2.")
   expect screen.contains("W · · 1499 X · 1500 ! · Y · 0 ! · Z · 0 ! ·")
   expect screen.contains("Clock reference unsynchronized unsynchronized")
@@ -652,11 +613,11 @@ test "entries don't move until their own device stops listing a clip of that nam
     [ana, "Ben,C1,11:00:00,1500,25", cy],
     ["Clap, Ana C1 2500, Ben C1 2000", "Kiss, Ben C1 100"],
   ).app()
-  screen = app.press("{right}{right}m")
+  screen = press(edit app, "{right}{right}m")
   expect screen.contains("No entries to move to Cy.") and screen.contains("2500 2000 ! ·")
 
   app.replace_clips(Day([ana, cy]).clips())
-  moved = app.press("{left}m")
+  moved = press(edit app, "{left}m")
   expect moved.contains("Moved 2 entries to Cy.")
   expect moved.contains("Device Ana Cy Clock reference offset only")
   expect csv_column(app.timeline.value, "start_frame") == ["0", "500"]
@@ -668,20 +629,20 @@ test "a reference whose entries have moved keeps its column until another is cho
     ["Clap, Ana A1 250, Ben B1 0"],
     reference: "Ana",
   ).app()
-  screen = app.press("m")
+  screen = press(edit app, "m")
   expect screen.contains("Moved 1 entry to Anna.") and screen.contains("Clap 250 0 ·")
   expect screen.contains("Device Anna Ben Ana Clock unsynchronized unsynchronized reference")
-  expect app.press("r").contains("Device Anna Ben Clock reference offset only")
+  expect press(edit app, "r").contains("Device Anna Ben Clock reference offset only")
   expect csv_column(app.timeline.value, "start_frame") == ["0", "250"]
 }
 
 test "m says how many entries it left, so as not to overwrite others" {
   var app = app_after_reset(["Vows, Ben B2 7, Ben2 B2 8", "Kiss, Ben B2 100"])
   left_one = "Left 1 entry in place, since Ben2 can have only one for each moment."
-  screen = app.press("{right}{right}m")
+  screen = press(edit app, "{right}{right}m")
   expect screen.contains("Moved 1 entry to Ben2. {left_one}")
   expect screen.contains("Vows · 7 ! 8 Kiss · · 100")
-  expect app.press("m").contains("No entries to move to Ben2. {left_one}")
+  expect press(edit app, "m").contains("No entries to move to Ben2. {left_one}")
 }
 
 test "the help lists m" {
@@ -719,12 +680,6 @@ fn ClipList.clips(self) -> List<Clip> { Day([@rows]).clips() }
 
 fn ClipList.has(self, device: Str) -> Bool { @rows.contains("{device},") }
 
-// The keys that move the cursor to a cell, from anywhere.
-fn App.keys_to(self, row: Size, device: Str) -> Text? {
-  column = try @timeline.devices.find_where(name => name == device)
-  up.repeat(@cursor.moment) + down.repeat(row) + left.repeat(@cursor.device) + right.repeat(column)
-}
-
 type Actions = List<Action> where it.size <= 20
 
 test "the sheet is just what the keys made it, through any undos and reloads" (actions: Actions) {
@@ -738,36 +693,36 @@ test "the sheet is just what the keys made it, through any undos and reloads" (a
     rows = sheet.moments.size
     match action {
       :add_moment => {
-        _ = app.press(down.repeat(rows) + "aVows\r")
+        _ = press(edit app, down.repeat(rows) + "aVows\r")
         sheet.moments.push(SharedMoment { name: "Vows" })
       }
       :rename(row) => if rows > 0 {
-        _ = app.press(up.repeat(rows) + down.repeat(row % rows) + "n2\r")
+        _ = press(edit app, up.repeat(rows) + down.repeat(row % rows) + "n2\r")
         sheet.moments[row % rows].name += "2"
       }
       :type_frame(place, frame) => if rows > 0 and list.has(place.camera.device) {
-        keys = app.keys_to(place.row % rows, place.camera.device) else panic("it has clips")
-        _ = app.press("{keys}{frame}\r")
+        keys = keys_to(app, place.row % rows, place.camera.device) else panic("it has clips")
+        _ = press(edit app, "{keys}{frame}\r")
         sheet.moments[place.row % rows].entries[place.camera.device] = Entry {
           clip: place.camera.first_clip,
           frame,
         }
       }
       :erase(place) => if rows > 0
-          and app.keys_to(place.row % rows, place.camera.device) is some(keys) {
-        _ = app.press(keys + backspace)
+          and keys_to(app, place.row % rows, place.camera.device) is some(keys) {
+        _ = press(edit app, keys + backspace)
         _ = sheet.moments[place.row % rows].entries.swap_remove(place.camera.device)
       }
       :delete_moment(row) => if rows > 0 {
-        _ = app.press(up.repeat(rows) + down.repeat(row % rows) + "d")
+        _ = press(edit app, up.repeat(rows) + down.repeat(row % rows) + "d")
         _ = sheet.moments.remove(row % rows)
       }
-      :choose_reference(camera) => if app.keys_to(0, camera.device) is some(keys) {
-        _ = app.press(keys + "r")
+      :choose_reference(camera) => if keys_to(app, 0, camera.device) is some(keys) {
+        _ = press(edit app, keys + "r")
         sheet.reference = camera.device
       }
-      :move_entries(camera) => if app.keys_to(0, camera.device) is some(keys) {
-        _ = app.press(keys + "m")
+      :move_entries(camera) => if keys_to(app, 0, camera.device) is some(keys) {
+        _ = press(edit app, keys + "m")
 
         // Only Side and Renamed share a clip's name, and no list has them both.
         if camera != :main and list.has(camera.device) {
@@ -781,11 +736,11 @@ test "the sheet is just what the keys made it, through any undos and reloads" (a
         }
       }
       :set_tolerance(tolerance) => {
-        _ = app.press("t{backspace.repeat(8)}{tolerance}\r")
+        _ = press(edit app, "t{backspace.repeat(8)}{tolerance}\r")
         sheet.tolerance_ms = tolerance
       }
       :undo => {
-        _ = app.press("u")
+        _ = press(edit app, "u")
         versions.truncate(max(versions.size - 1, 1))
         sheet = versions[versions.size - 1]
       }
@@ -827,15 +782,15 @@ test "however odd the clips and the entries, every screen is drawn and every cli
 ) {
   set_time_limit(120s)
   var app = odd_app(odd, tolerance_ms)
-  screen = app.press("")
+  screen = press(edit app, "")
   marks = (screen.cut_text("─ Clap").1 else panic("it has a table")).cut_text("─").0
   expect marks.count("✗") + marks.count("?") + marks.count("!") == app.timeline.highlighted().size
 
-  _ = app.press("{right}{down}\r{escape}")
-  _ = app.press("{right}{down}{right}{down}\tg{down}\t")
+  _ = press(edit app, "{right}{down}\r{escape}")
+  _ = press(edit app, "{right}{down}{right}{down}\tg{down}\t")
   expect app.screen == :clips
 
-  clips_screen = app.press("")
+  clips_screen = press(edit app, "")
   for span in app.timeline.spans.filter_map(span => span) {
     expect clips_screen.contains(" {times.clock_text(span.start)} {times.clock_text(span.end)} ")
   }
@@ -863,15 +818,18 @@ type CaughtList = List<Caught> where it.size <= 5
 fn type_in(moments: [Caught], reset_at: Size) -> App {
   var app = App.new(reset_list(reset_at, has_cy_and_dee: true), Sheet { reference: "Ana" })
   for row, caught in moments {
-    _ = app.press("aMoment {row}\r")
+    _ = press(edit app, "aMoment {row}\r")
     clip = Int(caught.clip) % 3
     position = if clip < reset_at { clip } else { clip - reset_at }
-    keys = app.keys_to(row, ben_or_new(clip, reset_at)) else panic("it has clips")
-    _ = app.press("{keys}{100 * row + caught.slip % 8}{up.repeat(2)}{down.repeat(position)}\r")
+    keys = keys_to(app, row, ben_or_new(clip, reset_at)) else panic("it has clips")
+    _ = press(
+      edit app,
+      "{keys}{100 * row + caught.slip % 8}{up.repeat(2)}{down.repeat(position)}\r",
+    )
     for at, device in ["Ana", "Cy", "Dee"] {
       if not caught.others[at] { continue }
       frame = 100 * row + if device == "Ana" { 90_000 * clip } else { 0 }
-      _ = app.press("{app.keys_to(row, device) else panic("it has clips")}{frame}\r")
+      _ = press(edit app, "{keys_to(app, row, device) else panic("it has clips")}{frame}\r")
     }
   }
 
@@ -886,11 +844,11 @@ test "after a move, all is as if the entries had been typed under that device" (
   var moved = type_in(moments, reset_at: 3), typed = type_in(moments, reset_at)
   moved.replace_clips(reset_list(reset_at, has_cy_and_dee: false))
   typed.replace_clips(reset_list(reset_at, has_cy_and_dee: false))
-  _ = moved.press((moved.keys_to(0, "New") else panic("it has clips")) + "m")
-  _ = typed.press(typed.keys_to(0, "New") else panic("it has clips"))
+  _ = press(edit moved, (keys_to(moved, 0, "New") else panic("it has clips")) + "m")
+  _ = press(edit typed, keys_to(typed, 0, "New") else panic("it has clips"))
 
   expect moved.sheet() == typed.sheet() and moved.timeline.devices == typed.timeline.devices
-  for _ in Screen.all { expect moved.press("\t") == typed.press("\t") }
+  for _ in Screen.all { expect press(edit moved, "\t") == press(edit typed, "\t") }
   expect export.to_csv(moved.timeline.value) == export.to_csv(typed.timeline.value)
   expect xml_of(moved.timeline.value) == xml_of(typed.timeline.value)
 }
