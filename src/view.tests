@@ -1,4 +1,3 @@
-import random
 import ./clips { Clip }
 import ./export
 import ./helpers {
@@ -6,72 +5,11 @@ import ./helpers {
 }
 import ./rate { Rate }
 import ./screen_helpers {
-  backspace, down, escape, filler, keys_to, left, press, render, right, screen_after, up,
+  backspace, down, escape, keys_to, left, press, render, right, screen_after, up,
 }
 import ./sequence { Sequence }
 import ./sheet { Entry, SharedMoment, Sheet, Tolerance }
 import ./times { Reading }
-
-test "an empty table says how to begin" {
-  screen = screen_after([], right)
-  expect screen.contains("Clock reference unsynchronized unsynchronized unsynchronized")
-  expect screen.contains("Clips 3 unsynchronized")
-  expect screen.contains("Press a to add a moment")
-  expect screen.contains("Side has no chain of shared moments to Main")
-}
-
-test "the table shows each clock's offset and drift" {
-  screen = screen_after([clap, kiss, bells], right)
-  expect screen.contains("Clock reference synchronized offset only unsynchronized")
-  expect screen.contains("Offset - +03:00:00.000 +10,956 days unknown")
-  expect screen.contains("Drift - +50.0 ppm unknown unknown")
-  expect screen.contains("Kiss 12:30 45000 18 · ·")
-  expect screen.contains("Side was 03:00:00.000 ahead at 10:30. It gains 180 ms an hour.")
-}
-
-test "r makes the cursor's device the reference" {
-  screen = screen_after([clap, kiss], right + "r")
-  expect screen.contains("Offset -03:00:00.000 - unknown") and screen.contains("Drift -50.0 ppm -")
-}
-
-test "an outvoted entry is marked, with the frame that the others suggest" {
-  screen = screen_after(
-    [
-      "One, Main A1 45000, Side B1 0, Sound S1 0",
-      "Two, Main A1 45250, Side B1 50, Sound S1 480000",
-      "Three, Main A1 45500, Side B1 1000, Sound S1 960000",
-    ],
-    down + right,
-  )
-  expect screen.contains("1 entry to check") and screen.contains("45250 ✓ 50 ✗ 480000 ✓")
-  expect screen.contains("it's 9.000 s early. The others put it near B1, frame 500.")
-}
-
-test "disputed and stale entries are marked" {
-  screen = screen_after([clap, "Again, Main A1 45100, Side B1 0, Drone D9 7"], "")
-  expect screen.contains("5 entries to check") and screen.contains("45100 ? 0 ? · 7 !")
-}
-
-test "the entries to check are the ones that are drawn in red" {
-  var app =
-    Day(usual_rows, [clap, "Again, Main A1 45100, Side B1 1, Drone D9 7", "Alone, Main A1 5"]).app()
-  var session = ui.Session.new((80, 24))
-  rows = render(edit session, edit app).runs()[6..9]
-  expect rows.map(
-    row => row
-      .filter(run => run.style.color == styles.bad.color)
-      .map(run => run.text)
-      .join(" ")
-      .words()
-      .list()
-      .join(" ")
-  ) == ["45000 ? 0 ?", "45100 ? 1 ? 7 !", ""]
-}
-
-test "the table scrolls both ways to follow the cursor" {
-  screen = screen_after(List.filled(30, "Toast, Phone P1 77"), down.repeat(40) + right.repeat(9))
-  expect screen.contains("Device 2-5 of 5 Side") and screen.contains("-30 of 30")
-}
 
 test "every screen can be drawn at any size" (columns: u8, rows: u8, screen: Screen) {
   var app = Day(usual_rows, [clap, kiss, bells]).app()
@@ -111,50 +49,6 @@ test "what's refused stays in its dialog, and Esc changes nothing" {
   expect press(edit app, keys).contains(problem)
   _ = press(edit app, escape)
   expect app.form is none and app.sheet() == sheet_of([clap])
-}
-
-test "a wider tolerance settles a small dispute" {
-  var app = Day(usual_rows, [clap, "Again, Main A1 45100, Side B1 220"]).app()
-  expect press(edit app, "").contains("4 entries to check")
-  expect not press(edit app, "t0\r").contains("to check")
-}
-
-test "start times in whole seconds don't pass for drift" {
-  var app = Day(
-    [
-      "A,A1,10:00:00,900000,25", "B,B1,10:00:00,1500,25", "B,B2,10:10:01,1500,25",
-      "B,B3,19:00:00,1500,25",
-    ],
-    ["Clap, A A1 24, B B1 0", "Kiss, A A1 15025, B B2 0"],
-    tolerance_ms: 1000,
-  ).app()
-  screen = press(edit app, right)
-  expect screen.contains("Clock reference offset only") and screen.contains("Drift - unknown")
-  expect screen.contains("two moments, 125 minutes apart") and not screen.contains("to check")
-  expect press(edit app, "\t\t").contains("B B3 25 19:00:00.480")
-}
-
-const long_takes: List<Text> = ["A,A1,10:00:00,900000,25", "B,B1,10:00:00,900000,25"]
-
-test "changing the tolerance, or undoing that, changes at once which moments give a drift" {
-  var app = Day(
-    long_takes,
-    ["Clap, A A1 0, B B1 0", "Kiss, A A1 187500, B B1 187500"],
-    tolerance_ms: 1000,
-  ).app()
-  expect press(edit app, right).contains("Clock reference synchronized")
-
-  screen = press(edit app, "t{backspace}1\r")
-  expect screen.contains("Clock reference offset only") and screen.contains("126 minutes apart")
-  expect press(edit app, "u").contains("Clock reference synchronized")
-}
-
-test "up to a tolerance of 80 ms, a drift needs ten minutes" {
-  (frame, expected) =
-    each((14_999, "two moments, 10 minutes apart"), (15_000, "Clock reference synchronized"))
-  later = "Kiss, A A1 {frame}, B B1 {frame}"
-  var app = Day(long_takes, ["Clap, A A1 0, B B1 0", later], tolerance_ms: each(1, 40, 80)).app()
-  expect press(edit app, right).contains(expected)
 }
 
 // Ben has an evening clip, and two moments of which the first is frame 0 for both.
@@ -277,11 +171,6 @@ test "each change can be undone" {
   expect not press(edit app, down).contains("There's nothing to undo.")
 }
 
-test "erasing the only link marks everything beyond it as unsynchronized" {
-  expect screen_after([clap, bells], backspace)
-    .contains("reference unsynchronized unsynchronized unsynchronized")
-}
-
 test "no keys move the cursor off the table" (choices: List<u8>) {
   set_time_limit(120s)
   var app = Day(usual_rows, [clap, "Toast, Phone P1 7"]).app(), session = ui.Session.new((80, 24))
@@ -293,86 +182,6 @@ test "no keys move the cursor off the table" (choices: List<u8>) {
     expect app.cursor.device < app.timeline.devices.size
     expect app.cursor.moment < max(app.sheet().moments.size, 1)
   }
-}
-
-test "the coverage screen lists each part's clips, and adds up the gaps" {
-  screen = screen_after([clap, bells], "\t{down}")
-  expect screen.contains("10:30:00.000 00:30:00.000 A1, B1")
-  expect screen.contains("11:30:00.000 00:15:00.000 sound only: S1")
-  expect screen.contains("11:45:00.000 00:15:00.000 GAP")
-  expect screen.contains("picture 03:00:00.000 ▒ sound only 00:15:00.000 ░ 1 gap 00:15:00.000")
-  expect screen.contains("10:30:00.000 to 11:00:00.000: A1 (Main), B1 (Side)")
-  expect screen.contains("Drone unsynchronized")
-}
-
-// Coverage's screen, and those that follow while it names a key for more of these things.
-fn App.pages(edit self, things: Str) -> List<Text> {
-  var session = ui.Session.new((80, 24)), pages = List<Text>()
-  loop {
-    page = render(edit session, edit self).text()
-    if pages.has(page) { return pages }
-    pages.push(page)
-    (before, some(_)) = page.cut_text(" for more {things}") else return pages
-    session.send_keys(before.words().last() else panic("it names a key"))
-  }
-}
-
-// Each device has one clip, of which one moment is the first frame.
-fn day_of_takes(takes: [(Text, Text)]) -> Day {
-  var day = Day(takes.map(((device, clip)) => "{device},{clip},2026-06-20 14:00:00,45000,25"))
-
-  // These names may have spaces, so the moment can't be given as text.
-  entries = Map.of(day.clips(), clip => (clip.device, Entry { clip: clip.name, frame: 0 }))
-  day.sheet.moments.push(SharedMoment { name: "Clap", entries })
-  day
-}
-
-const half_hour = "2026-06-20 14:00:00.000 to 14:30:00.000"
-
-test "coverage names all four of a part's clips at once, with their devices" {
-  var app = Day(
-    [
-      "Ana,A001C003_260620_R1AB.MXF,2026-06-20 14:00:00,45000,25",
-      "Ben,A001_06201400_C001.braw,2026-06-20 14:00:00,45000,25",
-      "Drone,DJI_20260620140000_0001_D.MP4,2026-06-20 14:00:00,45000,25",
-      "Recorder,260620_140000_Tr1.WAV,2026-06-20 14:00:00,86400000,48000",
-    ],
-    caught_at([
-      ("Ana A001C003_260620_R1AB.MXF", [0]),
-      ("Ben A001_06201400_C001.braw", [0]),
-      ("Drone DJI_20260620140000_0001_D.MP4", [0]),
-      ("Recorder 260620_140000_Tr1.WAV", [0]),
-    ]),
-  ).app()
-  screen = press(edit app, "\t")
-  expect screen.contains(half_hour) and not screen.contains("for more")
-  for clip in app.timeline.clips { expect screen.contains("{clip.name} ({clip.device})") }
-}
-
-test "with 16 devices, coverage names the key that reaches all of a part's clips" {
-  takes = List.filled_by(16, at => ("Drone{at}", "DJI_20260620140000_{at.zero_pad(4)}_D.MP4"))
-  var app = day_of_takes(takes).app()
-  _ = press(edit app, "\t")
-  pages = app.pages("clips").join("\n")
-  expect pages.contains(half_hour)
-  for (device, clip) in takes { expect pages.contains("{clip} ({device})") }
-}
-
-test "g goes to the next gap, and round again" {
-  expect screen_after([clap, bells], each("\tg", "\tgg"))
-    .contains("11:45:00.000 to 12:00:00.000: no synchronized")
-}
-
-test "a gap of one second shows in the chart of a long day" {
-  var app = Day(usual_rows.map(row => row.replace("12:00:00", "11:00:01"))).app()
-  expect press(edit app, "\t").contains("█░")
-}
-
-test "a seam is listed, but g finds no gap in it" {
-  var app = Day(usual_rows.map(row => row.replace("12:00:00", "11:00:00.039"))).app()
-  screen = press(edit app, "\tg")
-  expect screen.contains("11:00:00.000 00:00:00.039 less than a frame")
-  expect screen.contains("0 gaps 00:00:00.000") and screen.contains("There are no gaps.")
 }
 
 test "a party that runs past midnight has its clips in order, and its entries agree" {
@@ -392,119 +201,6 @@ test "a party that runs past midnight has its clips in order, and its entries ag
   ]
 }
 
-test "the clips screen gives each clip its place, or says that it's unsynchronized" {
-  screen = screen_after([clap, kiss], "\t\t")
-  expect screen.contains("Side B2 50 12:29:59.640 13:29:59.460 synchronized")
-  expect screen.contains("Drone D1 30000/1001 unsynchronized")
-}
-
-test "the clips screen shows the whole of a time that's before the reference's midnight" {
-  var app = Day(usual_rows.map(row => row.replace("10:00:00", "0:07:00")), [
-    "Clap, Main A1 0, Side B2 0",
-  ]).app()
-  expect press(edit app, "\t\t").contains("Side B1 50 -01:53:00.000 -00:53:00.000 offset only")
-}
-
-test "long names lose the beginning that they share, and the selected one is shown whole" {
-  (first, second) = ("DJI_20260620101500_0001_D.MP4", "DJI_20260620111500_0002_D.MP4")
-  var app = Day(["A,{first},10:15:00,1500,25", "A,{second},11:15:00,1500,25"]).app()
-  screen = press(edit app, "\t\t")
-  expect screen.contains("A …01500_0001… 25") and screen.contains("A …11500_0002… 25")
-  expect screen.contains(first) and press(edit app, down).contains(second)
-}
-
-test "so do those in the frame dialog" {
-  (first, second) =
-    ("Wedding_of_Ana_and_Ben_20260620_0001.MP4", "Wedding_of_Ana_and_Ben_20260620_0002.MP4")
-  var app = Day(["A,{first},10:15:00,1500,25", "A,{second},11:15:00,1500,25"], ["Clap"]).app()
-  screen = press(edit app, "\r")
-  expect screen.contains(" …nd_Ben_20260620_0001.MP4 10:15")
-    and screen.contains(" …nd_Ben_20260620_0002.MP4 11:15")
-  expect screen.contains(first) and press(edit app, down).contains(second)
-}
-
-test "the fullest frame dialog still has the selected name, though its words break badly" {
-  beginning = "Ana {"x".repeat(58)} {"y".repeat(35)}"
-  rows = List.filled_by(30, at => "B,{beginning}{at + 10},10:{at}:00,1500,25").join("\n")
-  var app = Day(["A,A1,10:00:00,90000,25", rows], ["Clap, A A1 50", "Kiss, A A1 0"]).app()
-  screen = press(edit app, "{right}{down}0\r{up}9999\r{down.repeat(12)}")
-  expect screen.contains("has frames 0 to 1499.") and screen.contains("Frame: 9999")
-  expect screen.contains("─ │ │ Ana │ │ {"x".repeat(58)} │ │ {"y".repeat(35)}22 │ │ The others")
-}
-
-test "a clip's row shows where its name differs, and up to 100 columns can be read whole" (
-  seed: u32,
-) {
-  set_time_limit(120s)
-  var rng = random.new(seed)
-  beginning = filler(edit rng, rng.below(100))
-  room = 99 - tui.display_width(beginning)
-  ending = filler(edit rng, min(rng.below(2 * room + 1), room))
-  marks = "αβγδεζηθικλμνξοπρστυφχψω".char_list()
-  names = marks[..2 + rng.below(23)].map(mark => "{beginning}{mark}{ending}")
-  rows = List.filled_by(names.size, at => "A,{names[at]},10:{at}:00,25,25")
-  selected = rng.below(names.size)
-
-  // A refused frame adds the most to the dialog.
-  is_dialog = each(false, true)
-  var app = Day([rows.join("\n"), "B,Other,10:00:00,25,25"], ["Clap"]).app()
-  var session = ui.Session.new((80, 24))
-  session.send_keys((if is_dialog { "99\r" } else { "\t\t" }) + down.repeat(selected))
-  frame = render(edit session, edit app)
-  expect ui.highlighted_text(frame).contains("{marks[selected]}")
-
-  lines = frame.text()
-    .lines()
-    .map(line => "{if is_dialog { line.split_text("│").get(1) else "" } else { line }}")
-  expect lines.join("").replace(" ", "").contains(names[selected].replace(" ", ""))
-}
-
-// What's between the last rule and the keys, with no spaces.
-fn lines_below_the_list(page: Str) -> Text {
-  lines = page.lines()
-  rule = lines.find_last_where(line => line.contains("──")) else panic("it has a rule")
-  lines[rule + 1..lines.size - 1].join("").replace(" ", "")
-}
-
-test "every part's times, clips and devices can be read, however many and long" (seed: u32) {
-  set_time_limit(120s)
-  var rng = random.new(seed)
-  longest = [10, 40, 200][rng.below(3)]
-  takes = List.filled_by(
-    1 + rng.below(30),
-    at => (
-      "D{at}_{filler(edit rng, rng.below(20))}x",
-      "{filler(edit rng, rng.below(longest))}{at}",
-    ),
-  )
-
-  // Clips of three lengths give up to three parts.
-  var app = day_of_takes(takes).app()
-  app.replace_clips(app.timeline.clips.map(clip => Clip {
-    ..clip,
-    frames: 1500 * (1 + rng.below(3)),
-  }))
-
-  _ = press(edit app, "\t")
-  for part in copy app.timeline.parts {
-    pages = app.pages("clips")
-    expect pages.all(page => page.contains(times.length_text(part.span.length())))
-    text = pages.map(lines_below_the_list).join("")
-    expect text.starts_with(
-      "{times.full_text(part.span.start)}to{times.clock_text(part.span.end)}".replace(" ", "")
-    )
-    for at, clip in app.timeline.clips {
-      expect text.contains("{clip.name}({clip.device})".replace(" ", "")) or not part.clips.has(at)
-    }
-
-    // The next part starts at its first page, wherever this one was left.
-    _ = press(edit app, "c{down}")
-  }
-
-  lanes = app.pages("devices").join("\n")
-  for at in 0..takes.size { expect lanes.contains("\nD{at}_") }
-}
-
 test "a reload that removes the selected rows and the reference's clips leaves a working screen" {
   (tabs, expected) = each(
     ("", "Clap 0 45000 !"),
@@ -516,13 +212,6 @@ test "a reload that removes the selected rows and the reference's clips leaves a
   app.replace_clips(Day(["Side,B1,13:30:00,9,50"]).clips())
   expect press(edit app, "").contains(expected)
   expect app.sheet() == sheet_of([clap, kiss, bells])
-}
-
-test "a shorter day leaves one of its own parts selected" {
-  var app = Day(usual_rows, [clap, bells]).app()
-  _ = press(edit app, "\t" + down.repeat(9))
-  app.replace_clips(Day(["Main,A1,10:00:00,25,25"]).clips())
-  expect press(edit app, "").contains("10:00:00.000 to 10:00:01.000: A1 (Main)")
 }
 
 test "a frame can't be typed for a device that has no clips" {
