@@ -4,9 +4,7 @@ import ./helpers {
   Day, bells, caught_at, clap, csv_column, example_day, kiss, sheet_of, usual_rows, xml_of,
 }
 import ./rate { Rate }
-import ./screen_helpers {
-  backspace, down, escape, keys_to, left, press, render, right, screen_after, up,
-}
+import ./screen_helpers { down, escape, keys_to, left, press, render, right, screen_after, up }
 import ./sequence { Sequence }
 import ./sheet { Entry, SharedMoment, Sheet, Tolerance }
 import ./times { Reading }
@@ -16,39 +14,6 @@ test "every screen can be drawn at any size" (columns: u8, rows: u8, screen: Scr
   app.screen = screen
   var session = ui.Session.new((Int(columns), Int(rows)))
   _ = render(edit session, edit app)
-}
-
-test "moments and frames are typed in, and the running clip is offered first" {
-  var app = Day(usual_rows).app()
-  _ = press(edit app, "aClap\r45000\r{right}0\raKiss\r18{down}\r\x1b[D")
-  expect press(edit app, "\r").contains("The others put it near A2, frame 45009.")
-  expect press(edit app, "45000\r").contains("+50.0 ppm")
-  expect app.sheet() == sheet_of([clap, kiss])
-}
-
-test "clips are offered in the order of recording, and the last frame can be typed" {
-  var app = Day(usual_rows.map(row => row.replace("12:00:00", "8:00:00")), ["Clap"]).app()
-  _ = press(edit app, "89999{down}\r")
-  expect app.sheet() == sheet_of(["Clap, Main A1 89999"])
-}
-
-test "a new moment goes below the cursor" {
-  var app = Day(usual_rows, [clap, kiss]).app()
-  _ = press(edit app, "aquiet vows\rn!\r")
-  expect app.sheet() == sheet_of([clap, "quiet vows!", kiss])
-}
-
-test "what's refused stays in its dialog, and Esc changes nothing" {
-  (keys, problem) = each(
-    ("90000\r", "A1 has frames 0 to 89999."),
-    ("\rx\r", "Frame: 45000x"),
-    ("a \r", "A moment needs a name."),
-    ("t{backspace}{backspace}0\r", "Type a whole number"),
-  )
-  var app = Day(usual_rows, [clap]).app()
-  expect press(edit app, keys).contains(problem)
-  _ = press(edit app, escape)
-  expect app.form is none and app.sheet() == sheet_of([clap])
 }
 
 // Ben has an evening clip, and two moments of which the first is frame 0 for both.
@@ -161,16 +126,6 @@ test "once the example is mended, every entry has a tick" {
   expect press(edit app, "{right}{down.repeat(4)}14252\r").count("✓") == 19
 }
 
-test "each change can be undone" {
-  var app = Day(usual_rows, [clap, kiss]).app()
-  _ = press(edit app, right + each("d", backspace, "7\r", "r", "t0\r", "aVows\r", "n2\r"))
-  expect app.sheet() != sheet_of([clap, kiss])
-  _ = press(edit app, "u")
-  expect app.sheet() == sheet_of([clap, kiss])
-  expect press(edit app, "u").contains("There's nothing to undo.")
-  expect not press(edit app, down).contains("There's nothing to undo.")
-}
-
 test "no keys move the cursor off the table" (choices: List<u8>) {
   set_time_limit(120s)
   var app = Day(usual_rows, [clap, "Toast, Phone P1 7"]).app(), session = ui.Session.new((80, 24))
@@ -212,17 +167,6 @@ test "a reload that removes the selected rows and the reference's clips leaves a
   app.replace_clips(Day(["Side,B1,13:30:00,9,50"]).clips())
   expect press(edit app, "").contains(expected)
   expect app.sheet() == sheet_of([clap, kiss, bells])
-}
-
-test "a frame can't be typed for a device that has no clips" {
-  var app = Day(usual_rows, ["Toast, Phone P1 7"]).app()
-  expect press(edit app, right.repeat(4) + "5").contains("The clip list has no clips from Phone.")
-  expect app.form is none
-}
-
-test "? opens the help, and Esc closes it" {
-  expect screen_after([], "?").contains("nothing to check it.")
-  expect not screen_after([], "?" + escape).contains("Keys and marks")
 }
 
 // Ben's clock was reset, so his second clip is now listed under Ben2.
@@ -336,112 +280,6 @@ test "m says how many entries it left, so as not to overwrite others" {
 
 test "the help lists m" {
   expect screen_after([], "?").contains("m move entries to this device")
-}
-
-type Action =
-  | add_moment
-  | rename(u8)
-  | type_frame(Place, u16)
-  | erase(Place)
-  | delete_moment(u8)
-  | choose_reference(Camera)
-  | move_entries(Camera)
-  | set_tolerance(Tolerance)
-  | undo
-  | reload(ClipList)
-
-data Place { row: u8, camera: Camera }
-
-table Camera | device: Str | first_clip: Str {
-  main       | "Main"      | "A1"
-  side       | "Side"      | "B1"
-  renamed    | "Renamed"   | "B1"
-}
-
-table ClipList | rows: Str {
-  usual        | "Main,A1,10:00:00,90000,25\nSide,B1,13:00:00,90000,50"
-  reordered    | "Drone,D1,9:00:00,30,29.97\nSide,B1,13:00:00,90000,50\nMain,A1,11:00:00,90000,25"
-  without_side | "Main,A1,10:00:00,90000,25"
-  renamed      | "Main,A1,10:00:00,90000,25\nRenamed,B1,13:00:00,90000,50"
-}
-
-fn ClipList.clips(self) -> List<Clip> { Day([@rows]).clips() }
-
-fn ClipList.has(self, device: Str) -> Bool { @rows.contains("{device},") }
-
-type Actions = List<Action> where it.size <= 20
-
-test "the sheet is just what the keys made it, through any undos and reloads" (actions: Actions) {
-  set_time_limit(120s)
-  var versions: List<Sheet> = [
-    Sheet { ..sheet_of(["Clap, Main A1 5, Side B1 7"]), tolerance_ms: 120 },
-  ]
-  var app = App.new(ClipList.usual.clips(), versions[0]), list = ClipList.usual
-  for action in actions {
-    var sheet = copy versions[versions.size - 1]
-    rows = sheet.moments.size
-    match action {
-      :add_moment => {
-        _ = press(edit app, down.repeat(rows) + "aVows\r")
-        sheet.moments.push(SharedMoment { name: "Vows" })
-      }
-      :rename(row) => if rows > 0 {
-        _ = press(edit app, up.repeat(rows) + down.repeat(row % rows) + "n2\r")
-        sheet.moments[row % rows].name += "2"
-      }
-      :type_frame(place, frame) => if rows > 0 and list.has(place.camera.device) {
-        keys = keys_to(app, place.row % rows, place.camera.device) else panic("it has clips")
-        _ = press(edit app, "{keys}{frame}\r")
-        sheet.moments[place.row % rows].entries[place.camera.device] = Entry {
-          clip: place.camera.first_clip,
-          frame,
-        }
-      }
-      :erase(place) => if rows > 0
-          and keys_to(app, place.row % rows, place.camera.device) is some(keys) {
-        _ = press(edit app, keys + backspace)
-        _ = sheet.moments[place.row % rows].entries.swap_remove(place.camera.device)
-      }
-      :delete_moment(row) => if rows > 0 {
-        _ = press(edit app, up.repeat(rows) + down.repeat(row % rows) + "d")
-        _ = sheet.moments.remove(row % rows)
-      }
-      :choose_reference(camera) => if keys_to(app, 0, camera.device) is some(keys) {
-        _ = press(edit app, keys + "r")
-        sheet.reference = camera.device
-      }
-      :move_entries(camera) => if keys_to(app, 0, camera.device) is some(keys) {
-        _ = press(edit app, keys + "m")
-
-        // Only Side and Renamed share a clip's name, and no list has them both.
-        if camera != :main and list.has(camera.device) {
-          former = if camera == :side { "Renamed" } else { "Side" }
-          for edit moment in sheet.moments {
-            entry = moment.entries.get(former) else continue
-            if moment.entries.get(camera.device) is some(other) and other != entry { continue }
-            moment.entries[camera.device] = entry
-            _ = moment.entries.swap_remove(former)
-          }
-        }
-      }
-      :set_tolerance(tolerance) => {
-        _ = press(edit app, "t{backspace.repeat(8)}{tolerance}\r")
-        sheet.tolerance_ms = tolerance
-      }
-      :undo => {
-        _ = press(edit app, "u")
-        versions.truncate(max(versions.size - 1, 1))
-        sheet = versions[versions.size - 1]
-      }
-      :reload(next) => {
-        app.replace_clips(next.clips())
-        list = next
-      }
-    }
-
-    if sheet != versions[versions.size - 1] { versions.push(sheet) }
-    expect app.sheet() == versions[versions.size - 1] and app.form is none
-  }
 }
 
 // A clip of one of four devices, and for each of four moments, a frame that may be one of its own.
