@@ -123,6 +123,19 @@ test "a gap of one second shows in the chart of a long day" {
   expect press(edit app, "\t").contains("█░")
 }
 
+test "the axis of a half-hour day has a label every five minutes" {
+  var app = Day(["Ana,A1,10:00:00,45000,25"]).app()
+  screen = press(edit app, "\t")
+  expect screen.contains("└10:00 └10:05 └10:10 └10:15 └10:20 └10:25") and screen.count("└") == 6
+}
+
+test "clips that are days apart get their two ends in place of an axis" {
+  var app = Day(["Ana,A1,2026-06-20 10:00:00,1500,25", "Ana,A2,2026-06-25 10:00:00,1500,25"]).app()
+  screen = press(edit app, "\t")
+  expect screen.contains("2026-06-20 10:00:00.000 to 2026-06-25 10:01:00.000")
+  expect screen.contains("1 gap 119:59:00.000") and not screen.contains("└")
+}
+
 test "a seam is listed, but g finds no gap in it" {
   var app = Day(usual_rows.map(row => row.replace("12:00:00", "11:00:00.039"))).app()
   screen = press(edit app, "\tg")

@@ -161,6 +161,11 @@ pub const kiss = "Kiss, Main A2 45000, Side B2 18"
 // The recorder starts at 11:15.
 pub const bells = "Bells, Side B1 135000, Sound S1 0"
 
+// Three cameras that run for ten hours, on clocks that agree.
+pub const three_takes: List<Text> = [
+  "Ana,A1,10:00:00,900000,25", "Ben,B1,10:00:00,900000,25", "Cy,C1,10:00:00,900000,25",
+]
+
 pub const example_clips: Str = embed "../example/clips.csv"
 pub const example_moments: Str = embed "../example/moments.json"
 

@@ -88,6 +88,24 @@ test "it says why it can't start" with scenarios {
   })
 }
 
+test "Shift-Tab goes back through the screens, and ? or q closes just the help" with scenarios {
+  with_day(example_day(), () => {
+    program = start()
+    table = screen(program)
+    shift_tab = "\x1b[Z"
+    press(program, shift_tab, "Starts")
+    press(program, shift_tab, "Covered by")
+    expect screen_after(program, shift_tab) == table
+    for key in ["?", "q"] {
+      press(program, "?", "Keys and marks")
+      expect screen_after(program, key) == table
+    }
+
+    expect program.wait_for_exit(1s) is none
+    press(program, "\t", "Covered by")
+  })
+}
+
 test "Alt-Backspace takes back a word in a dialog, and erases no entry" with scenarios {
   (keys, rest) = each(
     ("aFirst dnace", "Name: First │"),
@@ -110,6 +128,17 @@ test "Alt-Backspace takes back a word in a dialog, and erases no entry" with sce
     program.type_text("q")
     expect program.wait_for_exit(5s) == 0
     expect read_file("day/moments.json") == example_moments
+  })
+}
+
+test "Alt-B, Alt-D and Alt-F edit a dialog's text by words" with scenarios {
+  with_day(example_day(), () => {
+    program = start()
+    for keys in ["aone two three", alt("b"), alt("b"), alt("d"), alt("f")] {
+      _ = screen_after(program, keys)
+    }
+
+    press(program, "!", "Name: one  three! ")
   })
 }
 

@@ -1,5 +1,9 @@
-import ./helpers { Day, bells, clap, kiss, usual_rows }
+import ./helpers { Day, bells, caught_at, clap, example_day, kiss, three_takes, usual_rows }
 import ./screen_helpers { backspace, down, press, render, right, screen_after }
+
+const page_up = "\x1b[5~"
+const page_down = "\x1b[6~"
+const delete = "\x1b[3~"
 
 const long_takes: List<Text> = ["A,A1,10:00:00,900000,25", "B,B1,10:00:00,900000,25"]
 
@@ -43,6 +47,16 @@ test "disputed and stale entries are marked" {
   expect screen.contains("5 entries to check") and screen.contains("45100 ? 0 ? · 7 !")
 }
 
+test "an entry with no chain has no mark, but a stale one beside it is still to be checked" {
+  var app = Day(three_takes, ["Clap, Ben B1 5, Cy C1 900000"]).app()
+  screen = press(edit app, right)
+  expect screen.contains("Clap · 5 900000 !")
+  expect screen.contains("Clips 1 entry to check 2 unsynchronized")
+  expect screen.contains("B1, frame 5. No synchronized device has an entry for this moment.")
+  expect press(edit app, right)
+    .contains("C1, frame 900000. The clip list has no such frame, so it's left out.")
+}
+
 test "the entries to check are the ones that are drawn in red" {
   var app =
     Day(usual_rows, [clap, "Again, Main A1 45100, Side B1 1, Drone D9 7", "Alone, Main A1 5"]).app()
@@ -62,6 +76,33 @@ test "the entries to check are the ones that are drawn in red" {
 test "the table scrolls both ways to follow the cursor" {
   screen = screen_after(List.filled(30, "Toast, Phone P1 77"), down.repeat(40) + right.repeat(9))
   expect screen.contains("Device 2-5 of 5 Side") and screen.contains("-30 of 30")
+}
+
+test "Page Down and Page Up move ten moments, and stop at the ends" {
+  frames = List.filled_by(25, frame => frame)
+  var app = Day(["Ana,A1,10:00:00,90000,25"], caught_at([("Ana A1", frames)])).app()
+  for frame in [10, 20, 24] {
+    expect press(edit app, page_down).contains("A1, frame {frame}.")
+  }
+
+  for frame in [14, 4, 0] {
+    expect press(edit app, page_up).contains("A1, frame {frame}.")
+  }
+}
+
+test "Delete erases an entry, d deletes its moment, and u brings back both" {
+  var app = example_day().app()
+  before = press(edit app, down + right)
+  erased = press(edit app, delete)
+  expect erased.contains("12327 ✓ · 62232622 ✓")
+  expect erased.contains("No entry. The others put it near C0003.MP4, frame 17283.")
+
+  deleted = press(edit app, "d")
+  expect deleted.contains("Deleted Door opens. Press u to bring it back.")
+  expect not deleted.contains("12327")
+  expect press(edit app, "uu") == before and app.sheet() == example_day().sheet
+  expect press(edit app, right)
+    .contains("Recorder was 9,667 days 11:23:20.190 behind at 11:35. It loses 76 ms an hour.")
 }
 
 test "erasing the only link marks everything beyond it as unsynchronized" {

@@ -1,7 +1,8 @@
 import ./clips { Clip }
 import ./export
 import ./helpers {
-  Day, bells, caught_at, clap, csv_column, example_day, kiss, sheet_of, usual_rows, xml_of,
+  Day, bells, caught_at, clap, csv_column, example_day, kiss, sheet_of, three_takes, usual_rows,
+  xml_of,
 }
 import ./rate { Rate }
 import ./screen_helpers { down, escape, press, render, right }
@@ -64,10 +65,6 @@ test "long names don't push the warning about a drift off the screen" {
   expect press(edit app, right).contains(too_much_drift)
 }
 
-const three_takes: List<Text> = [
-  "Ana,A1,10:00:00,900000,25", "Ben,B1,10:00:00,900000,25", "Cy,C1,10:00:00,900000,25",
-]
-
 test "two mistakes that pass for a large drift dispute only their own device" {
   frames: List<Int> = [0, 1500, 640_000, 652_500, 662_500]
   bens: List<Int> = [0, 2400, 640_000, 652_500, 662_470]
@@ -75,6 +72,33 @@ test "two mistakes that pass for a large drift dispute only their own device" {
     Day(three_takes, caught_at([("Ana A1", frames), ("Ben B1", bens), ("Cy C1", frames)])).app()
   screen = press(edit app, "")
   expect screen.contains("Clock reference disputed synchronized") and screen.contains("-1410.2 ppm")
+}
+
+test "a relative drift isn't disputed or warned of, however large" {
+  var app = Day(three_takes, [
+    "Clap, Ana A1 0, Ben B1 0, Cy C1 0",
+    "Kiss, Ben B1 360000, Cy C1 360500",
+  ]).app()
+  screen = press(edit app, right + right)
+  expect screen.contains("Clock reference offset only relative drift")
+  expect screen.contains("Drift - unknown +1387.0 ppm")
+  expect screen.contains("It gains 4993 ms an hour on a device whose own drift is unknown. ")
+  expect not screen.contains("real clock")
+  expect csv_column(app.timeline.value, "status") == ["reference", "offset only", "relative drift"]
+}
+
+test "a device with a ? entry is still warned of a drift that no real clock has" {
+  moments = caught_at([("Ana A1", [0, 360_000, 360_100]), ("Ben B1", [0, 360_500, 360_700])])
+  var app = Day(three_takes, moments).app()
+  advice = "The entries marked ? can't all be right. Check each of them, or add another moment."
+  screen = press(edit app, down + down)
+  expect screen.contains("360100 ? 360700 ?") and screen.contains("2 entries to check")
+  expect screen.contains("A1, frame 360100. {advice} Ana is the reference")
+  expect screen.contains("Clock reference disputed") and screen.contains("Drift - +1387.0 ppm")
+
+  on_ben = press(edit app, right)
+  expect on_ben.contains("B1, frame 360700. {advice} Ben was")
+  expect on_ben.contains("which is {too_much_drift}")
 }
 
 test "a device whose drift rests on ? entries is disputed, on screen and in both exports" {
