@@ -44,6 +44,26 @@ test "a mistake is reported with its line" {
   expect problem_in(header + "A,1,noon,5,25\nA,2").starts_with("2: start must be like")
 }
 
+test "of a row's mistakes, its cells come first, then its name, and then its date" {
+  (row, problem) = each(
+    (",1,noon,0,PAL,17", "the device and the clip"),
+    ("A,1,noon,0,PAL,17", "frames must"),
+    ("A,1,noon,5,PAL,17", "rate must"),
+    ("A,1,noon,5,25,17", "start must"),
+    ("A,1,2026-06-20 9:00:00,9999999999999999,25,17", "the clip ends"),
+    ("A,1,2026-06-20 9:00:00,5,25,17", "channels must"),
+    ("A,1,2026-06-20 9:00:00,5,25,2", "A already has"),
+    ("A,2,2026-06-20 9:00:00,5,25,2", "give a date"),
+  )
+
+  // Neither a later mistake, nor a broken row, nor an earlier overlap is reported in its place.
+  list = csv_of(
+    ["A,0,9:00:00,1500,25,2", "A,1,9:00:00,1500,25,2", row, "B,1,noon,5,25,2", "B,2"],
+    extra_column: "channels",
+  )
+  expect problem_in(list).starts_with("4: {problem}")
+}
+
 test "a ten-hour clip at 29.97 ends on the exact microsecond" {
   expect parse(header + "A,1,9:00:00,1080000,29.97")[0].end() == 19 * times.hour + 36 * second
 }
