@@ -216,44 +216,31 @@ fn Problem.strains(self, system: System) -> Map<Cell, F64> {
   strains
 }
 
-// An entry is checked if a mistake of this many times the tolerance would show.
-pub const tolerances_to_show = 10
-
-// Outside this range of freedom, there's no need to try a mistake. Below it, the entry all but
-// decides its own fit. Above it, the mistake would stand out in the entry's own moment.
-const min_checked_freedom = 0.01
-const ample_freedom = 0.25
-
-// The entries in which such a mistake, early or late, would make some moment's entries disagree,
-// if the same devices had drifts. It's meant for entries that agree as they are.
-pub fn Fit.checked_entries(self, tolerance: Size) -> Set<Cell> {
-  var checked = Set<Cell>()
-  for at, (cell, _) in @problem.sources {
-    freedom = @problem.freedom(@system, at)
-    if freedom < min_checked_freedom { continue }
-    if freedom > ample_freedom or @shows_mistake(at, seconds(tolerance)) { checked.add(cell) }
-  }
-
-  checked
+// The entries that were fitted, row by row, each with its freedom.
+pub fn Fit.freedoms(self) -> List<(Cell, F64)> {
+  List.filled_by(
+    @problem.sources.size,
+    at => (@problem.sources[at].0, @problem.freedom(@system, at)),
+  )
 }
 
-fn Fit.shows_mistake(self, at: Size, tolerance: F64) -> Bool {
+// An entry's error in seconds, and how much that changes for each second of some mistake.
+pub data Effect { moment: Size, error: F64, change: F64 }
+
+// What a mistake in the entry at this position among `freedoms` would do to every entry, if the
+// same devices had drifts.
+pub fn Fit.effects_of_mistake(self, at: Size) -> List<Effect> {
   (mistyped, entries) = @problem.sources[at]
   response = @system.response(@problem.equations[at])
-
-  // Each entry's moment, its error, and how that changes for each second of the mistake.
-  errors = List.filled_by(@problem.equations.size, other => {
+  List.filled_by(@problem.equations.size, other => {
     (equation, cell) = (@problem.equations[other], @problem.sources[other].0)
     direct = if cell.moment == mistyped.moment { weight_of(cell == mistyped, entries) } else { 0.0 }
-    (cell.moment, @system.residual(equation), direct - equation.value_at(response))
+    Effect {
+      moment: cell.moment,
+      error: @system.residual(equation),
+      change: direct - equation.value_at(response),
+    }
   })
-
-  // This is a little less, as those changes leave out that the mistake moves the entry in time too.
-  mistake = 0.99 * F64(tolerances_to_show) * tolerance
-  [mistake, -mistake].all(size => errors.chunks_by(error => error.0).any(moment => {
-    after = moment.map(((_, error, change)) => error + change * size)
-    after.any(late => after.any(early => late - early > tolerance))
-  }))
 }
 
 pub fn seconds(time: Int) -> F64 { F64(time) / F64(second) }

@@ -1,9 +1,10 @@
 // Finds the entries that disagree, and synchronizes the clocks without them, so that one mistyped
 // frame doesn't drag every clip out of place.
+import ./agreement { all_land_together, is_scattered, land_together, landings }
 import ./device_clock { DeviceClock }
 import ./fit { Fit }
 import ./grid { Cell, Grid, Row }
-import ./times { Reading }
+import ./ticks
 
 pub table Verdict | is_highlighted: Bool {
   // Other entries check it, and it passes.
@@ -21,6 +22,7 @@ pub data Sync {
   clocks: List<DeviceClock?>,
   // The entries that the clocks were estimated from.
   trusted: Grid,
+  // The trusted entries in which a mistake would show.
   checked: Set<Cell>,
   disputed: Set<Cell>,
   // For each device, whether its clock stands without the disputed entries.
@@ -99,7 +101,7 @@ pub fn Sync.of(entered: Grid, reference: Size, tolerance: Size) -> Sync {
   Sync {
     clocks: trial.fit.clocks,
     trusted: trial.trusted,
-    checked: question.checked_entries(trial),
+    checked: ticks.checked_entries(trial.trusted, trial.fit, reference, tolerance),
     is_undisputed: question.undisputed_devices(trial, disputed),
     disputed,
   }
@@ -161,33 +163,6 @@ spec fn is_suspect(cell: Cell, entered: Grid, reference: Size, tolerance: Size) 
 // Whether an entry is disputed or has been left out.
 pub spec fn Sync.doubts(self, cell: Cell) -> Bool {
   @disputed.has(cell) or not @trusted.has_entry(cell)
-}
-
-fn Question.checked_entries(self, trial: Trial) -> Set<Cell> {
-  var checked = trial.fit.checked_entries(@tolerance)
-  checked.retain(cell => not @could_pass_for_new_drift(trial, cell))
-  checked
-}
-
-// Where two of a device's moments are very nearly far enough apart, a mistake in one could give it
-// a drift, and pass for that drift.
-fn Question.could_pass_for_new_drift(self, trial: Trial, cell: Cell) -> Bool {
-  if cell.device == @reference or trial.fit.clocks[cell.device]?.drift is not none { return false }
-  reading = trial.trusted.rows[cell.moment][cell.device] else panic("only an entry is checked")
-  separation = grid.min_separation(@tolerance)
-  for other in trial.trusted.rows.filter_map(row => row[cell.device]) {
-    // A mistake of over a hundredth is far more drift than is believed.
-    shortfall = separation - (reading - other).abs()
-    if shortfall <= 0 or shortfall > separation / 100 { continue }
-
-    mistake = max(shortfall, fit.tolerances_to_show * @tolerance) * (reading - other).sign()
-    var rows = copy trial.trusted.rows
-    rows[cell.moment][cell.device] = Reading.of(reading + mistake) else continue
-    clocks = Fit.of(Grid { ..trial.trusted, rows }, @reference, @tolerance).clocks
-    if not rows.any(row => is_scattered(row, clocks, @tolerance)) { return true }
-  }
-
-  false
 }
 
 // A dispute puts a device's whole clock in doubt, and with it each clock that's only linked through
@@ -264,30 +239,6 @@ pub fn Sync.time_of(self, moment: Size) -> Int? {
   first + landed.sum(time => time - first) / landed.size
 }
 
-// Where each of a moment's entries lands on the reference clock.
-fn landings(row: Row, clocks: [DeviceClock?]) -> List<Int?> {
-  require row.size == clocks.size
-
-  List.filled_by(row.size, device => some((try clocks[device]).common_time(try row[device])))
-}
-
-pub spec fn land_together(
-  row: [Reading?],
-  clocks: [DeviceClock?],
-  first: Int,
-  other: Int,
-  tolerance: Int,
-) -> Bool {
-  if row.get(first) is some(some(a))
-      and row.get(other) is some(some(b))
-      and clocks.get(first) is some(some(a_clock))
-      and clocks.get(other) is some(some(b_clock)) {
-    a_clock.corrected(a) - b_clock.corrected(b) <= tolerance
-  } else {
-    true
-  }
-}
-
 data Question { entered: Grid, reference: Size, tolerance: Size } where reference < entered.devices
 
 // The clocks that result from leaving some entries out.
@@ -305,12 +256,6 @@ spec fn Question.is_about(self, trial: Trial) -> Bool {
 
 spec fn Question.is_settled_by(self, trial: Trial) -> Bool {
   every row in trial.trusted.rows { all_land_together(row, trial.fit.clocks, @tolerance) }
-}
-
-spec fn all_land_together(row: [Reading?], clocks: [DeviceClock?], tolerance: Int) -> Bool {
-  every first in 0..row.size {
-    every other in 0..row.size { land_together(row, clocks, first, other, tolerance) }
-  }
 }
 
 // Returns none if leaving these entries out would cut a device off from the reference.
@@ -379,15 +324,6 @@ fn Question.has_disagreement(self, trial: Trial) -> Bool {
   claim result == not @is_settled_by(trial)
 
   trial.trusted.rows.any(row => is_scattered(row, trial.fit.clocks, @tolerance))
-}
-
-fn is_scattered(row: Row, clocks: [DeviceClock?], tolerance: Size) -> Bool {
-  claim result == not all_land_together(row, clocks, tolerance)
-
-  landed = landings(row, clocks)
-  landed.any(
-    late => landed.any(early => late is some(a) and early is some(b) and a - b > tolerance)
-  )
 }
 
 // Puts back an entry that was left out. If that brings a disagreement, this leaves out the

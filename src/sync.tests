@@ -1,7 +1,7 @@
 import random
 import ./helpers { Mistyped, Wedding, grid_of, tolerance }
 import ./rate { second }
-import ./times { hour, millisecond, minute }
+import ./times { Reading, hour, millisecond, minute }
 
 table letter(verdict: Verdict) -> Str {
   :agrees    => "a"

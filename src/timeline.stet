@@ -1,5 +1,6 @@
 // Everything that follows from the clip list and the sheet: each device's clock, each clip's place
 // on the common timeline, and the parts of the day. Common times are those of the reference clock.
+import ./agreement
 import ./clips { Clip }
 import ./coverage { Part, Span }
 import ./device_clock { DeviceClock }
@@ -244,7 +245,7 @@ pub proof fn disagreement_is_highlighted(timeline: Timeline, late: Cell, early: 
 
   claim timeline.state(late).is_highlighted()
     or timeline.state(early).is_highlighted()
-    or sync.land_together(
+    or agreement.land_together(
       timeline.readings.rows[late.moment],
       timeline.sync.clocks,
       late.device,
