@@ -9,6 +9,7 @@ import ./rate { second }
 import ./sequence { Sequence }
 import ./sequence_xml { Document }
 import ./sheet { Entry, SharedMoment, Sheet, Tolerance }
+import ./sync { Sync, Verdict }
 import ./timeline { Timeline }
 import ./times { Reading, day, hour, millisecond }
 
@@ -21,6 +22,32 @@ pub fn grid_of(rows: [Str]) -> Grid {
 
 fn reading_of(seconds: Str) -> Reading? {
   Reading.of(try ((try seconds.to_float()) * 1e6).round().to_int())
+}
+
+table letter(verdict: Verdict) -> Str {
+  :agrees    => "a"
+  :unchecked => "u"
+  :outvoted  => "X"
+  :disputed  => "?"
+}
+
+// A word for each moment, with a letter for each device.
+pub fn verdicts(entered: Grid) -> Text {
+  found = Sync.of(entered, 0, tolerance)
+  List
+    .filled_by(
+      entered.rows.size,
+      moment => List
+        .filled_by(entered.devices, device => {
+          if entered.rows[moment][device] is none {
+            "-"
+          } else {
+            letter(found.verdict(Cell { moment, device }))
+          }
+        })
+        .join(""),
+    )
+    .join(" ")
 }
 
 // A made-up day whose true clocks are known. It has four devices, of which the first keeps true
@@ -83,6 +110,9 @@ pub fn Mistyped.new(seed: u32) -> Mistyped {
 
   Mistyped { wedding, entered: Grid { devices: 4, rows }, wrong }
 }
+
+// The tables that trip the search up are rare, so the tests go through many.
+pub const mistyped_tables = 20_000
 
 // A wedding's folder as a test sets it up, from the rows of its clip list and its moments, as in
 // `Day(["Ana,A1,10:00:00,1500,25"], ["Clap, Ana A1 100"])`.

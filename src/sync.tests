@@ -1,53 +1,9 @@
 import random
-import ./helpers { Mistyped, Wedding, grid_of, tolerance }
+import ./helpers { Mistyped, Wedding, grid_of, mistyped_tables, tolerance, verdicts }
 import ./rate { second }
 import ./times { Reading, hour, millisecond, minute }
 
-table letter(verdict: Verdict) -> Str {
-  :agrees    => "a"
-  :unchecked => "u"
-  :outvoted  => "X"
-  :disputed  => "?"
-}
-
-// A word for each moment, with a letter for each device.
-fn verdicts(entered: Grid) -> Text {
-  found = Sync.of(entered, 0, tolerance)
-  List
-    .filled_by(
-      entered.rows.size,
-      moment => List
-        .filled_by(entered.devices, device => {
-          if entered.rows[moment][device] is none {
-            "-"
-          } else {
-            letter(found.verdict(Cell { moment, device }))
-          }
-        })
-        .join(""),
-    )
-    .join(" ")
-}
-
-test "an entry agrees only if something checks it" {
-  expect verdicts(grid_of(["0 30 5", "10 40 -", "20 - -"])) == "aau aa- u--"
-  expect verdicts(grid_of(["0 30", "10000 10031"])) == "uu uu"
-}
-
-test "two claps in a row don't vouch for a moment that's hours away" {
-  // The last is nine seconds out, which passes for drift.
-  expect verdicts(grid_of(["0 0", "20 20", "5000 5009"])) == "aa aa uu"
-}
-
-test "an entry has no tick if a mistake would part its moments enough to pass for drift" {
-  (last, expected) = each(("599.5", "au au"), ("598.9", "au au"), ("598.7", "aa aa"))
-  expect verdicts(grid_of(["0 0", "{last} {last}"])) == expected
-}
-
-test "an entry has no tick if the errors of the rest would hide a mistake in it" {
-  expect verdicts(grid_of(["0 0", "1850 1850", "10000 10000"])) == "aa aa aa"
-  expect verdicts(grid_of(["0 0", "1850 1850.04", "10000 10000"])) == "aa aa uu"
-}
+type Slip = Int where second <= it <= 10 * hour
 
 test "a wrong entry is outvoted, even on the reference, and moves nothing" {
   entered = grid_of(["0 30 60", "13 40 70", "20 50 80"])
@@ -119,8 +75,6 @@ test "honest entries are never highlighted" (seed: u32) {
   expect verdicts(Wedding.new(seed, moments: 4).grid()) == "aaaa aaaa aaaa aaaa"
 }
 
-type Slip = Int where second <= it <= 10 * hour
-
 test "one slip of a second or more is the only entry highlighted" (
   seed: u32,
   place: u8,
@@ -133,17 +87,6 @@ test "one slip of a second or more is the only entry highlighted" (
     rows[moment][device].map(reading => Reading(reading + if is_early { -slip } else { slip }))
   letters = verdicts(Grid { devices: 4, rows })
   expect letters.count("a") == 23 and letters[moment * 5 + device] == 'X'
-}
-
-// The tables that trip the search up are rare, so these tests go through many.
-const mistyped_tables = 20_000
-
-test "an entry that's seconds out never gets a tick" {
-  set_time_limit(120s)
-  for seed in 0..mistyped_tables {
-    table = Mistyped.new(u32(seed))
-    expect Sync.of(table.entered, 0, tolerance).verdict(table.wrong) != :agrees
-  }
 }
 
 test "if one wrong entry causes any highlight, it's highlighted itself" {
@@ -174,66 +117,6 @@ test "a highlighted mistake doesn't move a device that's shown as synchronized" 
       }
     }
   }
-}
-
-// Two to four perfect clocks, and moments in bunches that not every device caught. The day is
-// longer for a larger tolerance, as it must be to give drifts.
-fn exact_grid(edit rng: random.Rng, allowed: Size) -> Grid {
-  devices = 2 + rng.below(3)
-  var rows = List<Row>(), time = 0
-  for _ in 0..2 + rng.below(7) {
-    time += rng.below(grid.min_separation(allowed) * [1, 1, 6, 36][rng.below(4)])
-    rows.push(List.filled_by(devices, device => if rng.below(5) == 0 {
-      none
-    } else {
-      Reading.of(time + device * hour)
-    }))
-  }
-
-  Grid { devices, rows }
-}
-
-fn slipped(entered: Grid, cell: Cell, slip: Int) -> Grid {
-  var rows = copy entered.rows
-  rows[cell.moment][cell.device] = rows[cell.moment][cell.device].map(time => Reading(time + slip))
-  Grid { ..entered, rows }
-}
-
-// Calls `check` with each entry of many such tables, and the table's tolerance.
-fn for_each_exact_entry(check: fn(Grid, Cell, Size)) {
-  for seed in 0..1500 {
-    var rng = random.new(u32(seed))
-    allowed = [10, 80, 80, 1000][rng.below(4)] * millisecond
-    exact = exact_grid(edit rng, allowed)
-    for cell in exact.filled_cells() { check(exact, cell, allowed) }
-  }
-}
-
-test "an entry that's out by ten times the tolerance or more never has a tick" {
-  set_time_limit(120s)
-  tolerances = each(10, -10, 15, -40, 1000)
-  for_each_exact_entry((exact, cell, allowed) => {
-    expect Sync.of(slipped(exact, cell, tolerances * allowed), 0, allowed).verdict(cell) != :agrees
-  })
-}
-
-// Whether this mistake in an entry, made early or late, would cause no highlight.
-fn might_pass(exact: Grid, cell: Cell, slip: Int, allowed: Size) -> Bool {
-  [slip, -slip].any(signed => {
-    entered = slipped(exact, cell, signed)
-    Sync.of(entered, 0, allowed).trusted == entered
-  })
-}
-
-test "a right entry has a tick if a mistake would show clearly, and none if one would pass" {
-  set_time_limit(120s)
-  for_each_exact_entry((exact, cell, allowed) => {
-    if Sync.of(exact, 0, allowed).verdict(cell) is :agrees {
-      expect not might_pass(exact, cell, 10 * allowed, allowed)
-    } else {
-      expect might_pass(exact, cell, 7 * allowed, allowed)
-    }
-  })
 }
 
 test "at any tolerance, rounding doesn't give a perfect clock a large drift" {

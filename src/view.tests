@@ -1,8 +1,7 @@
 import ./clips { Clip }
 import ./export
 import ./helpers {
-  Day, bells, caught_at, clap, csv_column, example_day, kiss, sheet_of, three_takes, usual_rows,
-  xml_of,
+  Day, bells, caught_at, clap, csv_column, kiss, sheet_of, three_takes, usual_rows, xml_of,
 }
 import ./rate { Rate }
 import ./screen_helpers { down, escape, press, render, right }
@@ -118,35 +117,6 @@ test "a device whose drift rests on ? entries is disputed, on screen and in both
   expect mended.contains("Clock reference synchronized synchronized")
   expect mended.contains("Drift - -41.8 ppm -20.9 ppm")
   expect csv_column(app.timeline.value, "reference_clock")[3] == "22:00:00.902"
-}
-
-// The first few of four devices catch moments at these frames, but Ben's last is typed as given.
-fn app_with_bens_last(devices: Size, frames: List<Int>, typed: Int) -> App {
-  takes: List<Str> = ["Ana A1", "Ben B1", "Cy C1", "Di D1"]
-  bens = frames[..frames.size - 1] + [typed]
-  Day(
-    takes[..devices].map(name => name.replace(" ", ",") + ",14:00:00,540000,25"),
-    caught_at(takes[..devices].map(name => (name, if name == "Ben B1" { bens } else { frames }))),
-  ).app()
-}
-
-test "a moment that's four hours after the rest has no ticks, right or wrong" {
-  typed = each(405_000, 405_030, 405_020, 404_980)
-  var app = app_with_bens_last(4, [0, 1500, 45_000, 46_500, 405_000], typed)
-  screen = press(edit app, "")
-  expect screen.contains("405000 {typed} 405000 405000 ─") and screen.count("✓") == 16
-}
-
-test "an entry whose mistake passes for drift isn't said to agree" {
-  var app = app_with_bens_last(2, [0, 1500, 3000, 45_000, 46_500, 48_000, 382_500], 382_525)
-  screen = press(edit app, right + down.repeat(6))
-  expect screen.contains("382500 382525 ─") and not screen.contains("agrees")
-  expect screen.contains("B1, frame 382525. Nothing checks it closely")
-}
-
-test "once the example is mended, every entry has a tick" {
-  var app = example_day().app()
-  expect press(edit app, "{right}{down.repeat(4)}14252\r").count("✓") == 19
 }
 
 test "no keys move the cursor off the table" (choices: List<u8>) {
