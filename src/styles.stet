@@ -1,6 +1,6 @@
 // The colors that the screens share. Each state also has a word or a mark, for terminals with none.
 import extra/tui { Style }
-import ./timeline { Status }
+import ./status { Status }
 
 pub const plain = Style {}
 pub const heading = Style { bold: true }

@@ -1,5 +1,6 @@
 // Finds the entries that disagree, and synchronizes the clocks without them, so that one mistyped
-// frame doesn't drag every clip out of place.
+// frame doesn't drag every clip out of place. Which of the other entries get a ✓ is decided in
+// ticks.stet, and what all this means for each device in status.stet.
 import ./agreement { all_land_together, is_scattered, land_together, landings }
 import ./device_clock { DeviceClock }
 import ./fit { Fit }
@@ -25,8 +26,6 @@ pub data Sync {
   // The trusted entries in which a mistake would show.
   checked: Set<Cell>,
   disputed: Set<Cell>,
-  // For each device, whether its clock stands without the disputed entries.
-  is_undisputed: List<Bool>,
 }
 
 pub fn Sync.of(entered: Grid, reference: Size, tolerance: Size) -> Sync {
@@ -102,7 +101,6 @@ pub fn Sync.of(entered: Grid, reference: Size, tolerance: Size) -> Sync {
     clocks: trial.fit.clocks,
     trusted: trial.trusted,
     checked: ticks.checked_entries(trial.trusted, trial.fit, reference, tolerance),
-    is_undisputed: question.undisputed_devices(trial, disputed),
     disputed,
   }
 }
@@ -163,63 +161,6 @@ spec fn is_suspect(cell: Cell, entered: Grid, reference: Size, tolerance: Size) 
 // Whether an entry is disputed or has been left out.
 pub spec fn Sync.doubts(self, cell: Cell) -> Bool {
   @disputed.has(cell) or not @trusted.has_entry(cell)
-}
-
-// A dispute puts a device's whole clock in doubt, and with it each clock that's only linked through
-// that device, or that would be different without the disputed entries.
-fn Question.undisputed_devices(self, trial: Trial, disputed: Set<Cell>) -> List<Bool> {
-  trusted = trial.trusted
-  var doubted = copy disputed
-  for cell in disputed {
-    if cell.device == @reference { continue }
-    for moment in 0..trusted.rows.size { doubted.add(Cell { moment, device: cell.device }) }
-  }
-
-  lengths = trusted.without(doubted).chain_lengths(@reference)
-  cautious = Fit.of(trusted.without(disputed), @reference, @tolerance)
-  List.filled_by(
-    trusted.devices,
-    device => lengths[device] is not none and @place_alike(trial.fit, cautious, device),
-  )
-}
-
-// Whether both fits give the device a drift or neither does, the other's is relative only if the
-// first's is, and they agree on where its entries land.
-fn Question.place_alike(self, one: Fit, other: Fit, device: Size) -> Bool {
-  (some(a), some(b)) = (one.clocks[device], other.clocks[device]) else return false
-  (a.drift is none) == (b.drift is none)
-    and (a.drift?.is_relative == true or b.drift?.is_relative != true)
-    and @entered.rows
-      .filter_map(row => row[device])
-      .all(reading => (a.common_time(reading) - b.common_time(reading)).abs() <= @tolerance)
-}
-
-// For each device, whether its drift is plausible and undisputed, and still would be with the
-// disputed entries erased. What's left is judged afresh, since more of it may come into dispute.
-pub fn Sync.firm_drifts(self, entered: Grid, reference: Size, tolerance: Size) -> List<Bool> {
-  require reference < entered.devices
-  proved require self == Sync.of(entered, reference, tolerance)
-
-  claim result.size == @clocks.size
-  claim every device, is_firm in result {
-    if is_firm {
-      @has_plausible_drift(device)
-        and Sync.of(entered.without(@disputed), reference, tolerance).has_plausible_drift(device)
-    }
-  }
-
-  firm =
-    List.filled_by(@clocks.size, device => @has_plausible_drift(device) and @is_undisputed[device])
-  if @disputed.is_empty() or not firm.has(true) { return firm }
-
-  rest = entered.without(@disputed)
-  still_firm = Sync.of(rest, reference, tolerance).firm_drifts(rest, reference, tolerance)
-  List.filled_by(firm.size, device => firm[device] and still_firm[device])
-}
-
-// A relative drift doesn't count, since it says nothing of the device's own.
-pub fn Sync.has_plausible_drift(self, device: Size) -> Bool {
-  @clocks[device]?.drift is some(drift) and not drift.is_relative and drift.is_plausible()
 }
 
 // The verdict on a cell that has an entry.

@@ -31,24 +31,6 @@ test "drifts that real clocks have don't clear a suspect" {
   expect verdicts(grid_of(rows)) == "?-uu ?uu- -uuu"
 }
 
-test "a device whose drift comes from a disputed one is disputed, though its offset isn't" {
-  entered = grid_of(["0 0 0", "5000 5000 -", "10000 10004 -", "- 9004 9000"])
-  expect verdicts(entered) == "uuu ??- ??- -uu"
-  expect Sync.of(entered, 0, tolerance).is_undisputed == [true, false, false]
-}
-
-test "an outvoted entry doesn't stand in for the disputed ones that a drift rests on" {
-  entered = grid_of([
-    "758.6 758.56 758.68",
-    "1622.2 1622.12 1621.96",
-    "2322.48 2322.52 2322.88",
-    "3086.28 3086.08 3086.64",
-    "- 3872.36 3872.76",
-  ])
-  expect verdicts(entered) == "aa? aaX ?a? aXa -aa"
-  expect Sync.of(entered, 0, tolerance).is_undisputed == [true, false, false]
-}
-
 test "an outvoted entry doesn't count as a second moment for drift" {
   entered = grid_of(["0 0 0", "5 5 5", "5000 5000 9000"])
   expect verdicts(entered) == "aaa aaa uuX"
@@ -96,26 +78,6 @@ test "if one wrong entry causes any highlight, it's highlighted itself" {
     found = Sync.of(table.entered, 0, tolerance)
     highlighted = table.entered.filled_cells().filter(cell => found.verdict(cell).is_highlighted)
     expect highlighted.is_empty() or highlighted.has(table.wrong)
-  }
-}
-
-test "a highlighted mistake doesn't move a device that's shown as synchronized" {
-  set_time_limit(120s)
-  for seed in 0..mistyped_tables {
-    table = Mistyped.new(u32(seed))
-    found = Sync.of(table.entered, 0, tolerance)
-    if not found.verdict(table.wrong).is_highlighted { continue }
-
-    mended = Fit.of(table.entered.without(Set.of([table.wrong])), 0, tolerance)
-    for device in 1..4 {
-      (some(shown), some(right)) = (found.clocks[device], mended.clocks[device]) else continue
-      if found.is_undisputed[device] and shown.drift?.is_relative == false {
-        for time in table.wedding.moments {
-          reading = table.wedding.reading(device, time)
-          expect (shown.common_time(reading) - right.common_time(reading)).abs() < second
-        }
-      }
-    }
   }
 }
 

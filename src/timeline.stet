@@ -8,6 +8,7 @@ import ./fit
 import ./grid { Cell, Grid, Row }
 import ./rate { Rate }
 import ./sheet { Entry, Sheet }
+import ./status { Status }
 import ./sync { Sync, Verdict }
 import ./times { Reading, millisecond }
 
@@ -22,8 +23,8 @@ pub type Timeline {
   // A cell is empty here if its entry is stale, which means that the clip list has no such frame.
   pub readonly readings: Grid,
   pub readonly sync: Sync,
-  // For each device, whether its drift is good enough to call it synchronized.
-  has_firm_drift: List<Bool>,
+  // For each device.
+  statuses: List<Status>,
   // For each clip.
   pub readonly spans: List<Span?>,
   pub readonly parts: List<Part>,
@@ -51,15 +52,8 @@ pub type Timeline {
   claim @sync.highlights_every_disagreement(@readings, @sheet.tolerance_ms * 1000)
   claim @sync.highlights_only_suspects(@readings, @reference, @sheet.tolerance_ms * 1000)
 
-  // A firm drift is a plausible one, with or without the disputed entries.
-  claim @has_firm_drift.size == @devices.size
-  claim every device, is_firm in @has_firm_drift {
-    if is_firm {
-      @sync.has_plausible_drift(device)
-        and Sync.of(@readings.without(@sync.disputed), @reference, @sheet.tolerance_ms * 1000)
-          .has_plausible_drift(device)
-    }
-  }
+  // Each status is borne out by the entries that are shown.
+  claim status.are_borne_out(@statuses, @sync, @readings, @reference, @sheet.tolerance_ms * 1000)
 
   // **A clip has a place just when its device has a clock, and it's where that clock puts it.**
   claim @spans.size == @clips.size
@@ -92,7 +86,7 @@ pub fn Timeline.of(take clip_list: List<Clip>, take sheet: Sheet) -> Timeline {
   rate = clip_list.first_where(clip => not clip.rate.is_sound())?.rate else clip_list[0].rate
   Timeline {
     shared_beginnings: clips.shared_beginnings(clip_list),
-    has_firm_drift: found.firm_drifts(readings, reference, tolerance),
+    statuses: status.of_devices(found, readings, reference, tolerance),
     clips: clip_list,
     sheet,
     devices,
@@ -295,15 +289,6 @@ pub fn Timeline.expected_entry(self, cell: Cell) -> Entry? {
   none
 }
 
-pub table Status | text: Str {
-  reference      | "reference"
-  synchronized   | "synchronized"
-  relative_drift | "relative drift"
-  offset_only    | "offset only"
-  disputed       | "disputed"
-  unsynchronized | "unsynchronized"
-}
-
 pub fn Timeline.status(self, device: Size) -> Status {
   // **A device with no chain is always marked as unsynchronized,** and no other is.
   claim (result == :unsynchronized) == (@sync.clocks[device] is none)
@@ -331,12 +316,7 @@ pub fn Timeline.status(self, device: Size) -> Status {
       and found.gain.abs() * 5000 <= device_clock.gain_scale
   }
 
-  clock = @sync.clocks[device] else return :unsynchronized
-  if device == @reference { return :reference }
-  if not @sync.is_undisputed[device] { return :disputed }
-  drift = clock.drift else return :offset_only
-  if drift.is_relative { return :relative_drift }
-  if @has_firm_drift[device] { :synchronized } else { :disputed }
+  @statuses[device]
 }
 
 // From the start of the first synchronized clip to the end of the last.

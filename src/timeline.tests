@@ -2,10 +2,6 @@ import random
 import ./helpers { Day, bells, clap, kiss, usual_rows }
 import ./sheet { SharedMoment }
 
-fn Timeline.statuses(self) -> List<Status> {
-  List.filled_by(@devices.size, device => @status(device))
-}
-
 fn Timeline.place_of(self, clip: Size) -> Text? {
   span = try @spans[clip]
   "{times.full_text(span.start)} {times.full_text(span.end)}"
@@ -13,13 +9,13 @@ fn Timeline.place_of(self, clip: Size) -> Text? {
 
 test "with no moments, only the reference's clips have a place" {
   timeline = Day(usual_rows).timeline()
-  expect timeline.statuses() == [:reference, :unsynchronized, :unsynchronized, :unsynchronized]
+  expect timeline.statuses == [:reference, :unsynchronized, :unsynchronized, :unsynchronized]
   expect timeline.parts.map(part => part.clips.size) == [1, 0, 1]
 }
 
 test "a chain places a device that never met the reference" {
   timeline = Day(usual_rows, [clap, bells]).timeline()
-  expect timeline.statuses() == [:reference, :offset_only, :offset_only, :unsynchronized]
+  expect timeline.statuses == [:reference, :offset_only, :offset_only, :unsynchronized]
   expect timeline.place_of(4) == "11:15:00.000 11:45:00.000"
   expect Day(usual_rows, [bells]).timeline().place_of(4) is none
 }
@@ -43,7 +39,7 @@ test "an entry for a frame, a clip or a device that isn't in the list links noth
   timeline = Day(usual_rows, ["Clap, Main A1 0, Side B1 180000, Sound S9 0, Phone P1 0"]).timeline()
   expect timeline.devices == ["Main", "Side", "Sound", "Drone", "Phone"]
   expect timeline.state(Cell { moment: 0, device: each(1, 2, 4) }) == :stale
-  expect timeline.statuses()[1..].all(status => status == :unsynchronized)
+  expect timeline.statuses[1..].all(status => status == :unsynchronized)
 }
 
 test "an entry is read from its own device's clip, though another's has the same name" {
@@ -84,7 +80,7 @@ test "a missing frame is a gap, and less than a frame is a seam" {
 test "a dispute reaches the devices that are only linked through it" {
   wrong_clip = "Kiss, Main A2 45000, Side B1 18"
   timeline = Day(usual_rows, [clap, wrong_clip, bells, "Wave, Main A1 0, Drone D1 0"]).timeline()
-  expect timeline.statuses() == [:reference, :disputed, :disputed, :offset_only]
+  expect timeline.statuses == [:reference, :disputed, :disputed, :offset_only]
 }
 
 test "a time-lapse's long frames hide no gap" {
@@ -149,7 +145,7 @@ test "a synchronized device is still synchronized once the ? entries are erased"
     timeline = Timeline.of(list, careless_sheet(u32(seed)))
     if timeline.sync.disputed.is_empty() { continue }
     erased = timeline.with_disputed_erased()
-    for device, status in timeline.statuses() {
+    for device, status in timeline.statuses {
       if status is not :synchronized { continue }
       expect erased.status(device) == :synchronized
       survivors += 1
