@@ -287,7 +287,7 @@ fn Question.reconsider(self, settled: Trial, cell: Cell, edit disputed: Set<Cell
   restored = @put_back(settled, cell)
   if not @has_disagreement(restored) { return restored }
 
-  var best = copy settled, suspects: List<(Cell, F64)> = [(cell, @implausibility(settled.fit))]
+  var best = copy settled, suspects: List<(Cell, F64)> = [(cell, @score_for_clearing(settled.fit))]
   prove spoils(cell, settled.trusted, @entered, @reference, @tolerance)
   for rival in rivals(restored.fit, cell) {
     invariant every suspect in suspects { is_suspect(suspect.0, @entered, @reference, @tolerance) }
@@ -296,11 +296,11 @@ fn Question.reconsider(self, settled: Trial, cell: Cell, edit disputed: Set<Cell
     if @has_disagreement(trial) { continue }
     prove trial.trusted.is_all_but([rival], restored.trusted)
     prove spoils(rival, trial.trusted, @entered, @reference, @tolerance)
-    suspects.push((rival, @implausibility(trial.fit)))
-    if @unlikeliness(trial.fit) < @unlikeliness(best.fit) { best = trial }
+    suspects.push((rival, @score_for_clearing(trial.fit)))
+    if @score_for_positions(trial.fit) < @score_for_positions(best.fit) { best = trial }
   }
 
-  suspects.retain(((_, score)) => score <= @implausibility(best.fit) + close_call)
+  suspects.retain(((_, score)) => score <= @score_for_clearing(best.fit) + close_call)
   if suspects.size > 1 { disputed.extend(suspects.map(suspect => suspect.0)) }
   best
 }
@@ -322,12 +322,13 @@ const usual_gain = F64(50 * device_clock.one_ppm)
 // Three standard deviations, squared.
 const close_call = 9.0
 
-// Chooses the explanation that the positions follow.
-fn Question.unlikeliness(self, found: Fit) -> F64 { @score(found, allowed_gain: 0) }
+// The positions follow the explanation for which this is lowest. All of a drift counts against it.
+fn Question.score_for_positions(self, found: Fit) -> F64 { @score(found, allowed_gain: 0) }
 
-// Decides whether a suspect is cleared. A drift that a real clock could have clears nobody: it may
-// only look large because of the clock that it happens to be measured against.
-fn Question.implausibility(self, found: Fit) -> F64 {
+// A suspect is cleared if blaming it scores well above the best explanation. A drift that a real
+// clock could have doesn't count here, since it may only look large because of the clock that it
+// happens to be measured against.
+fn Question.score_for_clearing(self, found: Fit) -> F64 {
   @score(found, allowed_gain: device_clock.max_real_gain)
 }
 
