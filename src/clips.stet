@@ -1,6 +1,7 @@
 // The clip list, which is a CSV file with a row for each clip.
 import csv
 import unicode
+import ./midnight { StartReader }
 import ./rate { Rate, second }
 import ./times { Reading }
 
@@ -104,15 +105,14 @@ fn read_rows(text: Str) -> List<Clip> {
     fail BadList { line: 1, problem: "there's no column named {missing}" }
   }
 
-  never_wrap = devices_that_count_days(copy reader)
-  var previous_starts = Map<Text, Reading>(), lines = List<Size>()
+  var starts = preview_starts(copy reader), lines = List<Size>()
   var clips = List<Clip>(), seen = Set<(Text, Text)>(), uses_dates = Map<Text, Bool>()
   while reader.next() {
     invariant have_own_names(clips)
       and every known in clips { seen.has((known.device, known.name)) }
 
     if reader.row.all(value => value.is_blank()) { continue }
-    clip = read_clip(reader, previous_starts)
+    clip = read_clip(reader, edit starts)
     if seen.has((clip.device, clip.name)) {
       fail bad_row(reader, "{clip.device} already has a clip named {clip.name}")
     }
@@ -122,7 +122,6 @@ fn read_rows(text: Str) -> List<Clip> {
       fail bad_row(reader, "give a date for all of {clip.device}'s clips, or for none")
     }
 
-    if not never_wrap.has(clip.device) { previous_starts[clip.device] = clip.start }
     seen.add((clip.device, clip.name))
     clips.push(clip)
     lines.push(reader.line)
@@ -197,20 +196,18 @@ fn advice_on_overlap(one: Clip, other: Clip) -> Text {
     + "Check their starts and rates, or give the device another name after a reset"
 }
 
-// Looks ahead for the devices that have a date, or hours from 24 up, in any of their rows.
-fn devices_that_count_days(take reader: csv.Reader) -> Set<Text> {
-  var devices = Set<Text>()
+fn preview_starts(take reader: csv.Reader) -> StartReader {
+  var starts = StartReader.new()
 
   // A broken row is reported when its turn comes, after any mistake above it.
   while reader.next() catch _ { false } {
-    if not times.is_time_of_day(cell(reader, "start")) { devices.add(cell(reader, "device")) }
+    starts.preview(cell(reader, "device"), cell(reader, "start"))
   }
 
-  devices
+  starts
 }
 
-// `previous_starts` has just the devices whose clocks may wrap at midnight.
-fn read_clip(reader: csv.Reader, previous_starts: Map<Text, Reading>) -> Clip {
+fn read_clip(reader: csv.Reader, edit starts: StartReader) -> Clip {
   (device, name) = (cell(reader, "device"), cell(reader, "clip"))
   if device.is_empty() or name.is_empty() {
     fail bad_row(reader, "the device and the clip each need a name")
@@ -220,7 +217,7 @@ fn read_clip(reader: csv.Reader, previous_starts: Map<Text, Reading>) -> Clip {
     else fail bad_row(reader, "frames must be a whole number above 0")
   rate = Rate.parse(cell(reader, "rate"))
     else fail bad_row(reader, "rate must be like 25, 29.97 or 30000/1001")
-  start = parse_start(cell(reader, "start"), rate, previous_starts.get(device))
+  start = starts.read(device, cell(reader, "start"), rate)
     else fail bad_row(reader, advice_on_start(rate))
   if not ends_in_range(start, frames, rate) {
     fail bad_row(reader, "the clip ends centuries from now")
@@ -238,12 +235,6 @@ fn read_clip(reader: csv.Reader, previous_starts: Map<Text, Reading>) -> Clip {
 fn parse_channels(text: Text?) -> Channels? {
   digits = text else return default_channels
   Channels.of(try digits.to_u64())
-}
-
-fn parse_start(text: Str, rate: Rate, previous: Reading?) -> Reading? {
-  start = try times.parse(text, rate)
-  has_wrapped = previous is some(before) and before - start > 12 * times.hour
-  if has_wrapped { times.parse_as_next_day(text, rate) } else { start }
 }
 
 fn advice_on_start(rate: Rate) -> Str {

@@ -8,6 +8,10 @@ fn problem_in(text: Str) -> Text {
   "none"
 }
 
+data Shot { device: Int, first_second: Int, seconds: Int, rate: Int }
+
+fn Shot.is_filming(self, at: Int) -> Bool { @rate < 8000 and 0 <= at - @first_second < @seconds }
+
 test "a spreadsheet's list is read, whatever its separator and its order of columns" {
   expect parse(
     "\u{feff}Rate; Clip ;Notes;Device;Frames;Start\r\n25; A1 ;vows;Main;50;0:00:01\r\n;;;;;\r\n"
@@ -73,65 +77,6 @@ test "a recorder's timecode is refused, since its rate doesn't say how long a fr
     == "2: at this rate, start must be like 14:03:22.5 or 2026-06-20 14:03:22, and not a timecode"
 }
 
-// How these starts are read, as those of one device's clips in this order.
-fn starts_read(written: Str) -> Text {
-  var text = "{header}"
-  for at, start in written.split_text(", ").list() { text.add("A,{at},{start},1500,25\n") }
-  parse(text).map(clip => times.full_text(clip.start)).join(", ")
-}
-
-test starts_read {
-  "22:00:00, 10:00:00"                       => "22:00:00.000, 10:00:00.000"
-  "22:00:00, 09:59:59"                       => "22:00:00.000, 33:59:59.000"
-  "24:30:00, 09:00:00"                       => "24:30:00.000, 09:00:00.000"
-  "23:50:00, 00:10:00, 23:55:00"             => "23:50:00.000, 24:10:00.000, 23:55:00.000"
-  "23:50:00, 00:10:00, 24:00:00"             => "23:50:00.000, 00:10:00.000, 24:00:00.000"
-  "2026-06-20 23:50:00, 2026-06-20 00:10:00" => "2026-06-20 23:50:00.000, 2026-06-20 00:10:00.000"
-}
-
-// The end of a start, and the frames and the rate that follow it.
-const endings: List<Text> = [
-  ",1,25", ".5,1,48000", ":07,1,25", ":07,1,23.976", ":07,1,29.97", ";07,1,29.97",
-]
-
-fn start_row(device: Size, clip: Size, minutes: Int) -> Text {
-  "{device},{clip},{minutes / 60}:{minutes % 60}:00{endings[device]}\n"
-}
-
-test "clocks that wrap at midnight are read as if they had counted on" (seed: u32) {
-  var rng = random.new(seed), wrapped = "{header}", counted_on = "{header}"
-  spread = each(3, 24 * 60)
-  var clocks = endings.map(_ => 24 * 60 - 1 - rng.below(spread))
-  for clip in 0..30 {
-    device = rng.below(endings.size)
-    if clocks[device] >= 48 * 60 { continue }
-    wrapped.add(start_row(device, clip, clocks[device] % (24 * 60)))
-    counted_on.add(start_row(device, clip, clocks[device]))
-    clocks[device] += rng.below(12 * 60)
-  }
-
-  expect parse(wrapped) == parse(counted_on)
-}
-
-test "in any order, a list is read as if 24 had been added to just the rule's hours" (seed: u32) {
-  var rng = random.new(seed)
-  rows = List.filled_by(30, _ => (rng.below(endings.size), rng.below(26)))
-  text =
-    header + List.filled_by(rows.size, at => start_row(rows[at].0, at, rows[at].1 * 60)).join("")
-
-  // Each row is read in a list of its own, where the rule has nothing to go by.
-  var by_hand = List<Clip>()
-  for at, (device, hours) in rows {
-    written = parse(header + start_row(device, at, hours * 60))[0]
-    has_wrapped = rows.all(row => row.0 != device or row.1 < 24)
-      and by_hand.last_where(clip => clip.device == written.device) is some(previous)
-      and written.start < previous.start - 12 * times.hour
-    by_hand.append(parse(header + start_row(device, at, (hours + 24 * Int(has_wrapped)) * 60)))
-  }
-
-  expect parse(text) == by_hand
-}
-
 test "a camera's clips may overlap by two seconds and no more, and sound by any amount" {
   pair = header + "A,A1,10:00:00,1550,25\nA,A2,10:01:00,1500,25\n"
   expect problem_in(pair) == "none"
@@ -147,10 +92,6 @@ test "an overlap is judged after the midnight rule" {
   expect problem_in(header + "A,A1,09:00:00,1500,25\nA,A2,22:00:00,1500,25\nA,A3,09:00:00,1500,25")
     == "none"
 }
-
-data Shot { device: Int, first_second: Int, seconds: Int, rate: Int }
-
-fn Shot.is_filming(self, at: Int) -> Bool { @rate < 8000 and 0 <= at - @first_second < @seconds }
 
 test "a list is refused just when a device films two clips at once, and those are named" (
   seed: u32,

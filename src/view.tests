@@ -47,23 +47,6 @@ test "no keys move the cursor off the table" (choices: List<u8>) {
   }
 }
 
-test "a party that runs past midnight has its clips in order, and its entries agree" {
-  var app = Day(
-    [
-      "A,A1,23:50:00:00,15000,25", "B,B1,20:00:00,60000,25", "A,A2,00:10:00:00,15000,25",
-      "A,A3,00:25:00:00,1500,25",
-    ],
-    ["Dance, A A1 0, B B1 0", "Exit, A A2 0, B B1 30000"],
-  ).app()
-  screen = press(edit app, "")
-  expect screen.contains("Clock reference synchronized") and not screen.contains("to check")
-  expect press(edit app, "\t").contains(" 0 gaps ")
-  expect export.to_csv(app.timeline.value).lines()[3..] == [
-    "A,A2,reference,,1200.000000,1800.000000,30000,45000,00:20:00:00,25,24:10:00.000",
-    "A,A3,reference,,2100.000000,2160.000000,52500,54000,00:35:00:00,25,24:25:00.000",
-  ]
-}
-
 test "a reload that removes the selected rows and the reference's clips leaves a working screen" {
   (tabs, expected) = each(
     ("", "Clap 0 45000 !"),
