@@ -99,43 +99,68 @@ spec fn are_filmed_at_once(one: Clip, other: Clip) -> Bool {
 fn read_rows(text: Str) -> List<Clip> {
   claim if succeeds { have_own_names(result) and are_filmed_in_turn(result) }
 
+  var reader = read_header(text)
+  var starts = preview_starts(copy reader), listing = Listing {}
+  while reader.next() {
+    if reader.row.all(value => value.is_blank()) { continue }
+    listing.add(read_clip(reader, edit starts), reader)
+  }
+
+  listing.finish()
+}
+
+fn read_header(text: Str) -> csv.Reader {
   var reader = csv.named_reader(text, csv.guess_separator(text))
   reader.rename_columns(name => name.trim().lower_ascii())
   if columns.first_where(name => not reader.names.has(name)) is some(missing) {
     fail BadList { line: 1, problem: "there's no column named {missing}" }
   }
 
-  var starts = preview_starts(copy reader), lines = List<Size>()
-  var clips = List<Clip>(), seen = Set<(Text, Text)>(), uses_dates = Map<Text, Bool>()
-  while reader.next() {
-    invariant have_own_names(clips)
-      and every known in clips { seen.has((known.device, known.name)) }
+  reader
+}
 
-    if reader.row.all(value => value.is_blank()) { continue }
-    clip = read_clip(reader, edit starts)
-    if seen.has((clip.device, clip.name)) {
-      fail bad_row(reader, "{clip.device} already has a clip named {clip.name}")
-    }
+// The clips that have been read so far, with what it takes to check them against each other.
+type Listing {
+  clips: List<Clip> = [],
+  // For each clip, its line in the file.
+  lines: List<Size> = [],
+  // Each clip's device and name.
+  names: Set<(Text, Text)> = Set(),
+  // By device, whether its starts have dates.
+  uses_dates: Map<Text, Bool> = Map(),
+}
+  claim have_own_names(@clips)
+  claim every clip in @clips { @names.has((clip.device, clip.name)) }
 
-    has_date = times.has_date(cell(reader, "start"))
-    if uses_dates.get_or_insert(clip.device, has_date) != has_date {
-      fail bad_row(reader, "give a date for all of {clip.device}'s clips, or for none")
-    }
-
-    seen.add((clip.device, clip.name))
-    clips.push(clip)
-    lines.push(reader.line)
+// Adds the clip of the reader's row, unless it clashes with one above it.
+fn Listing.add(edit self, take clip: Clip, reader: csv.Reader) {
+  if @names.has((clip.device, clip.name)) {
+    fail bad_row(reader, "{clip.device} already has a clip named {clip.name}")
   }
 
-  if clips.is_empty() {
+  has_date = times.has_date(cell(reader, "start"))
+  if @uses_dates.get_or_insert(clip.device, has_date) != has_date {
+    fail bad_row(reader, "give a date for all of {clip.device}'s clips, or for none")
+  }
+
+  @names.add((clip.device, clip.name))
+  @clips.push(clip)
+  @lines.push(reader.line)
+}
+
+// Returns the clips, unless the list as a whole has a mistake.
+fn Listing.finish(take self) -> List<Clip> {
+  claim if succeeds { have_own_names(result) and are_filmed_in_turn(result) }
+
+  if @clips.is_empty() {
     fail BadList { line: 1, problem: "there are no clips below the header" }
   }
 
-  if find_overlap(clips) is some((upper, lower)) {
-    fail BadList { line: lines[lower], problem: advice_on_overlap(clips[upper], clips[lower]) }
+  if find_overlap(@clips) is some((upper, lower)) {
+    fail BadList { line: @lines[lower], problem: advice_on_overlap(@clips[upper], @clips[lower]) }
   }
 
-  clips
+  @clips
 }
 
 // Starts are rounded, so clips that follow each other may seem to overlap by this much.
