@@ -1,5 +1,6 @@
 // The state of the interface, and what the user can do to it. Nothing here draws or uses files.
 import unicode
+import ./clip_name { Beginnings }
 import ./clips { Clip }
 import ./grid { Cell }
 import ./moves { Move }
@@ -28,8 +29,9 @@ pub data BeforeEscape { time: Duration, form: Form?, shows_help: Bool, notice: T
 data Refusal { reason: Text }
 
 pub type App {
-  // It's frozen because the event loop copies the App for every key.
+  // These two are frozen because the event loop copies the App for every key.
   pub readonly timeline: Frozen<Timeline>,
+  pub readonly name_beginnings: Frozen<Beginnings>,
   pub screen: Screen = :moments,
   pub readonly cursor: Cell = Cell { moment: 0, device: 0 },
   pub readonly part_row: Size = 0,
@@ -66,7 +68,10 @@ spec fn adds_a_step(
 pub fn App.new(take clip_list: List<Clip>, take sheet: Sheet) -> App {
   claim identical(result.timeline.sheet, sheet)
 
-  App { timeline: Frozen.of(Timeline.of(clip_list, sheet)) }
+  App {
+    name_beginnings: Frozen.of(clip_name.shared_beginnings(clip_list)),
+    timeline: Frozen.of(Timeline.of(clip_list, sheet)),
+  }
 }
 
 pub fn App.sheet(self) -> read Sheet { @timeline.sheet }
@@ -286,6 +291,7 @@ pub fn App.replace_clips(edit self, take clip_list: List<Clip>) {
   claim identical(@timeline.sheet, old @timeline.sheet) and @timeline.clips == clip_list
 
   @notice = "Loaded {clip_list.size.with_noun("clip", "clips")}."
+  @name_beginnings = Frozen.of(clip_name.shared_beginnings(clip_list))
   @show(clip_list, @sheet())
 }
 

@@ -2,11 +2,27 @@
 import unicode
 import extra/term_ui as ui
 import ./clips { Clip }
-import ./timeline { Timeline }
+
+// By device, the beginning that all of its clips' names share.
+pub type Beginnings = Map<Text, Text>
+
+// No beginning parts a letter from its accent.
+pub fn shared_beginnings(clips: [Clip]) -> Beginnings {
+  var beginnings = Map<Text, Text>()
+  for clip in clips {
+    edit beginning = beginnings.get_or_insert(clip.device, clip.name)
+    size = beginning.common_prefix(clip.name).size
+    beginning.truncate(
+      min(unicode.grapheme_start(beginning, size), unicode.grapheme_start(clip.name, size))
+    )
+  }
+
+  beginnings
+}
 
 // Takes one row, of whatever width is left.
-pub fn show(timeline: Timeline, clip: Clip) {
-  beginning = timeline.shared_beginnings.get(clip.device) else panic("the device has this clip")
+pub fn show(clip: Clip, beginnings: Beginnings) {
+  beginning = beginnings.get(clip.device) else panic("the device has this clip")
   ui.with_size(
     height: :fixed(1),
     (columns, _) => ui.label(shortened(clip.name, beginning, columns)),

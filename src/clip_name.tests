@@ -3,6 +3,13 @@ import extra/tui
 import ./helpers { Day }
 import ./screen_helpers { down, filler, press, render, right, up }
 
+test "each device has the beginning that all of its own names share, in whole letters" {
+  names = ["A,Vows12", "B,Cafe\u{301}", "A,Vows13", "C,Alone", "B,Cafe", "A,Vows2"]
+  list = Day(names.map(name => "{name},9:00:00,1,25")).clips()
+  expect shared_beginnings(each(list, list.reversed()))
+    == Map.of_pairs([("A", "Vows"), ("B", "Caf"), ("C", "Alone")])
+}
+
 test "long names lose the beginning that they share, and the selected one is shown whole" {
   (first, second) = ("DJI_20260620101500_0001_D.MP4", "DJI_20260620111500_0002_D.MP4")
   var app = Day(["A,{first},10:15:00,1500,25", "A,{second},11:15:00,1500,25"]).app()
@@ -19,6 +26,13 @@ test "so do those in the frame dialog" {
   expect screen.contains(" …nd_Ben_20260620_0001.MP4 10:15")
     and screen.contains(" …nd_Ben_20260620_0002.MP4 11:15")
   expect screen.contains(first) and press(edit app, down).contains(second)
+}
+
+test "a list that's loaded again has its own shared beginnings" {
+  (first, second) = ("DJI_20260620101500_0001_D.MP4", "DJI_20260620111500_0002_D.MP4")
+  var app = Day(["A,Other,10:15:00,1500,25"]).app()
+  app.replace_clips(Day(["A,{first},10:15:00,1500,25", "A,{second},11:15:00,1500,25"]).clips())
+  expect press(edit app, "\t\t").contains("A …11500_0002… 25")
 }
 
 test "the fullest frame dialog still has the selected name, though its words break badly" {

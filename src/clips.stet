@@ -43,21 +43,6 @@ pub spec fn Clip.frame_begins_at(self, frame: Int, reading: Int) -> Bool {
 
 pub fn Clip.end(self) -> Reading { @reading_at(@frames) }
 
-// For each device, the beginning that all of its clips' names share. It parts no letter from its
-// accent.
-pub fn shared_beginnings(clips: [Clip]) -> Map<Text, Text> {
-  var beginnings = Map<Text, Text>()
-  for clip in clips {
-    edit beginning = beginnings.get_or_insert(clip.device, clip.name)
-    size = beginning.common_prefix(clip.name).size
-    beginning.truncate(
-      min(unicode.grapheme_start(beginning, size), unicode.grapheme_start(clip.name, size))
-    )
-  }
-
-  beginnings
-}
-
 pub data BadList { line: Int, problem: Text }
 
 const columns: List<Text> = ["device", "clip", "start", "frames", "rate"]

@@ -127,13 +127,6 @@ test "a list is refused just when a device films two clips at once, and those ar
   }
 }
 
-test "each device has the beginning that all of its own names share, in whole letters" {
-  names = ["A,Vows12", "B,Cafe\u{301}", "A,Vows13", "C,Alone", "B,Cafe", "A,Vows2"]
-  list = parse(header + names.map(name => "{name},9:00:00,1,25\n").join(""))
-  expect shared_beginnings(each(list, list.reversed()))
-    == Map.of_pairs([("A", "Vows"), ("B", "Caf"), ("C", "Alone")])
-}
-
 test "a clip has two channels and no path, unless the list gives them" {
   given = parse("""
     device,clip,start,frames,rate, Path ,CHANNELS

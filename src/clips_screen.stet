@@ -3,7 +3,6 @@ import extra/term_ui as ui
 import ./app { App }
 import ./clip_name
 import ./styles
-import ./timeline { Timeline }
 import ./times
 
 const columns = [
@@ -21,18 +20,19 @@ pub fn show(edit app: App) {
     columns,
     app.timeline.clips.size,
     app.clip_row,
-    (row, column) => cell(app.timeline.value, row, column),
+    (row, column) => cell(app, row, column),
   )
   ui.separator()
   clip_name.show_whole(app.timeline.clips[app.clip_row])
 }
 
-fn cell(timeline: Timeline, row: Size, column: Size) {
+fn cell(app: App, row: Size, column: Size) {
+  timeline = app.timeline.value
   clip = timeline.clips[row]
   status = timeline.status(timeline.device_of(clip))
   match column {
     0 => ui.label(clip.device)
-    1 => clip_name.show(timeline, clip)
+    1 => clip_name.show(clip, app.name_beginnings.value)
     2 => ui.label(clip.rate.text())
     3 => ui.label(timeline.spans[row].map(span => times.clock_text(span.start)) else "")
     4 => ui.label(timeline.spans[row].map(span => times.clock_text(span.end)) else "")

@@ -51,7 +51,7 @@ fn clip_list(app: App, edit form: Form) {
     at => {
       clip = app.timeline.clips[choices[at]]
       ui.row(gap: 1, () => {
-        clip_name.show(app.timeline.value, clip)
+        clip_name.show(clip, app.name_beginnings.value)
         ui.label(times.clock_text(clip.start))
         ui.label(clip.frames.with_noun("frame", "frames"), align: :right, width: :fixed(20))
       })

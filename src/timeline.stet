@@ -14,8 +14,6 @@ import ./times { Reading, millisecond }
 
 pub type Timeline {
   pub readonly clips: List<Clip>,
-  // By device, how all of its clips' names begin.
-  pub readonly shared_beginnings: Map<Text, Text>,
   pub readonly sheet: Sheet,
   // The table's columns.
   pub readonly devices: List<Text>,
@@ -85,7 +83,6 @@ pub fn Timeline.of(take clip_list: List<Clip>, take sheet: Sheet) -> Timeline {
   parts = coverage.split_day(spans)
   rate = clip_list.first_where(clip => not clip.rate.is_sound())?.rate else clip_list[0].rate
   Timeline {
-    shared_beginnings: clips.shared_beginnings(clip_list),
     statuses: status.of_devices(found, readings, reference, tolerance),
     clips: clip_list,
     sheet,
