@@ -51,11 +51,11 @@ pub fn save_sheet(folder: Path, sheet: Sheet) {
   io.save("{folder}/moments.json", sheet.to_json()) catch e { fail trouble(e) }
 }
 
-pub fn save_export(folder: Path, text: Str) {
+pub fn save_timeline_csv(folder: Path, text: Str) {
   io.save("{folder}/timeline.csv", text) catch e { fail trouble(e) }
 }
 
-pub fn save_sequence(folder: Path, timeline: Timeline, sequence: Sequence) {
+pub fn save_sequence_xml(folder: Path, timeline: Timeline, sequence: Sequence) {
   absolute = system.raw_name_bytes(io.real_path(folder)) catch e { fail trouble(e) }
   document = Document { timeline, sequence, folder: absolute }
   io.save_with("{folder}/sequence.xml", add => document.write(add)) catch e { fail trouble(e) }

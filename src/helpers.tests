@@ -3,7 +3,6 @@ import csv
 import random
 import ./app { App }
 import ./clips { Clip }
-import ./export
 import ./grid { Cell, Grid }
 import ./rate { second }
 import ./sequence { Sequence }
@@ -11,6 +10,7 @@ import ./sequence_xml { Document }
 import ./sheet { Entry, SharedMoment, Sheet, Tolerance }
 import ./sync { Sync, Verdict }
 import ./timeline { Timeline }
+import ./timeline_csv
 import ./times { Reading, day, hour, millisecond }
 
 pub const tolerance = 80 * millisecond
@@ -214,7 +214,7 @@ pub fn xml_of(timeline: Timeline) -> Text {
 
 // Each clip's cell in this column of timeline.csv.
 pub fn csv_column(timeline: Timeline, name: Str) -> List<Text> {
-  rows = csv.rows(export.to_csv(timeline), ',') catch _ { panic("it's valid CSV") }
+  rows = csv.rows(timeline_csv.of(timeline), ',') catch _ { panic("it's valid CSV") }
   column = rows[0].find(name) else panic("it has that column")
   rows[1..].map(row => row[column])
 }

@@ -1,8 +1,8 @@
 import random
 import ./clips { Clip, parse }
-import ./export
 import ./helpers { Day, csv_of }
 import ./screen_helpers { press }
+import ./timeline_csv
 
 const header = csv_of([])
 
@@ -76,7 +76,7 @@ test "a party that runs past midnight has its clips in order, and its entries ag
   screen = press(edit app, "")
   expect screen.contains("Clock reference synchronized") and not screen.contains("to check")
   expect press(edit app, "\t").contains(" 0 gaps ")
-  expect export.to_csv(app.timeline.value).lines()[3..] == [
+  expect timeline_csv.of(app.timeline.value).lines()[3..] == [
     "A,A2,reference,,1200.000000,1800.000000,30000,45000,00:20:00:00,25,24:10:00.000",
     "A,A3,reference,,2100.000000,2160.000000,52500,54000,00:35:00:00,25,24:25:00.000",
   ]

@@ -1,8 +1,8 @@
 import ./app { App, Screen }
-import ./export
 import ./helpers { Day, csv_column, sheet_of, xml_of }
 import ./screen_helpers { down, keys_to, left, press, right, screen_after, up }
 import ./sequence { Sequence }
+import ./timeline_csv
 
 const rows: List<Text> = [
   "Main,A1,10:00:00,90000,25", "Ben,B1,11:00:00,1500,25", "New,B1,12:00:00,3000,25",
@@ -211,6 +211,6 @@ test "after a move, all is as if the entries had been typed under that device" (
 
   expect moved.sheet() == typed.sheet() and moved.timeline.devices == typed.timeline.devices
   for _ in Screen.all { expect press(edit moved, "\t") == press(edit typed, "\t") }
-  expect export.to_csv(moved.timeline.value) == export.to_csv(typed.timeline.value)
+  expect timeline_csv.of(moved.timeline.value) == timeline_csv.of(typed.timeline.value)
   expect xml_of(moved.timeline.value) == xml_of(typed.timeline.value)
 }

@@ -1,9 +1,9 @@
 import ./clips { Clip }
-import ./export
 import ./helpers { Day, bells, clap, kiss, sheet_of, usual_rows, xml_of }
 import ./rate { Rate }
 import ./screen_helpers { down, escape, press, render, right }
 import ./sheet { Entry, SharedMoment, Sheet, Tolerance }
+import ./timeline_csv
 import ./times { Reading }
 
 // A clip of one of four devices, and for each of four moments, a frame that may be one of its own.
@@ -79,6 +79,6 @@ test "however odd the clips and the entries, every screen is drawn and every cli
     expect clips_screen.contains(" {times.clock_text(span.start)} {times.clock_text(span.end)} ")
   }
 
-  expect export.to_csv(app.timeline.value).lines().size == app.timeline.clips.size + 1
+  expect timeline_csv.of(app.timeline.value).lines().size == app.timeline.clips.size + 1
   expect xml_of(app.timeline.value).count("<pathurl>") == app.timeline.clips.size
 }

@@ -1,12 +1,12 @@
 // Joins the interface to the wedding's folder.
 import extra/term_ui as ui
 import ./app { App }
-import ./export
 import ./folder { Trouble }
 import ./sequence { Sequence }
 import ./sheet { Sheet }
 import ./styles
 import ./timeline { Timeline }
+import ./timeline_csv
 import ./view
 
 const retry_interval = 2s
@@ -59,12 +59,12 @@ fn Workspace.reload(edit self, path: Path) { @app.replace_clips(folder.read_clip
 
 fn Workspace.export(edit self, path: Path) {
   // Each file is tried, whatever becomes of the other.
-  claim folder.save_export called and export_sequence called
+  claim folder.save_timeline_csv called and export_sequence called
 
   timeline = @app.timeline.value
   var written = List<Text>(), problems = ""
   {
-    folder.save_export(path, export.to_csv(timeline))
+    folder.save_timeline_csv(path, timeline_csv.of(timeline))
     written.push("timeline.csv")
   } catch e {
     problems.add(not_written("timeline.csv", e))
@@ -85,7 +85,7 @@ fn export_sequence(path: Path, timeline: Timeline) {
     message: "it needs video at a whole or NTSC rate, so list such a video clip first",
   }
 
-  folder.save_sequence(path, timeline, sequence)
+  folder.save_sequence_xml(path, timeline, sequence)
 }
 
 fn export_summary(timeline: Timeline, written: [Text]) -> Text {

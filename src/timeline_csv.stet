@@ -11,7 +11,7 @@ const position_columns: List<Text> = [
   "reference_clock",
 ]
 
-pub fn to_csv(timeline: Timeline) -> Text {
+pub fn of(timeline: Timeline) -> Text {
   var writer = csv.Writer.for_people(',')
   writer.write_row(["device", "clip", "status", "drift_ppm"] + position_columns)
   for row in rows(timeline) { writer.write_row(row) }

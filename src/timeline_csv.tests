@@ -2,7 +2,7 @@ import ./clips { Clip }
 import ./helpers { Day, clap, kiss, sheet_of, usual_rows }
 
 test "every clip has a row, and an unsynchronized one has no position" {
-  expect to_csv(Day(usual_rows, [clap, kiss]).timeline()).lines() == [
+  expect of(Day(usual_rows, [clap, kiss]).timeline()).lines() == [
     "device,clip,status,drift_ppm,start_seconds,end_seconds,start_frame,end_frame,timecode,timeline_rate,reference_clock",
     "Main,A1,reference,,0.000000,3600.000000,0,90000,00:00:00:00,25,10:00:00.000",
     "Main,A2,reference,,7200.000000,10800.000000,180000,270000,02:00:00:00,25,12:00:00.000",
@@ -27,7 +27,7 @@ test "clips that follow each other at 29.97 meet on the same frame at midnight" 
 
 test "a name can't add a column or run as a formula" {
   odd = Day(["Main,\"=1,2\",1:00:00,1,25"])
-  expect to_csv(odd.timeline()).contains(`"Main","'=1,2","reference"`)
+  expect of(odd.timeline()).contains(`"Main","'=1,2","reference"`)
 }
 
 test "whatever the names, the file reads back with each clip's row under the header" (
@@ -36,7 +36,7 @@ test "whatever the names, the file reads back with each clip's row under the hea
   var list = Day(usual_rows).clips()
   for (device, name) in names { list.push(Clip { ..list[0], device, name }) }
   timeline = Timeline.of(list, sheet_of([clap, kiss]))
-  read = csv.rows(to_csv(timeline), ',')
+  read = csv.rows(of(timeline), ',')
   expect read[1..].map(row => row.map(cell => csv.unescape_formula(cell))) == rows(timeline)
 }
 
@@ -47,7 +47,7 @@ test "a slow clock's drift is negative, and the timeline may begin before the re
   )
 
   // B's corrections are 500.03 and 179,508.98 microseconds, and each is cut to a whole number.
-  expect csv.rows(to_csv(day.timeline()), ',')[1..].map(row => row.join(" ")) == [
+  expect csv.rows(of(day.timeline()), ',')[1..].map(row => row.join(" ")) == [
     "Main S reference  10.000500 3610.000500 500 180500 00:00:10:00 50 09:00:00.000",
     "Side B synchronized -50.003 0.000000 3600.180008 0 180009 00:00:00:00 50 08:59:50.000",
   ]
