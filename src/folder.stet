@@ -51,12 +51,16 @@ pub fn save_sheet(folder: Path, sheet: Sheet) {
   io.save("{folder}/moments.json", sheet.to_json()) catch e { fail trouble(e) }
 }
 
+// The names are written into the paths, since a save won't follow a link whose name came as text.
+pub fn timeline_csv_path(folder: Path) -> Path { "{folder}/timeline.csv" }
+pub fn sequence_xml_path(folder: Path) -> Path { "{folder}/sequence.xml" }
+
 pub fn save_timeline_csv(folder: Path, text: Str) {
-  io.save("{folder}/timeline.csv", text) catch e { fail trouble(e) }
+  io.save(timeline_csv_path(folder), text) catch e { fail trouble(e) }
 }
 
 pub fn save_sequence_xml(folder: Path, timeline: Timeline, sequence: Sequence) {
   absolute = system.raw_name_bytes(io.real_path(folder)) catch e { fail trouble(e) }
   document = Document { timeline, sequence, folder: absolute }
-  io.save_with("{folder}/sequence.xml", add => document.write(add)) catch e { fail trouble(e) }
+  io.save_with(sequence_xml_path(folder), add => document.write(add)) catch e { fail trouble(e) }
 }

@@ -1,12 +1,10 @@
 // Joins the interface to the wedding's folder.
 import extra/term_ui as ui
 import ./app { App }
-import ./folder { Trouble }
-import ./sequence { Sequence }
+import ./export
+import ./folder
 import ./sheet { Sheet }
 import ./styles
-import ./timeline { Timeline }
-import ./timeline_csv
 import ./view
 
 const retry_interval = 2s
@@ -45,7 +43,9 @@ pub fn Workspace.show(edit self, path: Path) {
     @reload(path) catch e { @app.notice = "Not loaded: {e.message}" }
   }
 
-  if ui.is_pressed(:char('x'), help: "export") { @export(path) }
+  if ui.is_pressed(:char('x'), help: "export") {
+    @app.notice = export.write_files(path, @app.timeline.value)
+  }
 
   // Each change is saved at once. After a failure the work goes on, under a warning.
   if @saved is not none or ui.every("retry", retry_interval) {
@@ -56,46 +56,3 @@ pub fn Workspace.show(edit self, path: Path) {
 }
 
 fn Workspace.reload(edit self, path: Path) { @app.replace_clips(folder.read_clips(path)) }
-
-fn Workspace.export(edit self, path: Path) {
-  // Each file is tried, whatever becomes of the other.
-  claim folder.save_timeline_csv called and export_sequence called
-
-  timeline = @app.timeline.value
-  var written = List<Text>(), problems = ""
-  {
-    folder.save_timeline_csv(path, timeline_csv.of(timeline))
-    written.push("timeline.csv")
-  } catch e {
-    problems.add(not_written("timeline.csv", e))
-  }
-
-  {
-    export_sequence(path, timeline)
-    written.push("sequence.xml")
-  } catch e {
-    problems.add(not_written("sequence.xml", e))
-  }
-
-  @app.notice = export_summary(timeline, written) + problems
-}
-
-fn export_sequence(path: Path, timeline: Timeline) {
-  sequence = Sequence.of(timeline) else fail Trouble {
-    message: "it needs video at a whole or NTSC rate, so list such a video clip first",
-  }
-
-  folder.save_sequence_xml(path, timeline, sequence)
-}
-
-fn export_summary(timeline: Timeline, written: [Text]) -> Text {
-  count = timeline.clips.size.with_noun("clip", "clips")
-  unplaced = timeline.spans.count(span => span is none)
-  warning = if unplaced > 0 { ", {unplaced} of them unsynchronized" } else { "" }
-  if written.is_empty() { return "Not exported: {count}{warning}." }
-  "Wrote {count} to {written.join(" and ")}{warning}."
-}
-
-fn not_written(file: Str, trouble: Trouble) -> Text {
-  "\n{file} wasn't written, and any earlier copy is out of date: {trouble.message}."
-}
