@@ -321,10 +321,11 @@ pub fn Timeline.whole_day(self) -> Span? {
   Span { start: (try @parts.first()).span.start, end: (try @parts.last()).span.end }
 }
 
+// There's no day only if the clips all start and end at one instant, which is then its time 0.
+pub fn Timeline.time_into_day(self, time: Int) -> Int { time - (@whole_day()?.start else time) }
+
 // The timeline's nearest frame to a time, where frame 0 begins the day. Halves round up.
-pub fn Timeline.frame_at(self, time: Int) -> i128 {
-  @rate.nearest_frame(time - (@whole_day()?.start else time))
-}
+pub fn Timeline.frame_at(self, time: Int) -> i128 { @rate.nearest_frame(@time_into_day(time)) }
 
 // From best to worst. A seam has no picture, but is too short to have held a frame. Rounded start
 // times leave one where a camera has split a long recording into files.

@@ -78,17 +78,17 @@ spec fn is_clock_of(timeline: Timeline, device: Size, status: Str, drift: Str) -
 
 // Each end is rounded to a frame by itself, so no clip inherits another's rounding.
 fn position(timeline: Timeline, span: Span) -> List<Text> {
+  require span.start <= span.end
+  proved require timeline.spans.has(some(span))
+
   claim is_position_of(timeline, span, result)
 
-  // There's no day only if every clip is shorter than a microsecond.
-  origin = timeline.whole_day()?.start else span.start
-  (start, end) = (span.start - origin, span.end - origin)
-  start_frame = timeline.rate.nearest_frame(start)
+  start_frame = timeline.frame_at(span.start)
   [
-    times.decimal_seconds(start, 6),
-    times.decimal_seconds(end, 6),
+    times.decimal_seconds(timeline.time_into_day(span.start), 6),
+    times.decimal_seconds(timeline.time_into_day(span.end), 6),
     "{start_frame}",
-    "{timeline.rate.nearest_frame(end)}",
+    "{timeline.frame_at(span.end)}",
     times.timecode(start_frame, timeline.rate),
     timeline.rate.text(),
     times.full_text(span.start),
