@@ -10,7 +10,9 @@ const together = 25ms
 pub fn intercept(edit app: App, event: Event) -> Bool {
   before = app.before_escape.take()
   match event {
-    :key(:backspace | :char('b' | 'd' | 'f'), :alt) => app.form is none
+    // A dialog's text field edits by words with these four, so they're let through if one is open.
+    // Otherwise they're taken, like any other key with Alt.
+    :key(:backspace | :char('b' | 'd' | 'f'), :alt) => app.overlay.form is none
     :key(_, mods) if mods.has_alt => true
     :key(:escape, :plain) => take_back_escape(edit app, before)
     else => false
@@ -20,16 +22,10 @@ pub fn intercept(edit app: App, event: Event) -> Bool {
 // Alt-Esc alone isn't reported as one key, but as two Escs. So the second takes back the first.
 fn take_back_escape(edit app: App, before: BeforeEscape?) -> Bool {
   if before is some(first) and ui.elapsed() - first.time < together {
-    (app.form, app.shows_help, app.notice) = (first.form, first.shows_help, first.notice)
+    app.overlay = first.overlay
     return true
   }
 
-  app.before_escape = BeforeEscape {
-    time: ui.elapsed(),
-    form: app.form,
-    shows_help: app.shows_help,
-    notice: app.notice,
-  }
-
+  app.before_escape = BeforeEscape { time: ui.elapsed(), overlay: app.overlay }
   false
 }

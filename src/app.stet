@@ -23,8 +23,17 @@ pub table Field | prompt: Str     | placeholder: Str {
 // An open dialog. For a frame, `clip` is a position among the clips of the cursor's device.
 pub data Form { field: Field, typed: Text = "", clip: Size = 0, problem: Text = "" }
 
-// What an Esc may close, as it was just before one.
-pub data BeforeEscape { time: Duration, form: Form?, shows_help: Bool, notice: Text }
+// What's shown on top of the screen. Anything that Esc closes has to be in here, since this is what
+// alt_keys.stet puts back when an Esc turns out to be half of Alt-Esc.
+pub data Overlay {
+  form: Form? = none,
+  shows_help: Bool = false,
+  // A message that's shown until the next key.
+  notice: Text = "",
+}
+
+// The time of an Esc, and the overlay just before it.
+pub data BeforeEscape { time: Duration, overlay: Overlay }
 
 data Refusal { reason: Text }
 
@@ -39,10 +48,8 @@ pub type App {
   pub part_page: Size = 0,
   pub lane_page: Size = 0,
   pub clip_row: Size = 0,
-  pub form: Form? = none,
-  pub shows_help: Bool = false,
-  // A message that's shown until the next key.
-  pub notice: Text = "",
+  // All that Esc closes.
+  pub overlay: Overlay = Overlay {},
   // Set if the last key was Esc.
   pub before_escape: BeforeEscape? = none,
   // The sheet and the cursor before each change, for undo.
@@ -106,7 +113,7 @@ pub fn App.go_to_next_gap(edit self) {
     }
   }
 
-  @notice = "There are no gaps."
+  @overlay.notice = "There are no gaps."
 }
 
 pub fn App.make_reference(edit self) {
@@ -115,14 +122,14 @@ pub fn App.make_reference(edit self) {
   @change(Sheet { ..@sheet(), reference: @device() })
 }
 
-pub fn App.ask_for_new_moment(edit self) { @form = Form { field: :new_moment } }
+pub fn App.ask_for_new_moment(edit self) { @overlay.form = Form { field: :new_moment } }
 
 pub fn App.ask_for_name(edit self) {
-  @form = Form { field: :moment_name, typed: @sheet().moments[@cursor.moment].name }
+  @overlay.form = Form { field: :moment_name, typed: @sheet().moments[@cursor.moment].name }
 }
 
 pub fn App.ask_for_tolerance(edit self) {
-  @form = Form { field: :tolerance, typed: "{@sheet().tolerance_ms}" }
+  @overlay.form = Form { field: :tolerance, typed: "{@sheet().tolerance_ms}" }
 }
 
 // Opens the cursor's cell at its entry's clip, or else at the clip that was running at that moment.
@@ -130,13 +137,13 @@ pub fn App.ask_for_tolerance(edit self) {
 pub fn App.ask_for_frame(edit self, digit: Char?) {
   choices = @timeline.clips_on(@cursor.device)
   if choices.is_empty() {
-    @notice = "The clip list has no clips from {@device()}."
+    @overlay.notice = "The clip list has no clips from {@device()}."
     return
   }
 
   entry = @timeline.entry(@cursor)
   likely = entry else @timeline.expected_entry(@cursor)
-  @form = Form {
+  @overlay.form = Form {
     field: :frame,
     typed: digit.map(first => "{first}") else entry.map(known => "{known.frame}") else "",
     clip: choices.find_where(at => likely?.clip == @timeline.clips[at].name) else 0,
@@ -145,15 +152,15 @@ pub fn App.ask_for_frame(edit self, digit: Char?) {
 
 // Closes the dialog and makes its change, or leaves it open and says what's wrong.
 pub fn App.submit(edit self) {
-  claim if @form is some(open) {
-    (old @form)?.typed == open.typed and identical(@timeline.sheet, old @timeline.sheet)
+  claim if @overlay.form is some(open) {
+    (old @overlay.form)?.typed == open.typed and identical(@timeline.sheet, old @timeline.sheet)
   } else {
-    old @form is some(closed) and @timeline.sheet == (old self).sheet_after(closed)
+    old @overlay.form is some(closed) and @timeline.sheet == (old self).sheet_after(closed)
   }
 
-  form = @form.take() else panic("only an open dialog is submitted")
+  form = @overlay.form.take() else panic("only an open dialog is submitted")
   changed = @sheet_after(form) catch refusal {
-    @form = Form { ..form, problem: refusal.reason }
+    @overlay.form = Form { ..form, problem: refusal.reason }
     return
   }
 
@@ -240,7 +247,7 @@ pub fn App.delete_moment(edit self) {
   var sheet = copy @timeline.sheet
   deleted = sheet.moments.remove(@cursor.moment)
   @change(sheet)
-  @notice = "Deleted {deleted.name}. Press u to bring it back."
+  @overlay.notice = "Deleted {deleted.name}. Press u to bring it back."
 }
 
 pub fn App.move_entries(edit self) {
@@ -254,7 +261,7 @@ pub fn App.move_entries(edit self) {
   claim @timeline.clips == old @timeline.clips
 
   move = moves.to_device(@device(), @sheet(), @timeline.clips)
-  @notice = move_summary(move, @device())
+  @overlay.notice = move_summary(move, @device())
   @change(move.sheet)
 }
 
@@ -279,7 +286,7 @@ pub fn App.undo(edit self) {
   }
 
   (sheet, cursor) = @earlier.pop() else {
-    @notice = "There's nothing to undo."
+    @overlay.notice = "There's nothing to undo."
     return
   }
 
@@ -290,7 +297,7 @@ pub fn App.undo(edit self) {
 pub fn App.replace_clips(edit self, take clip_list: List<Clip>) {
   claim identical(@timeline.sheet, old @timeline.sheet) and @timeline.clips == clip_list
 
-  @notice = "Loaded {clip_list.size.with_noun("clip", "clips")}."
+  @overlay.notice = "Loaded {clip_list.size.with_noun("clip", "clips")}."
   @name_beginnings = Frozen.of(clip_name.shared_beginnings(clip_list))
   @show(clip_list, @sheet())
 }

@@ -113,6 +113,6 @@ test "the sheet is just what the keys made it, through any undos and reloads" (a
     }
 
     if sheet != versions[versions.size - 1] { versions.push(sheet) }
-    expect app.sheet() == versions[versions.size - 1] and app.form is none
+    expect app.sheet() == versions[versions.size - 1] and app.overlay.form is none
   }
 }

@@ -7,7 +7,7 @@ import ./styles
 import ./times
 
 pub fn show(edit app: App) {
-  var form = app.form else return
+  var form = app.overlay.form else return
   var is_submitted = false, is_canceled = false
   ui.dialog("form", title(app, form), width: :fixed(64), () => {
     match form.field {
@@ -26,7 +26,7 @@ pub fn show(edit app: App) {
     is_canceled = ui.is_pressed(:escape)
   })
 
-  app.form = if is_canceled { none } else { form }
+  app.overlay.form = if is_canceled { none } else { form }
   if is_submitted { app.submit() }
 }
 
@@ -92,7 +92,7 @@ pub fn show_help(edit app: App) {
     if ui.is_pressed(:escape, help: "close")
         or ui.is_pressed(:char('?'))
         or ui.is_pressed(:char('q')) {
-      app.shows_help = false
+      app.overlay.shows_help = false
     }
 
     ui.key_help()

@@ -31,13 +31,13 @@ test "what's refused stays in its dialog, and Esc changes nothing" {
   var app = Day(usual_rows, [clap]).app()
   expect press(edit app, keys).contains(problem)
   _ = press(edit app, escape)
-  expect app.form is none and app.sheet() == sheet_of([clap])
+  expect app.overlay.form is none and app.sheet() == sheet_of([clap])
 }
 
 test "a frame can't be typed for a device that has no clips" {
   var app = Day(usual_rows, ["Toast, Phone P1 7"]).app()
   expect press(edit app, right.repeat(4) + "5").contains("The clip list has no clips from Phone.")
-  expect app.form is none
+  expect app.overlay.form is none
 }
 
 test "? opens the help, and Esc closes it" {

@@ -12,7 +12,7 @@ import ./styles
 pub fn show(edit app: App) {
   ui.intercept_keys(event => alt_keys.intercept(edit app, event))
   ui.intercept_keys(_ => {
-    app.notice.clear()
+    app.overlay.notice.clear()
     false
   })
 
@@ -25,12 +25,12 @@ pub fn show(edit app: App) {
 
   if ui.is_pressed(:tab, help: "screen") { app.turn_screen(1) }
   if ui.is_pressed(:tab, mods: :shift) { app.turn_screen(-1) }
-  if ui.is_pressed(:char('?'), help: "help") { app.shows_help = true }
+  if ui.is_pressed(:char('?'), help: "help") { app.overlay.shows_help = true }
   if ui.is_pressed(:char('q'), help: "quit") { ui.quit() }
-  if not app.notice.is_empty() { ui.text(app.notice, style: styles.doubtful) }
+  if not app.overlay.notice.is_empty() { ui.text(app.overlay.notice, style: styles.doubtful) }
   ui.key_help()
   dialogs.show(edit app)
-  if app.shows_help { dialogs.show_help(edit app) }
+  if app.overlay.shows_help { dialogs.show_help(edit app) }
 }
 
 fn title_bar(app: App) {

@@ -40,11 +40,11 @@ pub fn Workspace.save(edit self, path: Path) {
 pub fn Workspace.show(edit self, path: Path) {
   view.show(edit @app)
   if ui.is_pressed(:char('l')) {
-    @reload(path) catch e { @app.notice = "Not loaded: {e.message}" }
+    @reload(path) catch e { @app.overlay.notice = "Not loaded: {e.message}" }
   }
 
   if ui.is_pressed(:char('x'), help: "export") {
-    @app.notice = export.write_files(path, @app.timeline.value)
+    @app.overlay.notice = export.write_files(path, @app.timeline.value)
   }
 
   // Each change is saved at once. After a failure the work goes on, under a warning.
