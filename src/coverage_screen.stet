@@ -34,7 +34,11 @@ fn draw_day(edit app: App, whole: Span, width: Size, height: Size) {
   timeline = app.timeline.value
   selected = timeline.parts[app.part_row]
   lines = flow(details(timeline, selected), width)
-  (lane_rows, detail_rows) = share_rows(height, timeline, lines.size)
+
+  // The lanes take their share of the room, then the details, and the list of parts has the rest.
+  room = height - fixed_rows
+  lane_rows = rows_for_lanes(room, timeline.devices.size)
+  detail_rows = rows_for_details(room - lane_rows, lines.size, timeline.parts.size)
 
   lanes = Pages { items: timeline.devices.size, rows: lane_rows }
   lanes.show(app.lane_page, device => device_lane(timeline, device, whole))
@@ -59,14 +63,20 @@ fn draw_day(edit app: App, whole: Span, width: Size, height: Size) {
 const fixed_rows = 7
 const min_detail_rows = 2
 
-// Returns the rows for the devices' lanes, and for the selected part's details. The list has the
-// rest. The lanes have all that they need if that leaves it a row, and otherwise half of the room.
-// The details grow until it's down to three.
-fn share_rows(height: Size, timeline: Timeline, detail_lines: Size) -> (Size, Size) {
-  (room, devices) = (height - fixed_rows, timeline.devices.size)
-  lanes = if devices + min_detail_rows < room { devices } else { max(min(room / 2, devices), 1) }
-  spare = room - lanes - min(timeline.parts.size, 3)
-  (lanes, max(min(detail_lines, spare), min_detail_rows))
+// The details don't grow into the rows that the list needs for this many parts.
+const parts_kept_in_view = 3
+
+// Each device has a row, if that leaves the details their least and the list one. Otherwise the
+// lanes get half of the room, and are shown a page at a time.
+fn rows_for_lanes(room: Int, devices: Size) -> Size {
+  left_for_list = room - devices - min_detail_rows
+  if left_for_list >= 1 { devices } else { (room / 2).clamp(1, devices) }
+}
+
+// `room` is what the details share with the list.
+fn rows_for_details(room: Int, lines: Size, parts: Size) -> Size {
+  spare = room - min(parts, parts_kept_in_view)
+  max(min(lines, spare), min_detail_rows)
 }
 
 fn lane(title: Str, draw: fn(edit Frame)) {
