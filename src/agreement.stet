@@ -2,7 +2,7 @@
 // other on the reference clock.
 import ./device_clock { DeviceClock }
 import ./grid { Row }
-import ./times { Reading }
+import ./times { Microseconds, Reading }
 
 // Where each of a moment's entries lands on the reference clock.
 pub fn landings(row: Row, clocks: [DeviceClock?]) -> List<Int?> {
@@ -11,7 +11,7 @@ pub fn landings(row: Row, clocks: [DeviceClock?]) -> List<Int?> {
   List.filled_by(row.size, device => some((try clocks[device]).common_time(try row[device])))
 }
 
-pub fn is_scattered(row: Row, clocks: [DeviceClock?], tolerance: Size) -> Bool {
+pub fn is_scattered(row: Row, clocks: [DeviceClock?], tolerance: Microseconds) -> Bool {
   claim result == not all_land_together(row, clocks, tolerance)
 
   landed = landings(row, clocks)
@@ -20,7 +20,11 @@ pub fn is_scattered(row: Row, clocks: [DeviceClock?], tolerance: Size) -> Bool {
   )
 }
 
-pub spec fn all_land_together(row: [Reading?], clocks: [DeviceClock?], tolerance: Int) -> Bool {
+pub spec fn all_land_together(
+  row: [Reading?],
+  clocks: [DeviceClock?],
+  tolerance: Microseconds,
+) -> Bool {
   every first in 0..row.size {
     every other in 0..row.size { land_together(row, clocks, first, other, tolerance) }
   }
@@ -31,7 +35,7 @@ pub spec fn land_together(
   clocks: [DeviceClock?],
   first: Int,
   other: Int,
-  tolerance: Int,
+  tolerance: Microseconds,
 ) -> Bool {
   if row.get(first) is some(some(a))
       and row.get(other) is some(some(b))

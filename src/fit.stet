@@ -7,7 +7,7 @@ import ./device_clock { DeviceClock, Drift, Gain }
 import ./grid { Cell, Grid }
 import ./least_squares { Equation, System }
 import ./rate { second }
-import ./times { Reading }
+import ./times { Microseconds, Reading }
 
 pub type Fit {
   // For each device. It's none if the device is unsynchronized.
@@ -20,7 +20,7 @@ pub type Fit {
   system: System,
 }
 
-pub fn Fit.of(grid: Grid, reference: Size, tolerance: Size) -> Fit {
+pub fn Fit.of(grid: Grid, reference: Size, tolerance: Microseconds) -> Fit {
   require reference < grid.devices
 
   claim follows_the_rules(result.clocks, grid, reference, tolerance)
@@ -58,7 +58,7 @@ pub spec fn follows_the_rules(
   clocks: [DeviceClock?],
   grid: Grid,
   reference: Int,
-  tolerance: Int,
+  tolerance: Microseconds,
 ) -> Bool {
   clocks.size == grid.devices and every device in 0..grid.devices {
     (clocks[device] is not none) == grid.is_linked(reference, device)
@@ -124,7 +124,7 @@ fn weight_of(is_own: Bool, entries: Size) -> F64 {
 
 // A drift that no clock could have comes from a wrong entry. Holding it at zero leaves that entry
 // disagreeing with the others, where it will be noticed.
-fn Problem.solve_believably(self, may_drift: [Bool], tolerance: Size) -> System {
+fn Problem.solve_believably(self, may_drift: [Bool], tolerance: Microseconds) -> System {
   var drifting = @linked_devices().filter(device => may_drift[device])
   loop {
     system = @solve(drifting, tolerance)
@@ -136,12 +136,14 @@ fn Problem.solve_believably(self, may_drift: [Bool], tolerance: Size) -> System 
 }
 
 // Two moments that are just far enough apart, shared with the reference, give twice this.
-fn min_information(tolerance: Size) -> F64 { seconds(grid.min_separation(tolerance)).powi(2) / 8.0 }
+fn min_information(tolerance: Microseconds) -> F64 {
+  seconds(grid.min_separation(tolerance)).powi(2) / 8.0
+}
 
 // Solves for every offset, and then for as many of these devices' drifts as the entries determine.
 // Where only the difference between two drifts is known, it goes to the device with the longer
 // chain.
-fn Problem.solve(self, drifting: [Size], tolerance: Size) -> System {
+fn Problem.solve(self, drifting: [Size], tolerance: Microseconds) -> System {
   var system = System.new(2 * @anchors.size, @equations)
 
   // Less than a billionth of what there was to begin with may be nothing but rounding.

@@ -1,6 +1,6 @@
 // The table as the arithmetic sees it: what each device's clock showed at each shared moment. This
 // module decides which devices can be synchronized, and which may be given a drift.
-import ./times { Reading, minute }
+import ./times { Microseconds, Reading, minute }
 
 // One moment, with a reading for each device that caught it.
 pub type Row = List<Reading?>
@@ -11,7 +11,7 @@ pub data Cell { moment: Size, device: Size }
 
 // Over a shorter time than this, being out by a frame, or by the tolerance, looks like more drift
 // than a real clock has.
-pub fn min_separation(tolerance: Size) -> Int { max(10 * minute, 7500 * tolerance) }
+pub fn min_separation(tolerance: Microseconds) -> Int { max(10 * minute, 7500 * tolerance) }
 
 pub spec fn Grid.has_entry(self, cell: Cell) -> Bool {
   @rows.get(cell.moment) is some(row) and row.get(cell.device) is some(some(_))
@@ -141,7 +141,7 @@ spec fn Grid.are_separate(
   late: [Reading?],
   reference: Int,
   device: Size,
-  tolerance: Int,
+  tolerance: Microseconds,
 ) -> Bool {
   @leads_to(reference, early, device)
     and @leads_to(reference, late, device)
@@ -151,7 +151,12 @@ spec fn Grid.are_separate(
     and last - first >= 7500 * tolerance
 }
 
-pub spec fn Grid.has_separate_moments(self, reference: Int, device: Size, tolerance: Int) -> Bool {
+pub spec fn Grid.has_separate_moments(
+  self,
+  reference: Int,
+  device: Size,
+  tolerance: Microseconds,
+) -> Bool {
   any early in 0..@rows.size {
     any late in 0..@rows.size {
       @are_separate(@rows[early], @rows[late], reference, device, tolerance)
@@ -159,7 +164,12 @@ pub spec fn Grid.has_separate_moments(self, reference: Int, device: Size, tolera
   }
 }
 
-pub fn Grid.may_estimate_drift(self, reference: Size, device: Size, tolerance: Size) -> Bool {
+pub fn Grid.may_estimate_drift(
+  self,
+  reference: Size,
+  device: Size,
+  tolerance: Microseconds,
+) -> Bool {
   require reference < @devices and device < @devices
 
   claim result == @has_separate_moments(reference, device, tolerance)

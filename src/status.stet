@@ -8,6 +8,7 @@ import ./device_clock { DeviceClock }
 import ./fit { Fit }
 import ./grid { Cell, Grid }
 import ./sync { Sync }
+import ./times { Microseconds }
 
 pub table Status | text: Str {
   reference      | "reference"
@@ -18,7 +19,12 @@ pub table Status | text: Str {
   unsynchronized | "unsynchronized"
 }
 
-pub fn of_devices(found: Sync, entered: Grid, reference: Size, tolerance: Size) -> List<Status> {
+pub fn of_devices(
+  found: Sync,
+  entered: Grid,
+  reference: Size,
+  tolerance: Microseconds,
+) -> List<Status> {
   require reference < entered.devices
   proved require found == Sync.of(entered, reference, tolerance)
 
@@ -51,7 +57,12 @@ fn of_clock(found: DeviceClock?, is_reference: Bool, is_reached_by_dispute: Bool
 
 // For each device, whether it has no chain that's clear of the dispute, or would have a different
 // clock without the ? entries.
-fn reached_by_dispute(found: Sync, entered: Grid, reference: Size, tolerance: Size) -> List<Bool> {
+fn reached_by_dispute(
+  found: Sync,
+  entered: Grid,
+  reference: Size,
+  tolerance: Microseconds,
+) -> List<Bool> {
   clear_chains = found.trusted.without(doubted_cells(found, reference)).chain_lengths(reference)
   cautious = Fit.of(found.trusted.without(found.disputed), reference, tolerance)
   List.filled_by(entered.devices, device => {
@@ -90,7 +101,7 @@ pub spec fn are_borne_out(
   found: Sync,
   entered: Grid,
   reference: Size,
-  tolerance: Size,
+  tolerance: Microseconds,
 ) -> Bool {
   if reference >= entered.devices or statuses.size != entered.devices { return false }
   if_erased = Sync.of(entered.without(found.disputed), reference, tolerance)

@@ -6,6 +6,7 @@ import ./device_clock { DeviceClock }
 import ./fit { Fit }
 import ./grid { Cell, Grid, Row }
 import ./ticks
+import ./times { Microseconds }
 
 pub table Verdict | is_highlighted: Bool {
   // Other entries check it, and it passes.
@@ -28,7 +29,7 @@ pub data Sync {
   disputed: Set<Cell>,
 }
 
-pub fn Sync.of(entered: Grid, reference: Size, tolerance: Size) -> Sync {
+pub fn Sync.of(entered: Grid, reference: Size, tolerance: Microseconds) -> Sync {
   require reference < entered.devices
 
   claim result.trusted.is_part_of(entered)
@@ -105,7 +106,11 @@ pub fn Sync.of(entered: Grid, reference: Size, tolerance: Size) -> Sync {
   }
 }
 
-pub spec fn Sync.highlights_every_disagreement(self, entered: Grid, tolerance: Int) -> Bool {
+pub spec fn Sync.highlights_every_disagreement(
+  self,
+  entered: Grid,
+  tolerance: Microseconds,
+) -> Bool {
   every moment in 0..entered.rows.size {
     every first in 0..entered.devices {
       every other in 0..entered.devices {
@@ -121,7 +126,7 @@ pub spec fn Sync.highlights_only_suspects(
   self,
   entered: Grid,
   reference: Size,
-  tolerance: Size,
+  tolerance: Microseconds,
 ) -> Bool {
   (every cell in @disputed { is_suspect(cell, entered, reference, tolerance) })
     and every cell: Cell {
@@ -135,14 +140,20 @@ pub spec fn Sync.highlights_only_suspects(
 }
 
 // Whether the clocks that best fit these entries leave two of one moment too far apart.
-spec fn disagree(entries: Grid, reference: Size, tolerance: Size) -> Bool {
+spec fn disagree(entries: Grid, reference: Size, tolerance: Microseconds) -> Bool {
   reference < entries.devices and not every row in entries.rows {
     all_land_together(row, Fit.of(entries, reference, tolerance).clocks, tolerance)
   }
 }
 
 // Whether `others` agree, but don't once the entry that was typed in `cell` joins them.
-spec fn spoils(cell: Cell, others: Grid, entered: Grid, reference: Size, tolerance: Size) -> Bool {
+spec fn spoils(
+  cell: Cell,
+  others: Grid,
+  entered: Grid,
+  reference: Size,
+  tolerance: Microseconds,
+) -> Bool {
   opaque
 
   not disagree(others, reference, tolerance) and any joined: Grid {
@@ -152,7 +163,7 @@ spec fn spoils(cell: Cell, others: Grid, entered: Grid, reference: Size, toleran
   }
 }
 
-spec fn is_suspect(cell: Cell, entered: Grid, reference: Size, tolerance: Size) -> Bool {
+spec fn is_suspect(cell: Cell, entered: Grid, reference: Size, tolerance: Microseconds) -> Bool {
   opaque
 
   any others: Grid { spoils(cell, others, entered, reference, tolerance) }
@@ -180,7 +191,8 @@ pub fn Sync.time_of(self, moment: Size) -> Int? {
   first + landed.sum(time => time - first) / landed.size
 }
 
-data Question { entered: Grid, reference: Size, tolerance: Size } where reference < entered.devices
+data Question { entered: Grid, reference: Size, tolerance: Microseconds }
+  where reference < entered.devices
 
 // The clocks that result from leaving some entries out.
 data Trial { left_out: List<Cell>, trusted: Grid, fit: Fit }

@@ -6,12 +6,17 @@
 import ./agreement { is_scattered }
 import ./fit { Fit, seconds }
 import ./grid { Cell, Grid }
-import ./times { Reading }
+import ./times { Microseconds, Reading }
 
 const tolerances_to_show = 10
 
 // The entries in which a mistake would show. `found` is the fit of `trusted`, whose entries agree.
-pub fn checked_entries(trusted: Grid, found: Fit, reference: Size, tolerance: Size) -> Set<Cell> {
+pub fn checked_entries(
+  trusted: Grid,
+  found: Fit,
+  reference: Size,
+  tolerance: Microseconds,
+) -> Set<Cell> {
   var checked = Set<Cell>()
   for at, (cell, freedom) in found.freedoms() {
     could_hide = could_be_absorbed(found, at, freedom, tolerance)
@@ -28,7 +33,7 @@ pub fn checked_entries(trusted: Grid, found: Fit, reference: Size, tolerance: Si
 const min_checked_freedom = 0.01
 const ample_freedom = 0.25
 
-fn could_be_absorbed(found: Fit, at: Size, freedom: F64, tolerance: Size) -> Bool {
+fn could_be_absorbed(found: Fit, at: Size, freedom: F64, tolerance: Microseconds) -> Bool {
   if freedom < min_checked_freedom { return true }
   if freedom > ample_freedom { return false }
 
@@ -48,7 +53,7 @@ fn could_pass_for_new_drift(
   found: Fit,
   cell: Cell,
   reference: Size,
-  tolerance: Size,
+  tolerance: Microseconds,
 ) -> Bool {
   if cell.device == reference or found.clocks[cell.device]?.drift is not none { return false }
   reading = trusted.rows[cell.moment][cell.device] else panic("only an entry is checked")

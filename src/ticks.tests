@@ -10,7 +10,7 @@ import ./times { hour, millisecond }
 
 // Two to four perfect clocks, and moments in bunches that not every device caught. The day is
 // longer for a larger tolerance, as it must be to give drifts.
-fn exact_grid(edit rng: random.Rng, allowed: Size) -> Grid {
+fn exact_grid(edit rng: random.Rng, allowed: Microseconds) -> Grid {
   devices = 2 + rng.below(3)
   var rows = List<Row>(), time = 0
   for _ in 0..2 + rng.below(7) {
@@ -32,7 +32,7 @@ fn slipped(entered: Grid, cell: Cell, slip: Int) -> Grid {
 }
 
 // Calls `check` with each entry of many such tables, and the table's tolerance.
-fn for_each_exact_entry(check: fn(Grid, Cell, Size)) {
+fn for_each_exact_entry(check: fn(Grid, Cell, Microseconds)) {
   for seed in 0..1500 {
     var rng = random.new(u32(seed))
     allowed = [10, 80, 80, 1000][rng.below(4)] * millisecond
@@ -42,7 +42,7 @@ fn for_each_exact_entry(check: fn(Grid, Cell, Size)) {
 }
 
 // Whether this mistake in an entry, made early or late, would cause no highlight.
-fn might_pass(exact: Grid, cell: Cell, slip: Int, allowed: Size) -> Bool {
+fn might_pass(exact: Grid, cell: Cell, slip: Int, allowed: Microseconds) -> Bool {
   [slip, -slip].any(signed => {
     entered = slipped(exact, cell, signed)
     Sync.of(entered, 0, allowed).trusted == entered

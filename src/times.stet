@@ -7,6 +7,10 @@ pub const minute = 60 * second
 pub const hour = 60 * minute
 pub const day = 24 * hour
 
+// A length of time, such as the tolerance. Only the sheet and its dialog count that in
+// milliseconds.
+pub type Microseconds = Size
+
 // What a clock shows, in microseconds from the start of 1970. A time with no date counts from that
 // same midnight. The range is 300 years each way, which has room for any clock that was never set.
 pub type Reading = Int where -max_reading <= it <= max_reading
