@@ -6,7 +6,8 @@ pub data Span { start: Int, end: Int }
 pub fn Span.has(self, time: Int) -> Bool { @start <= time < @end }
 pub fn Span.length(self) -> Int { @end - @start }
 
-// `clips` are positions in the clip list. A part that has none is a gap.
+// `clips` are positions in the clip list. A part that has none is a gap or, if it's brief, a seam.
+// `Timeline.cover` says which.
 pub data Part { span: Span, clips: List<Size> }
 
 // `spans` has each clip's place, or none for a clip that has no place.
