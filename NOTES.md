@@ -12,8 +12,8 @@ None.
 4. Two synchronized entries of one moment never disagree without a highlight, and no entry is marked
    as disagreeing without a disagreement behind it.
 5. A device with a chain, other than the reference, is disputed just when one of these is true:
-   - It has a ? entry, or each of its chains leads through one, or through another device that has
-     one, the reference apart.
+   - Each of its chains leads through a ? or ✗ entry, or to or through a device that has a ? entry,
+     the reference apart. So a ? entry of its own is enough.
    - Without the ? and ✗ entries, it would lose or gain a drift, have only a relative one in place
      of its own, or move by over the tolerance.
    - Its own drift is beyond 200 ppm. A relative drift isn't held to that. The line about the device
@@ -48,8 +48,8 @@ None.
 **Clocks and entries**
 - A moment is taken to happen at the start of its frame, so a camera may sit up to a frame from a
   sound recorder.
-- The reference starts as the list's first device. Once the table has been saved, it stays the same
-  device until the user chooses another, even if the list changes.
+- Once the table has been saved, the reference stays the same device until the user chooses another,
+  even if the list changes.
 - An offset is the device's clock minus the reference, at the device's first shared moment. A
   positive drift is a fast clock. A device's clock and its frames are taken to drift together.
 - A drift beyond 2,000 ppm isn't believed. The entries behind it are highlighted instead, unless
